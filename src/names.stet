@@ -1,0 +1,7 @@
+// The names that clients give to tables, columns and batches.
+
+const name_bytes = ascii_set_where(c => c is 'a'..='z' | 'A'..='Z' | '0'..='9' | '_' | '-' | '.')
+
+pub type Name = Text
+  where 1 <= it.size <= 64 and it.bytes.all(byte => name_bytes.has(byte)),
+    "must be 1 to 64 letters, digits, underscores, dashes or dots"

@@ -1,0 +1,12 @@
+// Why a command wasn't carried out. Commands are "refused", and rows are "rejected".
+
+// The client gets "ERR", the code's name and the message.
+pub data Refusal { code: Code, message: Text }
+
+pub type Code =
+  | syntax  // The line isn't a command.
+  | auth    // The client hasn't sent a valid token.
+  | schema  // The tables can't be defined as they were given.
+  | limit   // The command would go over a size limit or a quota.
+  | busy    // Nothing was done, and the command may work later.
+  | unsure  // The change may or may not have been saved.
