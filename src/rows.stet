@@ -1,0 +1,119 @@
+// Reads one staged line, such as `orders {"id": " 7", "customer": 12}`, as a typed row.
+import json
+import unicode
+import ./schema { ColumnType, Schema, Table }
+import ./values { Cells, RecordId, Value }
+
+pub const max_line_size = 64 << 10
+pub const max_key_size = 1_024
+
+// A row as the client sent it. One that's over `max_line_size` isn't kept, but it still counts.
+pub type Line = whole(List<u8>) | too_long
+
+pub fn Line.of(bytes: [u8]) -> Line {
+  if bytes.size > max_line_size { :too_long } else { :whole(bytes) }
+}
+
+// What's wrong with a row itself, as opposed to a row that it depends on.
+pub type Fault =
+  | malformed
+  | too_long
+  | key_too_long
+  | unknown_table
+  | unknown_column(column: Text)
+  | bad_value(column: Text, expected: ColumnType)
+  | missing_value(column: Text)
+
+// An invalid row has an id if its key could be read, and then it holds back the rows that need it.
+pub type Row = valid(id: RecordId, cells: Cells) | invalid(id: RecordId?, fault: Fault)
+
+pub fn Row.id(self) -> RecordId? {
+  match self {
+    :valid(id, _) => id
+    :invalid(id, _) => id
+  }
+}
+
+pub fn parse(schema: Schema, line: Line) -> Row {
+  :whole(bytes) = line else return :invalid(none, :too_long)
+  start = bytes.find('{') else return :invalid(none, :malformed)
+  table_name = bytes[..start].utf8() else return :invalid(none, :malformed)
+  document = json.parse_object(bytes[start..]) else return :invalid(none, :malformed)
+
+  // The parser would turn half a surrogate pair into U+FFFD, and so merge keys that differ.
+  if json.has_lone_surrogate(bytes[start..]) { return :invalid(none, :malformed) }
+
+  table = schema.tables.get(table_name.trim()) else return :invalid(none, :unknown_table)
+  id = read_id(schema, table, document.root()) catch fault { return :invalid(none, fault) }
+  cells = read_cells(schema, table, document.root()) catch fault { return :invalid(id, fault) }
+  :valid(id, cells)
+}
+
+fn read_id(schema: Schema, table: Table, object: json.Node) -> RecordId {
+  parts = table.key.map(column => read_cell(schema, table, column, object.at(column)))
+  id = RecordId(table.name, parts)
+  if id.key.size > max_key_size { fail Fault.key_too_long }
+  id
+}
+
+fn read_cells(schema: Schema, table: Table, object: json.Node) -> Cells {
+  members = object.as_object() else panic("it was parsed as an object")
+  var cells: Cells = Map()
+  for member in members {
+    cells[member.name] = read_cell(schema, table, member.name, member.value)
+  }
+
+  cells
+}
+
+fn read_cell(schema: Schema, table: Table, column: Str, node: json.Node) -> Value {
+  column_type = table.columns.get(column) else fail Fault.unknown_column(column)
+  value = convert(schema, column_type, node) else fail Fault.bad_value(column, column_type)
+  if value is :null and table.needs_value(column) { fail Fault.missing_value(column) }
+  value
+}
+
+// Returns none if `node` can't be read as that type. A blank is null in every type.
+fn convert(schema: Schema, column_type: ColumnType, node: json.Node) -> Value? {
+  text = scalar_text(node)
+  if text == "" { return :null }
+  match column_type {
+    :text => :text(try text)
+    :caseless => values.read_caseless(try text)
+    :int => values.read_int(try text)
+    :decimal => values.read_decimal(try text)
+    :bool => values.read_bool(try text)
+    :date => values.read_date(try text)
+    :ref(name) => {
+      target = schema.tables.get(name) else panic("a schema has every table that it refers to")
+      :ref(try read_key(schema, target, node))
+    }
+  }
+}
+
+// Reads a key as a reference spells it: one value, or an array if the key has several columns.
+pub fn read_key(schema: Schema, table: Table, node: json.Node) -> RecordId? {
+  is_single = table.key.size == 1
+  if not is_single and (try node.as_list()).count() != table.key.size { return none }
+
+  var parts = List<Value>()
+  for i, column in table.key {
+    column_type = table.columns.get(column) else panic("a key's columns are its table's")
+    part = try convert(schema, column_type, if is_single { node } else { node.item(i) })
+    if part is :null { return none }
+    parts.push(part)
+  }
+
+  RecordId(table.name, parts)
+}
+
+// Sources disagree on whether to quote numbers, so every scalar is read by its text.
+fn scalar_text(node: json.Node) -> Text? {
+  match node.value() {
+    :missing | :null => ""
+    :bool(is_true) => "{is_true}"
+    :number(digits) => digits
+    :text(text) => unicode.trim(text)
+    :list(_) | :object(_) | :raw => none
+  }
+}

@@ -1,0 +1,67 @@
+import ./shop
+
+fn shown(line: Str) -> Text {
+  :valid(id, cells) = shop.row(line) else return "invalid"
+  "{id.key}: " + cells.map((column, value) => "{column}={value.json()}").join(" ")
+}
+
+test "each cell is converted to its column's type" {
+  expect shown(`customers {"email":" Ann@X.org ","name":7,"since":"2026/1/5","active":"Y"}`)
+    == `"ann@x.org": email="ann@x.org" name="7" since="2026-01-05" active=true`
+  expect shown(` orders{"total":"012.50","id":"7.0","customer":"\u00a0"} `)
+    == "7: total=12.5 id=7 customer=null"
+}
+
+test "a reference matches its target however either is spelled" {
+  target = shop.row(`items {"sku":5,"order":"007"}`).id() else panic("it has a key")
+  :valid(_, cells) = shop.row(`refunds {"id":1,"item":[7," 5 "]}`) else panic("it's valid")
+  expect cells.get("item") == :ref(target)
+}
+
+test "a reference needs every part of its target's key" {
+  item = each("7", "[7]", "[7,null]", `[7,"a",1]`, `["x","a"]`, `{"order":7,"sku":"a"}`)
+  expect shop.row(`refunds {"id":1,"item":` + item + "}")
+    is :invalid(some(_), :bad_value("item", :ref("items")))
+}
+
+test "a bad row keeps its identity if its key can be read" {
+  seven = RecordId("orders", [:int(7)])
+  expect shop.row(`orders {"total":"x","id":7}`) == :invalid(seven, :bad_value("total", :decimal))
+  expect shop.row(`orders {"a b":1,"id":7}`) == :invalid(seven, :unknown_column("a b"))
+  expect shop.row(`orders {"id":"seven"}`) == :invalid(none, :bad_value("id", :int))
+  expect shop.row(`orders {"total":1}`) == :invalid(none, :missing_value("id"))
+  expect shop.row(`customers {"email":"a","name":" "}`) is :invalid(some(_), :missing_value("name"))
+  expect shop.row(`plums {"id":7}`) == :invalid(none, :unknown_table)
+}
+
+test "a line that isn't a table and an object is malformed" {
+  line = each(
+    "",
+    "orders [7]",
+    `orders {"id":7`,
+    `orders {"id":7} x`,
+    `orders {"id":7,"id":8}`,
+    `customers {"email":"\ud800"}`,
+  )
+  expect shop.row(line) == :invalid(none, :malformed)
+  expect shop.row(concat([`customers {"email":"`, [0xff], `"}`])) == :invalid(none, :malformed)
+}
+
+test "keys and lines are limited" {
+  expect shop.row(`customers {"email":"` + "a".repeat(1_022) + `"}`) is :valid(_, _)
+  expect shop.row(`customers {"email":"` + "a".repeat(1_023) + `"}`)
+    == :invalid(none, :key_too_long)
+  expect shop.row(`orders {"id":7}`.pad_end(65_536)) is :valid(_, _)
+  expect shop.row(`orders {"id":7}`.pad_end(65_537)) == :invalid(none, :too_long)
+}
+
+test "a value that's shown can be sent back, and means the same" (sample: json.Sample, text: Text) {
+  schema = shop.new_schema()
+  column_types: List<ColumnType> = [:text, :caseless, :int, :decimal, :bool, :date, :ref("items")]
+  for column_type in column_types {
+    for tree in [sample.tree(), json.from_text(text)] {
+      value = convert(schema, column_type, tree.root()) else continue
+      expect convert(schema, column_type, json.parse(value.json()).root()) == value
+    }
+  }
+}
