@@ -16,7 +16,9 @@ pub data Table is Json {
   required: List<Name> = [],  // The other columns that every record has a value for.
 }
 
-pub fn Table.needs_value(self, column: Str) -> Bool { @key.has(column) or @required.has(column) }
+pub fn Table.needs_value(self, column: Str) -> Bool {
+  @key.any(name => name == column) or @required.any(name => name == column)
+}
 
 // Every `ref` names a table that's here, and no table's key leads back to that table.
 pub type Schema { pub readonly tables: Map<Text, Table> = Map() }
