@@ -27,6 +27,19 @@ pub type Value =
 // A row's or a record's values, by column.
 pub type Cells = Map<Text, Value>
 
+pub fn references(cells: Cells) -> List<RecordId> {
+  claim every id: RecordId {
+    result.has(id) == any _, value in cells { value == :ref(id) }
+  }
+
+  var targets = List<RecordId>()
+  for _, value in cells {
+    if value is :ref(id) { targets.push(id) }
+  }
+
+  targets
+}
+
 pub fn Value.json(self) -> Text {
   match self {
     :null => "null"

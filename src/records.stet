@@ -1,0 +1,88 @@
+// The committed records of every account.
+import server/store
+import ./refusal { Refusal }
+import ./values { Cells, RecordId, Value }
+
+// How much one account may store, as `size_of` measures it.
+const max_account_size = 512 << 20
+
+// A column that has no cell is null.
+pub data Record { cells: Cells }
+
+pub type Records {
+  records: store.Table<(Text, Text, Text), Record> = store.Table(),  // by account, table and key
+  account_sizes: store.Table<Text, Int> = store.Table(),
+}
+
+pub Records is store.Tables
+
+pub fn Records.new() -> Records { Records {} }
+
+pub fn Record.value(self, column: Str) -> Value { @cells.get(column) else :null }
+
+fn Record.is_changed_by(self, cells: Cells) -> Bool {
+  cells.any((column, value) => @value(column) != value)
+}
+
+fn Record.update(edit self, cells: Cells) {
+  // A row sets the columns that it has, and leaves the others alone.
+  claim every column: Text {
+    @value(column) == (cells.get(column) else (old self).value(column))
+  }
+
+  // Sending it again changes nothing.
+  claim not @is_changed_by(cells)
+
+  for column, value in cells { @cells[column] = value }
+}
+
+pub fn Records.has(self, account: Str, id: RecordId) -> Bool {
+  @records.has((account, id.table, id.key))
+}
+
+pub fn Records.get(self, account: Str, id: RecordId) -> Record? {
+  @records.get((account, id.table, id.key))
+}
+
+// Returns none if there's no such record.
+pub fn Records.would_change(self, account: Str, id: RecordId, cells: Cells) -> Bool? {
+  @records.read((account, id.table, id.key), record => record.is_changed_by(cells))
+}
+
+// Inserts a record or updates it.
+pub fn Records.write(
+  edit self,
+  account: Str,
+  id: RecordId,
+  cells: Cells,
+  quota: Int = max_account_size,
+) {
+  stored = @get(account, id)
+  old_size = stored.map(record => size_of(id, record)) else 0
+  var record = stored else Record { cells: Map() }
+  record.update(cells)
+
+  account_size = (@account_sizes.get(account) else 0) - old_size + size_of(id, record)
+  if account_size > quota {
+    fail Refusal { code: :limit, message: "an account's records may take {quota} bytes" }
+  }
+
+  @account_sizes.put(account, account_size)
+  @records.put((account, id.table, id.key), record)
+}
+
+// Roughly the memory that a record takes.
+fn size_of(id: RecordId, record: Record) -> Int {
+  var size = 256 + id.key.size
+  for column, value in record.cells { size += 128 + column.size + value.json().size }
+
+  size
+}
+
+// Whether an edit left every reference with a record to point at. Only the edited records need
+// checking, as long as none is removed.
+pub fn Records.keeps_references(self, before: Records) -> Bool {
+  @records.all_changes(before.records, (key, _, edited) => {
+    edited is some(record) and values.references(record.cells).all(id => @has(key.0, id))
+  })
+}
