@@ -23,6 +23,8 @@ pub type Fault =
   | unknown_column(column: Text)
   | bad_value(column: Text, expected: ColumnType)
   | missing_value(column: Text)
+  | missing_reference(column: Text)
+  | conflict(other: Size)  // The row at that index describes the same record differently.
 
 // An invalid row has an id if its key could be read, and then it holds back the rows that need it.
 pub type Row = valid(id: RecordId, cells: Cells) | invalid(id: RecordId?, fault: Fault)

@@ -1,0 +1,190 @@
+// Decides what committing a batch would do with each of its rows.
+import ./holds { Node }
+import ./records { Records }
+import ./rows { Fault, Row }
+import ./schema { Schema }
+import ./values { Cells, RecordId }
+
+pub type Outcome =
+  | inserted
+  | updated
+  | unchanged
+  | faulty(Fault)
+  | held(via: Size, root: Size)  // It depends on the row `via`, which leads to the faulty `root`.
+
+pub fn Outcome.is_rejected(self) -> Bool { self is :faulty(_) | :held(_, _) }
+
+pub data Counts { sent: Size, inserted: Size, updated: Size, unchanged: Size, rejected: Size }
+
+pub fn count(outcomes: [Outcome]) -> Counts {
+  claim result.sent == outcomes.size
+  claim result.inserted + result.updated + result.unchanged + result.rejected == result.sent
+
+  Counts {
+    sent: outcomes.size,
+    inserted: outcomes.count(outcome => outcome is :inserted),
+    updated: outcomes.count(outcome => outcome is :updated),
+    unchanged: outcomes.count(outcome => outcome is :unchanged),
+    rejected: outcomes.count(outcome => outcome.is_rejected()),
+  }
+}
+
+spec fn refers_to(row: Row, target: RecordId) -> Bool {
+  row is :valid(_, cells) and any _, value in cells { value == :ref(target) }
+}
+
+// The rows for one record stand or fall together, so a row also depends on its duplicates.
+spec fn depends_on(row: Row, other: Row) -> Bool {
+  other.id() is some(id) and (refers_to(row, id) or row.id() == id)
+}
+
+// Returns each row's outcome, given the account's records.
+pub fn decide(batch: [Row], schema: Schema, records: Records, account: Str) -> List<Outcome> {
+  claim result.size == batch.size
+
+  // A row that couldn't be read is never accepted.
+  claim every i in 0..batch.size {
+    if batch[i] is :invalid(_, fault) { result[i] == :faulty(fault) }
+  }
+
+  // No accepted row depends on a rejected one.
+  claim every i in 0..batch.size {
+    every j in 0..batch.size {
+      if depends_on(batch[i], batch[j]) and result[j].is_rejected() { result[i].is_rejected() }
+    }
+  }
+
+  // No accepted row points at nothing.
+  claim every i in 0..batch.size {
+    every target: RecordId {
+      if not result[i].is_rejected() and refers_to(batch[i], target) {
+        records.has(account, target)
+          or any j in 0..batch.size { batch[j].id() == target and not result[j].is_rejected() }
+      }
+    }
+  }
+
+  // A held row names a faulty root, and a row that it depends on, on the way there.
+  claim every i in 0..batch.size {
+    if result[i] is :held(via, root) {
+      root < batch.size
+        and result[root] is :faulty(_)
+        and via < batch.size
+        and depends_on(batch[i], batch[via])
+        and (via == root or (result[via] is :held(_, next_root) and next_root == root))
+    }
+  }
+
+  groups = group_by_id(batch)
+  faults = batch.map(row => find_fault(row, batch, groups, schema, records, account))
+  nodes = List.filled_by(batch.size, i => node_for(batch[i], faults[i] is not none))
+  traces = holds.trace_rejections(nodes)
+
+  List.filled_by(batch.size, i => {
+    if faults[i] is some(fault) { return Outcome.faulty(fault) }
+    if traces[i] is some(found) { return Outcome.held(found.via, found.root) }
+    effect(batch, i, groups, records, account)
+  })
+}
+
+// Writes the rows that `decide` found to be new or different.
+pub fn apply(batch: [Row], outcomes: [Outcome], edit records: Records, account: Str) {
+  require outcomes.size == batch.size
+
+  for i, row in batch {
+    if outcomes[i] is not :inserted | :updated { continue }
+    :valid(id, cells) = row else panic("an invalid row is rejected")
+    records.write(account, id, cells)
+  }
+}
+
+// The rows that describe one record: the first valid one, and the first that disagrees with that.
+data Group { first: Size? = none, dissenter: Size? = none }
+
+type Groups = Map<RecordId, Group>
+
+fn group_by_id(batch: [Row]) -> Groups {
+  claim every id, _ in result {
+    any i in 0..batch.size { batch[i].id() == id }
+  }
+
+  var groups: Groups = Map()
+  for i, row in batch {
+    edit group = groups.get_or_insert(row.id() else continue, Group {})
+    if row is :invalid(_, _) { continue }
+    match group.first {
+      none => group.first = i
+      some(first) => if group.dissenter is none and batch[first] != row { group.dissenter = i }
+    }
+  }
+
+  groups
+}
+
+fn find_fault(
+  row: Row,
+  batch: [Row],
+  groups: Groups,
+  schema: Schema,
+  records: Records,
+  account: Str,
+) -> Fault? {
+  claim if row is :invalid(_, fault) { result == fault }
+  claim every target: RecordId {
+    if result is none and refers_to(row, target) {
+      groups.has(target) or records.has(account, target)
+    }
+  }
+
+  match row {
+    :invalid(_, fault) => fault
+    :valid(id, cells) => {
+      group = groups.get(id) else panic("every id has a group")
+      first = group.first else panic("this row is valid")
+      if batch[first] != row { return :conflict(first) }
+      if group.dissenter is some(dissenter) { return :conflict(dissenter) }
+
+      // An update may leave out a required column, since the record has a value for it.
+      table = schema.tables.get(id.table) else panic("a valid row's table exists")
+      for column in table.required {
+        if not cells.has(column) and not records.has(account, id) { return :missing_value(column) }
+      }
+
+      find_missing_reference(cells, groups, records, account)
+    }
+  }
+}
+
+fn find_missing_reference(cells: Cells, groups: Groups, records: Records, account: Str) -> Fault? {
+  for column, value in cells {
+    if value is :ref(target) and not groups.has(target) and not records.has(account, target) {
+      return :missing_reference(column)
+    }
+  }
+
+  none
+}
+
+fn node_for(row: Row, is_faulty: Bool) -> Node {
+  claim result.id == row.id() and result.is_faulty == is_faulty
+  claim every id: RecordId {
+    result.needs.has(id) == (refers_to(row, id) or row.id() == id)
+  }
+
+  var needs = if row is :valid(_, cells) { values.references(cells) } else { [] }
+  if row.id() is some(id) { needs.push(id) }
+  Node { id: row.id(), needs, is_faulty }
+}
+
+// What an accepted row does. The first row for a record writes it, so a repeat changes nothing.
+fn effect(batch: [Row], i: Size, groups: Groups, records: Records, account: Str) -> Outcome {
+  claim not result.is_rejected()
+
+  :valid(id, cells) = batch[i] else panic("an invalid row is rejected")
+  if groups.get(id)?.first != i { return :unchanged }
+  match records.would_change(account, id, cells) {
+    none => :inserted
+    some(true) => :updated
+    some(false) => :unchanged
+  }
+}
