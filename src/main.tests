@@ -1,5 +1,6 @@
 // These tests run the real main on a simulated network, disk and clock.
-import server/scenarios { checkpoint, power_loss, send_sigterm, start, write_bytes }
+import tasks
+import server/scenarios { checkpoint, close, power_loss, send_sigterm, start, write_bytes }
 
 with scenarios
 
@@ -76,5 +77,75 @@ test "a shutdown doesn't wait for an idle client" {
     send_sigterm()
     expect since.exit_codes() == [0]
     expect checkpoint().at - since.at < 1000
+  })
+}
+
+// ## Staging
+
+const ann = `customers {"id":1,"name":"Ann"}`
+const anns_order = `orders {"id":7,"customer":1}`
+
+fn stage(connection: Str, batch: Str, lines: [Str]) {
+  expect send(connection, "OPEN {batch}") == "OK"
+  expect send(connection, "SEND {batch} 1 {lines.size}\n{lines.join("\n")}") == "OK"
+}
+
+// Returns the lines of a listing, without its header.
+fn items(connection: Str, request: Str) -> List<Text> {
+  reply = send(connection, request)
+  expect reply.starts_with("OK ")
+  reply.lines()[1..].map(line => "{line}")
+}
+
+test "a SEND that's cut off stages nothing, and another connection can carry on" {
+  with_server(() => {
+    stage("a", "b", [ann])
+    expect send("a", "SEND b 2 2\n{anns_order}") == ""
+    close("a")
+
+    sign_in("again")
+    expect send("again", "OPEN b") == "ERR exists there's already a batch b"
+    expect send("again", "SEND b 2 2\n{anns_order}\n") == "OK"
+    expect items("again", "BATCHES") == [`{"name":"b","sent":3}`]
+  })
+}
+
+test "rows that are sent twice at once are staged once" {
+  with_server(() => {
+    sign_in("retry")
+    expect send("a", "OPEN b") == "OK"
+    replies = simulate(
+      only: [],
+      () => tasks.map(["a", "retry"], client => send(client, "SEND b 1 1\n{ann}")),
+    )
+    expect replies.sorted() == ["ERR position the next row is 2", "OK"]
+  })
+}
+
+test "the rows of a refused SEND aren't run as commands" {
+  with_server(() => {
+    expect send("a", "SEND nowhere 1 1\nOPEN x") == "ERR missing there's no batch nowhere"
+    expect send("a", "SEND b 1 50001" + "\n".repeat(50_001) + "OPEN x")
+      == "ERR limit a batch may have 50000 rows and 16777216 bytes"
+    expect send("a", "SEND b 0 1\nOPEN x") == "ERR syntax rows are numbered from 1"
+
+    sign_in("again")
+    expect items("again", "BATCHES") == []
+  })
+}
+
+test "another account can't see or touch a batch" {
+  with_server(() => {
+    stage("a", "b", [ann])
+    sign_in("z", "zenith")
+    expect items("a", "TABLES").size == 2
+    expect items("z", "TABLES") == []
+    expect items("z", "BATCHES") == []
+    for request in ["SEND b 2 1\nx", "DISCARD b"] {
+      expect send("z", request) == "ERR missing there's no batch b"
+    }
+
+    expect send("a", "DISCARD b") == "OK"
+    expect items("a", "BATCHES") == []
   })
 }

@@ -14,6 +14,10 @@ pub fn Line.of(bytes: [u8]) -> Line {
   if bytes.size > max_line_size { :too_long } else { :whole(bytes) }
 }
 
+pub fn Line.size(self) -> Size {
+  if self is :whole(bytes) { bytes.size } else { 0 }
+}
+
 // What's wrong with a row itself, as opposed to a row that it depends on.
 pub type Fault =
   | malformed

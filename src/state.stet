@@ -1,9 +1,13 @@
 // The stored data. Every key begins with the account that owns the row.
 import server/saved_state
 import server/store
+import ./batches { Batches }
 import ./schema { Schema, Table }
 
-pub type State { schemas: store.Table<Text, Schema> = store.Table() }
+pub type State {
+  schemas: store.Table<Text, Schema> = store.Table(),
+  pub staging: Batches = Batches.new(),
+}
 
 pub State is store.Tables
 

@@ -5,8 +5,12 @@ import server/auth_throttle
 import server/config
 import server/listener { Connection }
 import server/rules
-import ./protocol { Command }
+import server/store
+import ./batches
+import ./commands
+import ./protocol { Command, Write }
 import ./refusal { Refusal }
+import ./rows { Line }
 import ./state { database }
 
 const max_auth_size = 1_024
@@ -29,7 +33,7 @@ pub fn handle_connection(edit connection: Connection, tokens: config.Tokens) {
   loop {
     connection.mark_idle()
     line = connection.read_line(max_command_size)
-    reply = respond(account, line) catch Refusal(refusal) {
+    reply = respond(edit connection, account, line) catch Refusal(refusal) {
       send_refusal(edit connection, refusal)
 
       // After a line that isn't a command, there's no telling what the next lines are meant as.
@@ -62,23 +66,50 @@ fn sign_in(edit connection: Connection, tokens: config.Tokens) -> Text {
   match auth_throttle.verify_token_text(connection.socket, token.trim(), tokens) {
     :valid(account) => account
     :invalid => fail Refusal { code: :auth, message: "the token isn't valid" }
-    :try_later => fail Refusal { code: :busy, message: "try again later" }
+    :try_later => fail busy()
   }
 }
 
-fn respond(account: Str, line: [u8]) -> Text {
-  run(account, protocol.parse(line)) catch error.Error(failure) {
+fn respond(edit connection: Connection, account: Str, line: [u8]) -> Text {
+  run(edit connection, account, protocol.parse(line)) catch error.Error(failure) {
     Log.line("the store failed: {failure}")
-    if failure.had_no_effect() { fail Refusal { code: :busy, message: "try again later" } }
+    if failure.had_no_effect() { fail busy() }
     fail Refusal { code: :unsure, message: "the change may have been saved" }
   }
 }
 
-fn run(account: Str, command: Command) -> Text {
+fn run(edit connection: Connection, account: Str, command: Command) -> Text {
   match command {
-    :define(tables) => {
-      database.change(rules.no_caller(), (state, _) => state.define(account, tables))
-      "OK"
-    }
+    :query(query) =>
+      store.read_state(database.state(), state => commands.answer(state, account, query))
+    :write(write) => save(account, write)
+    :send(batch, first, count) =>
+      save(account, :append(batch, first, read_rows(edit connection, count)))
   }
 }
+
+fn save(account: Str, write: Write) -> Text {
+  database.change(rules.no_caller(), (state, tx) => {
+    if write is :discard(_) { tx.allow_when_full() }
+    commands.write(edit state, account, write)
+  })
+}
+
+// Reads all of a SEND's rows even if it has to refuse them, so that none is taken for a command.
+fn read_rows(edit connection: Connection, count: Size) -> List<Line> {
+  var lines = List<Line>(), bytes = 0
+  for _ in 0..count {
+    line = Line.of(connection.read_line(rows.max_line_size)) catch :too_long {
+      connection.skip_line()
+      Line.too_long
+    }
+
+    bytes += line.size()
+    if count <= batches.max_rows and bytes <= batches.max_bytes { lines.push(line) }
+  }
+
+  if lines.size < count { fail batches.too_large() }
+  lines
+}
+
+fn busy() -> Refusal { Refusal { code: :busy, message: "try again later" } }

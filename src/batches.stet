@@ -1,0 +1,69 @@
+// The staging area: each account's batches, and their rows as they were sent.
+import server/store
+import ./refusal { Refusal }
+import ./rows { Line }
+
+pub const max_rows = 50_000
+pub const max_bytes = 16 << 20
+const max_batches = 20
+
+// Clients number a batch's rows from 1. Everything that's stored uses indexes, from 0.
+pub type RowNumber = Int where 1 <= it
+
+pub data Batch { rows: Size = 0, bytes: Size = 0 }
+
+pub type Batches {
+  batches: store.Table<(Text, Text), Batch> = store.Table(),    // by account and name
+  lines: store.Table<(Text, Text, Int), Line> = store.Table(),  // and then by index
+}
+
+pub Batches is store.Tables
+
+pub fn Batches.new() -> Batches { Batches {} }
+
+pub fn Batches.get(self, account: Str, name: Str) -> Batch {
+  @batches.get((account, name))
+    else fail Refusal { code: :missing, message: "there's no batch {name}" }
+}
+
+pub fn Batches.list(self, account: Str) -> List<(Text, Batch)> {
+  @batches.all().under(account).map(row => (row.key().1, row.value()))
+}
+
+pub fn Batches.open(edit self, account: Str, name: Str) {
+  if @batches.has((account, name)) {
+    fail Refusal { code: :exists, message: "there's already a batch {name}" }
+  }
+
+  if @batches.count_under(account) >= max_batches {
+    fail Refusal { code: :limit, message: "an account may have {max_batches} batches" }
+  }
+
+  @batches.insert((account, name), Batch {})
+}
+
+// Adds rows to the end. The client says where that is, so that a retry can't add them twice.
+pub fn Batches.append(edit self, account: Str, name: Str, first: RowNumber, lines: [Line]) {
+  batch = @get(account, name)
+  if first != batch.rows + 1 {
+    fail Refusal { code: :position, message: "the next row is {batch.rows + 1}" }
+  }
+
+  @resize(account, name, batch.rows + lines.size, batch.bytes + lines.sum(line => line.size()))
+  for i, line in lines { @lines.insert((account, name, batch.rows + i), line) }
+}
+
+pub fn Batches.discard(edit self, account: Str, name: Str) {
+  _ = @get(account, name)
+  @batches.remove((account, name))
+  _ = @lines.remove_range(:under((account, name)))
+}
+
+fn Batches.resize(edit self, account: Str, name: Str, row_count: Size, bytes: Size) {
+  if row_count > max_rows or bytes > max_bytes { fail too_large() }
+  @batches.put((account, name), Batch { rows: row_count, bytes })
+}
+
+pub fn too_large() -> Refusal {
+  Refusal { code: :limit, message: "a batch may have {max_rows} rows and {max_bytes} bytes" }
+}
