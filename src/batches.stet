@@ -1,7 +1,8 @@
 // The staging area: each account's batches, and their rows as they were sent.
 import server/store
 import ./refusal { Refusal }
-import ./rows { Line }
+import ./rows { Line, Row }
+import ./schema { Schema }
 
 pub const max_rows = 50_000
 pub const max_bytes = 16 << 20
@@ -30,6 +31,18 @@ pub fn Batches.list(self, account: Str) -> List<(Text, Batch)> {
   @batches.all().under(account).map(row => (row.key().1, row.value()))
 }
 
+pub fn Batches.line(self, account: Str, name: Str, row: RowNumber) -> Line {
+  @lines.get((account, name, row - 1))
+    else fail Refusal { code: :missing, message: "there's no row {row}" }
+}
+
+pub fn Batches.parse_rows(self, account: Str, name: Str, schema: Schema) -> List<Row> {
+  batch = @get(account, name)
+  parsed = @lines.all().under((account, name)).map(stored => rows.parse(schema, stored.value()))
+  if parsed.size != batch.rows { panic("every row that was sent is staged") }
+  parsed
+}
+
 pub fn Batches.open(edit self, account: Str, name: Str) {
   if @batches.has((account, name)) {
     fail Refusal { code: :exists, message: "there's already a batch {name}" }
@@ -51,6 +64,13 @@ pub fn Batches.append(edit self, account: Str, name: Str, first: RowNumber, line
 
   @resize(account, name, batch.rows + lines.size, batch.bytes + lines.sum(line => line.size()))
   for i, line in lines { @lines.insert((account, name, batch.rows + i), line) }
+}
+
+pub fn Batches.repair(edit self, account: Str, name: Str, row: RowNumber, line: Line) {
+  batch = @get(account, name)
+  replaced = @line(account, name, row)
+  @resize(account, name, batch.rows, batch.bytes - replaced.size() + line.size())
+  @lines.put((account, name, row - 1), line)
 }
 
 pub fn Batches.discard(edit self, account: Str, name: Str) {

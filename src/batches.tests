@@ -14,6 +14,10 @@ test "a batch's bytes are limited" {
   var staging = with_batch()
   staging.append("acme", "b", 1, List.filled(256, Line.of("x".repeat(65_536))))
   expect staging.append("acme", "b", 257, [Line.of("x")]) fails Refusal { code: :limit, .. }
+
+  staging.repair("acme", "b", 1, Line.of("x".repeat(65_535)))
+  staging.append("acme", "b", 257, [Line.of("x")])
+  expect staging.repair("acme", "b", 257, Line.of("xx")) fails Refusal { code: :limit, .. }
 }
 
 test "an account's batches are limited, and discarding one makes room" {

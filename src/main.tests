@@ -1,4 +1,5 @@
 // These tests run the real main on a simulated network, disk and clock.
+import json
 import tasks
 import server/scenarios { checkpoint, close, power_loss, send_sigterm, start, write_bytes }
 
@@ -141,11 +142,82 @@ test "another account can't see or touch a batch" {
     expect items("a", "TABLES").size == 2
     expect items("z", "TABLES") == []
     expect items("z", "BATCHES") == []
-    for request in ["SEND b 2 1\nx", "DISCARD b"] {
+    for request in ["SEND b 2 1\nx", "STATUS b", "ROWS b", "REPAIR b 1 x", "DISCARD b"] {
       expect send("z", request) == "ERR missing there's no batch b"
     }
 
     expect send("a", "DISCARD b") == "OK"
     expect items("a", "BATCHES") == []
+  })
+}
+
+// ## Reviewing and repairing
+
+fn counts(inserted: Int = 0, updated: Int = 0, unchanged: Int = 0, rejected: Int = 0) -> Text {
+  sent = inserted + updated + unchanged + rejected
+  "OK \{\"sent\":{sent},\"inserted\":{inserted},\"updated\":{updated},"
+    + "\"unchanged\":{unchanged},\"rejected\":{rejected}}"
+}
+
+// Returns the row numbers on a page, and whether there are more.
+fn page(request: Str) -> (List<Int>, Bool) {
+  documents = send("a", request).trim_prefix("OK ").lines().map(line => json.parse(line))
+  expect documents[0].at("count").int() == documents.size - 1
+  (documents[1..].map(item => item.at("row").int()), documents[0].at("more").bool())
+}
+
+test "repairing a root cause frees the rows that it held" {
+  with_server(() => {
+    stage("a", "b", [anns_order, `customers {"id":1}`])
+    expect send("a", "STATUS b") == counts(rejected: 2)
+
+    root = `"outcome":"rejected","root":2,"cause":{"fault":"missing_value","column":"name"}`
+    expect items("a", "REJECTIONS b") == [
+      `{"row":1,` + root + `,"via":2,"line":"orders {\"id\":7,\"customer\":1}"}`,
+      `{"row":2,` + root + `,"holds":1,"line":"customers {\"id\":1}"}`,
+    ]
+
+    expect send("a", "REPAIR b 3 {ann}") == "ERR missing there's no row 3"
+    expect send("a", "REPAIR b 2 {ann}") == "OK"
+    expect items("a", "REJECTIONS b") == []
+    expect send("a", "STATUS b") == counts(inserted: 2)
+  })
+}
+
+test "paging neither skips nor repeats a rejection, even with repairs in between" {
+  with_server(() => {
+    stage("a", "b", [
+      "?",
+      `orders {"id":2}`,
+      anns_order,
+      "?",
+      `customers {"id":1}`,
+      `orders {"id":3}`,
+    ])
+    expect page("ROWS b") == ([1, 2, 3, 4, 5, 6], false)
+    expect page("CAUSES b") == ([1, 4, 5], false)
+    expect page("REJECTIONS b 2") == ([1, 3], true)
+    expect send("a", `REPAIR b 1 orders {"id":1}`) == "OK"
+    expect page("REJECTIONS b 2 3") == ([4, 5], false)
+    expect page("REJECTIONS b 2 99") == ([], false)
+  })
+}
+
+test "a page of long rows ends early" {
+  with_server(() => {
+    long: Str = "x".repeat(65_536)
+    stage("a", "b", List.filled(17, long))
+    expect page("ROWS b") == (List.filled_by(16, i => i + 1), true)
+    expect page("ROWS b 100 16") == ([17], false)
+  })
+}
+
+test "a row that's too long or blank is rejected, and still counted" {
+  with_server(() => {
+    stage("a", "b", ["x".repeat(65_537), "", ann])
+    expect send("a", "STATUS b") == counts(inserted: 1, rejected: 2)
+    expect items("a", "CAUSES b 1") == [
+      `{"row":1,"outcome":"rejected","root":1,"cause":{"fault":"too_long"},"holds":0,"line":null}`,
+    ]
   })
 }

@@ -1,4 +1,5 @@
 // Decides what committing a batch would do with each of its rows.
+import json { Json }
 import ./holds { Node }
 import ./records { Records }
 import ./rows { Fault, Row }
@@ -14,7 +15,13 @@ pub type Outcome =
 
 pub fn Outcome.is_rejected(self) -> Bool { self is :faulty(_) | :held(_, _) }
 
-pub data Counts { sent: Size, inserted: Size, updated: Size, unchanged: Size, rejected: Size }
+pub data Counts is Json {
+  sent: Size,
+  inserted: Size,
+  updated: Size,
+  unchanged: Size,
+  rejected: Size,
+}
 
 pub fn count(outcomes: [Outcome]) -> Counts {
   claim result.sent == outcomes.size

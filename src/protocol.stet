@@ -6,28 +6,49 @@ import ./refusal { Refusal }
 import ./rows { Line }
 import ./schema { Table }
 
+const default_page_size = 100
+
+pub type PageSize = Int where 1 <= it <= 1_000
+
 pub type Command =
   | query(Query)
   | write(Write)
   // This becomes an `append` once its rows are read.
   | send(batch: Name, first: RowNumber, count: Size)
 
-pub type Query = tables | batches
+pub type Query =
+  | tables
+  | batches
+  | status(batch: Name)
+  | rows(batch: Name, filter: RowFilter, paging: Paging)
+
+pub type RowFilter = any_outcome | rejected | faulty
+
+// `after` is the number of the last row that the client has seen.
+pub data Paging { limit: PageSize = default_page_size, after: Size = 0 }
 
 pub type Write =
   | define(List<Table>)
   | open(batch: Name)
   | append(batch: Name, first: RowNumber, lines: List<Line>)
+  | repair(batch: Name, row: RowNumber, line: Line)
   | discard(batch: Name)
 
 pub fn parse(line: [u8]) -> Command {
   text = line.utf8() else fail syntax("a command must be UTF-8")
-  match text.words().list() {
+  words = text.words().list()
+  match words {
     ["DEFINE", _, ..] => :write(:define(parse_tables(after_words(text, 1))))
     ["TABLES"] => :query(:tables)
     ["BATCHES"] => :query(:batches)
     ["OPEN", batch] => :write(:open(parse_name(batch)))
     ["SEND", batch, first, count] => :send(parse_name(batch), parse_row(first), parse_size(count))
+    ["STATUS", batch] => :query(:status(parse_name(batch)))
+    ["ROWS", batch, ..] => parse_row_listing(batch, :any_outcome, words[2..])
+    ["REJECTIONS", batch, ..] => parse_row_listing(batch, :rejected, words[2..])
+    ["CAUSES", batch, ..] => parse_row_listing(batch, :faulty, words[2..])
+    ["REPAIR", batch, row, _, ..] =>
+      :write(:repair(parse_name(batch), parse_row(row), Line.of(after_words(text, 3))))
     ["DISCARD", batch] => :write(:discard(parse_name(batch)))
     else => fail syntax("unknown command, or the wrong number of arguments")
   }
@@ -38,6 +59,21 @@ fn after_words(text: Str, count: Int) -> Str {
   var rest: Str = text.trim_start()
   for word in text.words().list().first_items(count) { rest = rest.trim_prefix(word).trim_start() }
   rest
+}
+
+fn parse_row_listing(batch: Str, filter: RowFilter, words: [Str]) -> Command {
+  paging = match words {
+    [] => Paging {}
+    [limit] => Paging { limit: parse_limit(limit) }
+    [limit, after] => Paging { limit: parse_limit(limit), after: parse_size(after) }
+    else => fail syntax("there are too many arguments")
+  }
+
+  :query(:rows(parse_name(batch), filter, paging))
+}
+
+fn parse_limit(word: Str) -> PageSize {
+  PageSize.of(parse_size(word)) else fail syntax("a page has 1 to 1000 items")
 }
 
 fn parse_name(word: Str) -> Name {

@@ -1,7 +1,31 @@
 // The text of the replies that hold data.
 import json
 import ./batches { Batch }
+import ./plan { Counts, Outcome }
+import ./protocol { PageSize }
+import ./rows { Fault, Line }
 import ./schema { Schema }
+
+const max_page_bytes = 1 << 20
+
+// A listing, which is sent as a header and then a line for each item.
+pub type Page { limit: PageSize, items: List<Text> = [], bytes: Int = 0 }
+
+pub fn Page.new(limit: PageSize) -> Page { Page { limit } }
+
+pub fn Page.is_full(self) -> Bool { @items.size >= @limit or @bytes >= max_page_bytes }
+
+pub fn Page.add(edit self, take item: Text) {
+  @bytes += item.size
+  @items.push(item)
+}
+
+pub fn Page.finish(self, has_more: Bool) -> Text { listing(@items, has_more) }
+
+fn listing(items: [Text], has_more: Bool = false) -> Text {
+  header = "OK " + json.object().int("count", items.size).bool("more", has_more).finish()
+  ([header] + items).join("\n")
+}
 
 pub fn tables(schema: Schema) -> Text {
   listing(schema.tables.map((_, table) => json.encode(table)))
@@ -13,8 +37,41 @@ pub fn batch_list(named: [(Text, Batch)]) -> Text {
   )
 }
 
-// A header, and then a line for each item.
-fn listing(items: [Text]) -> Text {
-  header = "OK " + json.object().int("count", items.size).finish()
-  ([header] + items).join("\n")
+pub fn counts(totals: Counts) -> Text { "OK {json.encode(totals)}" }
+
+// `held_rows` is how many rows have this one as their root cause.
+pub fn staged_row(outcomes: [Outcome], index: Size, held_rows: Int, line: Line) -> Text {
+  start = json.object().int("row", index + 1)
+  described = match outcomes[index] {
+    :inserted => start.text("outcome", "inserted")
+    :updated => start.text("outcome", "updated")
+    :unchanged => start.text("outcome", "unchanged")
+    :faulty(_) => with_root(start, outcomes, index).int("holds", held_rows)
+    :held(via, root) => with_root(start, outcomes, root).int("via", via + 1)
+  }
+
+  text: Text? = if line is :whole(bytes) { bytes.utf8_lossy() } else { none }
+  described.opt_text("line", text).finish()
 }
+
+fn with_root(take start: json.Writer, outcomes: [Outcome], root: Size) -> json.Writer {
+  :faulty(fault) = outcomes[root] else panic("a root cause is a faulty row")
+  start.text("outcome", "rejected").int("root", root + 1).object("cause", cause(fault))
+}
+
+fn cause(fault: Fault) -> json.Writer {
+  match fault {
+    :malformed => fault_named("malformed")
+    :too_long => fault_named("too_long")
+    :key_too_long => fault_named("key_too_long")
+    :unknown_table => fault_named("unknown_table")
+    :unknown_column(column) => fault_named("unknown_column").text("column", column)
+    :bad_value(column, expected) =>
+      fault_named("bad_value").text("column", column).put("expected", expected)
+    :missing_value(column) => fault_named("missing_value").text("column", column)
+    :missing_reference(column) => fault_named("missing_reference").text("column", column)
+    :conflict(other) => fault_named("conflict").int("with", other + 1)
+  }
+}
+
+fn fault_named(name: Str) -> json.Writer { json.object().text("fault", name) }

@@ -9,6 +9,8 @@ const max_columns = 100
 
 pub type ColumnType = text | caseless | int | decimal | bool | date | ref(Name)
 
+pub ColumnType is Json
+
 pub data Table is Json {
   name: Name,
   columns: Map<Name, ColumnType>,

@@ -2,11 +2,14 @@
 import server/saved_state
 import server/store
 import ./batches { Batches }
+import ./plan { Outcome }
+import ./records { Records }
 import ./schema { Schema, Table }
 
 pub type State {
   schemas: store.Table<Text, Schema> = store.Table(),
   pub staging: Batches = Batches.new(),
+  pub readonly records: Records = Records.new(),
 }
 
 pub State is store.Tables
@@ -21,4 +24,10 @@ pub fn State.schema(self, account: Str) -> Schema { @schemas.get(account) else S
 
 pub fn State.define(edit self, account: Str, tables: [Table]) {
   @schemas.put(account, @schema(account).with_tables(tables))
+}
+
+// Returns what committing a batch now would do with each row.
+pub fn State.outcomes(self, account: Str, name: Str) -> List<Outcome> {
+  tables = @schema(account)
+  plan.decide(@staging.parse_rows(account, name, tables), tables, @records, account)
 }
