@@ -1,5 +1,6 @@
 // The staging area: each account's batches, and their rows as they were sent.
 import server/store
+import ./plan { Outcome }
 import ./refusal { Refusal }
 import ./rows { Line, Row }
 import ./schema { Schema }
@@ -11,11 +12,15 @@ const max_batches = 20
 // Clients number a batch's rows from 1. Everything that's stored uses indexes, from 0.
 pub type RowNumber = Int where 1 <= it
 
-pub data Batch { rows: Size = 0, bytes: Size = 0 }
+pub data Batch { rows: Size = 0, bytes: Size = 0, is_committed: Bool = false }
+
+// What a commit did with each row. It's kept because the records move on.
+data Report { outcomes: List<Outcome> }
 
 pub type Batches {
   batches: store.Table<(Text, Text), Batch> = store.Table(),    // by account and name
   lines: store.Table<(Text, Text, Int), Line> = store.Table(),  // and then by index
+  reports: store.Table<(Text, Text), Report> = store.Table(),
 }
 
 pub Batches is store.Tables
@@ -25,6 +30,20 @@ pub fn Batches.new() -> Batches { Batches {} }
 pub fn Batches.get(self, account: Str, name: Str) -> Batch {
   @batches.get((account, name))
     else fail Refusal { code: :missing, message: "there's no batch {name}" }
+}
+
+fn Batches.get_open(self, account: Str, name: Str) -> Batch {
+  batch = @get(account, name)
+  if batch.is_committed {
+    fail Refusal { code: :committed, message: "{name} has been committed" }
+  }
+
+  batch
+}
+
+// Returns none unless the batch has been committed.
+pub fn Batches.report(self, account: Str, name: Str) -> List<Outcome>? {
+  @reports.get((account, name))?.outcomes
 }
 
 pub fn Batches.list(self, account: Str) -> List<(Text, Batch)> {
@@ -57,7 +76,7 @@ pub fn Batches.open(edit self, account: Str, name: Str) {
 
 // Adds rows to the end. The client says where that is, so that a retry can't add them twice.
 pub fn Batches.append(edit self, account: Str, name: Str, first: RowNumber, lines: [Line]) {
-  batch = @get(account, name)
+  batch = @get_open(account, name)
   if first != batch.rows + 1 {
     fail Refusal { code: :position, message: "the next row is {batch.rows + 1}" }
   }
@@ -67,15 +86,21 @@ pub fn Batches.append(edit self, account: Str, name: Str, first: RowNumber, line
 }
 
 pub fn Batches.repair(edit self, account: Str, name: Str, row: RowNumber, line: Line) {
-  batch = @get(account, name)
+  batch = @get_open(account, name)
   replaced = @line(account, name, row)
   @resize(account, name, batch.rows, batch.bytes - replaced.size() + line.size())
   @lines.put((account, name, row - 1), line)
 }
 
+pub fn Batches.mark_committed(edit self, account: Str, name: Str, take outcomes: List<Outcome>) {
+  @batches.put((account, name), Batch { ..@get_open(account, name), is_committed: true })
+  @reports.insert((account, name), Report { outcomes })
+}
+
 pub fn Batches.discard(edit self, account: Str, name: Str) {
   _ = @get(account, name)
   @batches.remove((account, name))
+  @reports.remove((account, name))
   _ = @lines.remove_range(:under((account, name)))
 }
 

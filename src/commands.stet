@@ -11,6 +11,7 @@ pub fn write(edit state: State, account: Str, command: Write) -> Text {
     :open(batch) => state.staging.open(account, batch)
     :append(batch, first, lines) => state.staging.append(account, batch, first, lines)
     :repair(batch, row, line) => state.staging.repair(account, batch, row, line)
+    :commit(batch, allowed) => return replies.counts(state.commit(account, batch, allowed))
     :discard(batch) => state.staging.discard(account, batch)
   }
 

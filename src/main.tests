@@ -142,7 +142,9 @@ test "another account can't see or touch a batch" {
     expect items("a", "TABLES").size == 2
     expect items("z", "TABLES") == []
     expect items("z", "BATCHES") == []
-    for request in ["SEND b 2 1\nx", "STATUS b", "ROWS b", "REPAIR b 1 x", "DISCARD b"] {
+    for request in [
+      "SEND b 2 1\nx", "STATUS b", "ROWS b", "REPAIR b 1 x", "COMMIT b", "DISCARD b",
+    ] {
       expect send("z", request) == "ERR missing there's no batch b"
     }
 
@@ -219,5 +221,90 @@ test "a row that's too long or blank is rejected, and still counted" {
     expect items("a", "CAUSES b 1") == [
       `{"row":1,"outcome":"rejected","root":1,"cause":{"fault":"too_long"},"holds":0,"line":null}`,
     ]
+  })
+}
+
+// ## Committing
+
+test "a commit waits until the client accepts the rejections, and is then final" {
+  with_server(() => {
+    stage("a", "b", [anns_order, `orders {"id":8}`])
+    expect send("a", "COMMIT b") == "ERR rejections 1 rejected, but 0 allowed"
+    expect send("a", "COMMIT b 1") == counts(inserted: 1, rejected: 1)
+    for request in ["SEND b 3 1\n{ann}", "REPAIR b 1 {ann}"] {
+      expect send("a", request) == "ERR committed b has been committed"
+    }
+
+    // Ann's arrival doesn't change what the first commit did.
+    stage("a", "later", [ann])
+    expect send("a", "COMMIT later") == counts(inserted: 1)
+    expect send("a", "COMMIT b 1") == counts(inserted: 1, rejected: 1)
+    expect page("REJECTIONS b") == ([1], false)
+  })
+}
+
+test "loading the same batch again changes nothing" {
+  with_server(() => {
+    stage("a", "b", [anns_order, "?", ann])
+    expect send("a", "COMMIT b 1") == counts(inserted: 2, rejected: 1)
+    expect send("a", "DISCARD b") == "OK"
+    stage("a", "b", [anns_order, "?", ann])
+    expect send("a", "COMMIT b 1") == counts(unchanged: 2, rejected: 1)
+  })
+}
+
+test "a batch sees another's rows only once they're committed, and only in its own account" {
+  with_server(() => {
+    sign_in("z", "zenith")
+    expect send("z", define_tables) == "OK"
+    stage("a", "parents", [ann])
+    for client in ["a", "z"] { stage(client, "children", [anns_order]) }
+    expect send("a", "STATUS children") == counts(rejected: 1)
+
+    expect send("a", "COMMIT parents") == counts(inserted: 1)
+    expect send("a", "COMMIT children") == counts(inserted: 1)
+    expect send("z", "STATUS children") == counts(rejected: 1)
+  })
+}
+
+test "when two batches bring the same record at once, one inserts it and one updates it" {
+  with_server(() => {
+    sign_in("b")
+    stage("a", "a", [ann])
+    stage("b", "b", [`customers {"id":1,"name":"Anne"}`])
+    replies = simulate(only: [], () => tasks.map(["a", "b"], name => send(name, "COMMIT {name}")))
+    expect replies.sorted() == [counts(updated: 1), counts(inserted: 1)]
+  })
+}
+
+test "a bad row that races with a commit either stops it or comes too late" {
+  with_server(() => {
+    sign_in("other")
+    stage("a", "b", [ann])
+    replies = simulate(only: [], () => {
+      tasks.all(() => send("a", "COMMIT b"), () => send("other", "REPAIR b 1 ?"))
+    })
+
+    expect replies == (counts(inserted: 1), "ERR committed b has been committed")
+      or replies == ("ERR rejections 1 rejected, but 0 allowed", "OK")
+  })
+}
+
+test "whatever fails, a commit is whole or absent, a confirmed one is kept, and a retry is safe" {
+  with_server(() => {
+    for batch in ["b", "probe"] { stage("a", batch, [anns_order, ann]) }
+    reply = simulate(() => send("a", "COMMIT b"))
+
+    sign_in("after")
+    probe = send("after", "STATUS probe")
+    was_saved = probe == counts(unchanged: 2) and not reply.starts_with("ERR busy")
+    was_dropped = probe == counts(inserted: 2) and not reply.starts_with("OK")
+    expect was_saved or was_dropped
+
+    expect send("after", "COMMIT b") == counts(inserted: 2)
+    power_loss()
+    start([])
+    sign_in("last")
+    expect send("last", "STATUS probe") == counts(unchanged: 2)
   })
 }

@@ -98,6 +98,13 @@ pub fn decide(batch: [Row], schema: Schema, records: Records, account: Str) -> L
 pub fn apply(batch: [Row], outcomes: [Outcome], edit records: Records, account: Str) {
   require outcomes.size == batch.size
 
+  // Only accepted rows are written, as they are, and to this account.
+  claim before Records.write(_, owner, written_id, written_cells, _) {
+    owner == account and any i in 0..batch.size {
+      batch[i] == :valid(written_id, written_cells) and not outcomes[i].is_rejected()
+    }
+  }
+
   for i, row in batch {
     if outcomes[i] is not :inserted | :updated { continue }
     :valid(id, cells) = row else panic("an invalid row is rejected")

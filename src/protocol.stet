@@ -32,6 +32,7 @@ pub type Write =
   | open(batch: Name)
   | append(batch: Name, first: RowNumber, lines: List<Line>)
   | repair(batch: Name, row: RowNumber, line: Line)
+  | commit(batch: Name, max_rejected: Size)
   | discard(batch: Name)
 
 pub fn parse(line: [u8]) -> Command {
@@ -49,6 +50,8 @@ pub fn parse(line: [u8]) -> Command {
     ["CAUSES", batch, ..] => parse_row_listing(batch, :faulty, words[2..])
     ["REPAIR", batch, row, _, ..] =>
       :write(:repair(parse_name(batch), parse_row(row), Line.of(after_words(text, 3))))
+    ["COMMIT", batch] => :write(:commit(parse_name(batch), 0))
+    ["COMMIT", batch, allowed] => :write(:commit(parse_name(batch), parse_size(allowed)))
     ["DISCARD", batch] => :write(:discard(parse_name(batch)))
     else => fail syntax("unknown command, or the wrong number of arguments")
   }

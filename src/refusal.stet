@@ -4,12 +4,14 @@
 pub data Refusal { code: Code, message: Text }
 
 pub type Code =
-  | syntax    // The line isn't a command.
-  | auth      // The client hasn't sent a valid token.
-  | schema    // The tables can't be defined as they were given.
-  | missing   // There's no such batch, row, table or record.
-  | exists    // A batch already has that name.
-  | position  // The rows don't start where the batch ends.
-  | limit     // The command would go over a size limit or a quota.
-  | busy      // Nothing was done, and the command may work later.
-  | unsure    // The change may or may not have been saved.
+  | syntax      // The line isn't a command.
+  | auth        // The client hasn't sent a valid token.
+  | schema      // The tables can't be defined as they were given.
+  | missing     // There's no such batch, row, table or record.
+  | exists      // A batch already has that name.
+  | position    // The rows don't start where the batch ends.
+  | committed   // The batch can no longer be changed.
+  | rejections  // The batch has more rejected rows than the commit allows.
+  | limit       // The command would go over a size limit or a quota.
+  | busy        // Nothing was done, and the command may work later.
+  | unsure      // The change may or may not have been saved.

@@ -2,8 +2,9 @@
 import server/saved_state
 import server/store
 import ./batches { Batches }
-import ./plan { Outcome }
+import ./plan { Counts, Outcome }
 import ./records { Records }
+import ./refusal { Refusal }
 import ./schema { Schema, Table }
 
 pub type State {
@@ -17,7 +18,9 @@ pub State is store.Tables
 pub const database = saved_state.Database<State>.new()
 
 pub State is saved_state.Stored {
-  fn rules(_before: State, _after: State, edit _tx: saved_state.Tx) {}
+  fn rules(before: State, after: State, edit tx: saved_state.Tx) {
+    tx.guard_rule("every reference has a record", after.records.keeps_references(before.records))
+  }
 }
 
 pub fn State.schema(self, account: Str) -> Schema { @schemas.get(account) else Schema.new() }
@@ -26,8 +29,35 @@ pub fn State.define(edit self, account: Str, tables: [Table]) {
   @schemas.put(account, @schema(account).with_tables(tables))
 }
 
-// Returns what committing a batch now would do with each row.
+// Returns what a batch's commit did with each row, or what committing it now would do.
 pub fn State.outcomes(self, account: Str, name: Str) -> List<Outcome> {
+  if @staging.report(account, name) is some(outcomes) { return outcomes }
   tables = @schema(account)
   plan.decide(@staging.parse_rows(account, name, tables), tables, @records, account)
+}
+
+// Writes a batch's accepted rows. A retry gets the first commit's counts, and writes nothing.
+pub fn State.commit(edit self, account: Str, name: Str, max_rejected: Size) -> Counts {
+  // Nothing is written if more rows are rejected than the client accepts.
+  claim before plan.apply(_, decided, _, _) {
+    decided.count(outcome => outcome.is_rejected()) <= max_rejected
+  }
+
+  if @staging.report(account, name) is some(earlier) { return plan.count(earlier) }
+
+  // Other batches may have been committed since the client looked, so this decides afresh.
+  tables = @schema(account)
+  batch = @staging.parse_rows(account, name, tables)
+  outcomes = plan.decide(batch, tables, @records, account)
+  counts = plan.count(outcomes)
+  if counts.rejected > max_rejected {
+    fail Refusal {
+      code: :rejections,
+      message: "{counts.rejected} rejected, but {max_rejected} allowed",
+    }
+  }
+
+  plan.apply(batch, outcomes, edit @records, account)
+  @staging.mark_committed(account, name, outcomes)
+  counts
 }
