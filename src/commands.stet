@@ -1,8 +1,13 @@
 // Carries out the commands on a State, and returns their replies. Nothing here waits.
+import json
 import ./plan { Outcome }
-import ./protocol { Paging, Query, RowFilter, Write }
+import ./protocol { PageSize, Paging, Query, RowFilter, Write }
+import ./refusal { Refusal }
 import ./replies { Page }
+import ./rows
+import ./schema { Schema, Table }
 import ./state { State }
+import ./values { RecordId }
 
 // This edits a draft, which is discarded if the command is refused.
 pub fn write(edit state: State, account: Str, command: Write) -> Text {
@@ -24,6 +29,8 @@ pub fn answer(state: State, account: Str, query: Query) -> Text {
     :batches => replies.batch_list(state.staging.list(account))
     :status(batch) => replies.counts(plan.count(state.outcomes(account, batch)))
     :rows(batch, filter, paging) => list_rows(state, account, batch, filter, paging)
+    :get(table, key) => get_record(state, account, table, key)
+    :records(table, limit, after_key) => list_records(state, account, table, limit, after_key)
   }
 }
 
@@ -51,4 +58,42 @@ fn is_shown(outcome: Outcome, filter: RowFilter) -> Bool {
     :rejected => outcome.is_rejected()
     :faulty => outcome is :faulty(_)
   }
+}
+
+fn get_record(state: State, account: Str, table_name: Str, key: Str) -> Text {
+  schema = state.schema(account)
+  table = find_table(schema, table_name)
+  id = parse_key(schema, table, key)
+  record = state.records.get(account, id)
+    else fail Refusal { code: :missing, message: "there's no such record" }
+  "OK {replies.record(table, id.key, record)}"
+}
+
+fn list_records(
+  state: State,
+  account: Str,
+  table_name: Str,
+  limit: PageSize,
+  after_key: Text?,
+) -> Text {
+  schema = state.schema(account)
+  table = find_table(schema, table_name)
+  after = after_key.map(key => parse_key(schema, table, key))
+  var page = Page(limit)
+  for stored in state.records.walk(account, table.name, after) {
+    if page.is_full() { return page.finish(has_more: true) }
+    page.add(replies.record(table, stored.key().2, stored.value()))
+  }
+
+  page.finish(has_more: false)
+}
+
+fn find_table(schema: Schema, name: Str) -> Table {
+  schema.tables.get(name) else fail Refusal { code: :missing, message: "there's no table {name}" }
+}
+
+fn parse_key(schema: Schema, table: Table, key: Str) -> RecordId {
+  invalid = Refusal { code: :key, message: "that isn't a key of {table.name} in JSON" }
+  document = json.parse(key) catch _ { fail invalid }
+  rows.read_key(schema, table, document.root()) else fail invalid
 }

@@ -308,3 +308,33 @@ test "whatever fails, a commit is whole or absent, a confirmed one is kept, and 
     expect send("last", "STATUS probe") == counts(unchanged: 2)
   })
 }
+
+// ## Reading records
+
+test "a record can be read once it's committed, and only by its account" {
+  with_server(() => {
+    stage("a", "b", [ann])
+    expect send("a", "GET customers 1") == "ERR missing there's no such record"
+    expect send("a", "COMMIT b") == counts(inserted: 1)
+    expect send("a", `GET customers " 01"`) == `OK {"key":1,"values":{"id":1,"name":"Ann"}}`
+    expect send("a", "GET customers one") == "ERR key that isn't a key of customers in JSON"
+    expect send("a", "GET plums 1") == "ERR missing there's no table plums"
+
+    sign_in("z", "zenith")
+    expect send("z", define_tables) == "OK"
+    expect send("z", "GET customers 1") == "ERR missing there's no such record"
+    expect items("z", "RECORDS customers") == []
+  })
+}
+
+test "a table's records come in pages, which don't run into the next table" {
+  with_server(() => {
+    stage("a", "b", [`customers {"id":2,"name":"Bo"}`, ann, `orders {"id":7}`])
+    expect send("a", "COMMIT b") == counts(inserted: 3)
+    expect send("a", "RECORDS customers 1").lines()
+      == [`OK {"count":1,"more":true}`, `{"key":1,"values":{"id":1,"name":"Ann"}}`]
+    expect send("a", "RECORDS customers 1 1").lines()
+      == [`OK {"count":1,"more":false}`, `{"key":2,"values":{"id":2,"name":"Bo"}}`]
+    expect items("a", "RECORDS orders") == [`{"key":7,"values":{"id":7,"customer":null}}`]
+  })
+}

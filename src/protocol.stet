@@ -21,6 +21,8 @@ pub type Query =
   | batches
   | status(batch: Name)
   | rows(batch: Name, filter: RowFilter, paging: Paging)
+  | get(table: Name, key: Text)
+  | records(table: Name, limit: PageSize, after_key: Text?)
 
 pub type RowFilter = any_outcome | rejected | faulty
 
@@ -53,6 +55,12 @@ pub fn parse(line: [u8]) -> Command {
     ["COMMIT", batch] => :write(:commit(parse_name(batch), 0))
     ["COMMIT", batch, allowed] => :write(:commit(parse_name(batch), parse_size(allowed)))
     ["DISCARD", batch] => :write(:discard(parse_name(batch)))
+    ["GET", table, _, ..] => :query(:get(parse_name(table), after_words(text, 2)))
+    ["RECORDS", table] => :query(:records(parse_name(table), default_page_size, none))
+    ["RECORDS", table, limit, ..] => {
+      after_key: Text? = if words.size > 3 { after_words(text, 3) } else { none }
+      :query(:records(parse_name(table), parse_limit(limit), after_key))
+    }
     else => fail syntax("unknown command, or the wrong number of arguments")
   }
 }

@@ -44,6 +44,17 @@ pub fn Records.get(self, account: Str, id: RecordId) -> Record? {
   @records.get((account, id.table, id.key))
 }
 
+// Walks a table's records in the order of their keys' JSON text.
+pub fn Records.walk(
+  self,
+  account: Str,
+  table: Str,
+  after: RecordId?,
+) -> store.Iter<(Text, Text, Text), Record> {
+  all = @records.all().under((account, table))
+  if after is some(id) { all.after((account, table, id.key)) } else { all }
+}
+
 // Returns none if there's no such record.
 pub fn Records.would_change(self, account: Str, id: RecordId, cells: Cells) -> Bool? {
   @records.read((account, id.table, id.key), record => record.is_changed_by(cells))

@@ -3,8 +3,9 @@ import json
 import ./batches { Batch }
 import ./plan { Counts, Outcome }
 import ./protocol { PageSize }
+import ./records { Record }
 import ./rows { Fault, Line }
-import ./schema { Schema }
+import ./schema { Schema, Table }
 
 const max_page_bytes = 1 << 20
 
@@ -38,6 +39,13 @@ pub fn batch_list(named: [(Text, Batch)]) -> Text {
 }
 
 pub fn counts(totals: Counts) -> Text { "OK {json.encode(totals)}" }
+
+pub fn record(table: Table, key: Str, stored: Record) -> Text {
+  var cells = json.object()
+  for column, _ in table.columns { cells = cells.raw(column, stored.value(column).json()) }
+
+  json.object().raw("key", key).object("values", cells).finish()
+}
 
 // `held_rows` is how many rows have this one as their root cause.
 pub fn staged_row(outcomes: [Outcome], index: Size, held_rows: Int, line: Line) -> Text {
