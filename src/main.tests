@@ -338,3 +338,22 @@ test "a table's records come in pages, which don't run into the next table" {
     expect items("a", "RECORDS orders") == [`{"key":7,"values":{"id":7,"customer":null}}`]
   })
 }
+
+// ## Overload
+
+test "one account's stalled uploads hold up its own, and nobody else's" {
+  with_server(() => {
+    expect send("a", "OPEN b") == "OK"
+    for i in 0..8 {
+      sign_in("slow-{i}")
+      _ = write_bytes("slow-{i}", "SEND b 1 1\n", 100ms)
+    }
+
+    expect write_bytes("a", "SEND b 1 1\n{ann}\n", 1s).bytes().is_empty()
+    sign_in("z", "zenith")
+    stage("z", "b", [ann])
+
+    close("slow-0")
+    expect write_bytes("a", "", 1s).bytes() == "OK\n"
+  })
+}

@@ -8,9 +8,10 @@ import server/rules
 import server/store
 import ./batches
 import ./commands
-import ./protocol { Command, Write }
+import ./protocol { Command, Query, Write }
 import ./refusal { Refusal }
 import ./rows { Line }
+import ./turns
 import ./state { database }
 
 const max_auth_size = 1_024
@@ -29,6 +30,7 @@ pub fn handle_connection(edit connection: Connection, tokens: config.Tokens) {
     return send_refusal(edit connection, refusal)
   }
 
+  turns.join_as(account)
   connection.send("OK\n")
   loop {
     connection.mark_idle()
@@ -80,12 +82,18 @@ fn respond(edit connection: Connection, account: Str, line: [u8]) -> Text {
 
 fn run(edit connection: Connection, account: Str, command: Command) -> Text {
   match command {
-    :query(query) =>
-      store.read_state(database.state(), state => commands.answer(state, account, query))
+    :query(query) if query is :status(_) | :rows(_, _, _) =>
+      turns.run(edit connection, :review, _ => look_up(account, query))
+    :query(query) => look_up(account, query)
     :write(write) => save(account, write)
-    :send(batch, first, count) =>
-      save(account, :append(batch, first, read_rows(edit connection, count)))
+    :send(batch, first, count) => turns.run(edit connection, :upload, sender => {
+      save(account, :append(batch, first, read_rows(edit sender, count)))
+    })
   }
+}
+
+fn look_up(account: Str, query: Query) -> Text {
+  store.read_state(database.state(), state => commands.answer(state, account, query))
 }
 
 fn save(account: Str, write: Write) -> Text {
