@@ -33,7 +33,7 @@ fn main() {
   options = cli.read<Options>("bulk-import")
   tokens = config.tokens_from_env("TOKENS")
   data: Path = options.data?.path() else "data"
-  with saved_state.Store = database.open_in(data) {
+  with saved_state.Store = database.open_in(data, state.store_options) {
     database.upkeep().run(() => serve(options.listen, tokens))
   }
 }

@@ -1,7 +1,9 @@
 // These tests run the real main on a simulated network, disk and clock.
 import json
 import tasks
-import server/scenarios { checkpoint, close, power_loss, send_sigterm, start, write_bytes }
+import server/scenarios {
+  checkpoint, close, power_loss, send_sigterm, set_disk_fault, start, write_bytes,
+}
 
 with scenarios
 
@@ -297,7 +299,7 @@ test "whatever fails, a commit is whole or absent, a confirmed one is kept, and 
 
     sign_in("after")
     probe = send("after", "STATUS probe")
-    was_saved = probe == counts(unchanged: 2) and not reply.starts_with("ERR busy")
+    was_saved = probe == counts(unchanged: 2) and not reply.starts_with("ERR failed")
     was_dropped = probe == counts(inserted: 2) and not reply.starts_with("OK")
     expect was_saved or was_dropped
 
@@ -355,5 +357,17 @@ test "one account's stalled uploads hold up its own, and nobody else's" {
 
     close("slow-0")
     expect write_bytes("a", "", 1s).bytes() == "OK\n"
+  })
+}
+
+test "a commit on a full disk changes nothing, and works once there's room" {
+  with_server(() => {
+    stage("a", "b", [ann])
+    set_disk_fault(:full)
+    expect send("a", "COMMIT b") == "ERR failed nothing was changed, and the server's log says why"
+    expect items("a", "RECORDS customers") == []
+
+    set_disk_fault(:ok)
+    expect send("a", "COMMIT b") == counts(inserted: 1)
   })
 }

@@ -4,7 +4,7 @@ import ./refusal { Refusal }
 import ./values { Cells, RecordId, Value }
 
 // How much one account may store, as `size_of` measures it.
-const max_account_size = 512 << 20
+pub const max_account_size = 512 << 20
 
 // A column that has no cell is null.
 pub data Record { cells: Cells }

@@ -15,4 +15,5 @@ pub type Code =
   | rejections  // The batch has more rejected rows than the commit allows.
   | limit       // The command would go over a size limit or a quota.
   | busy        // Nothing was done, and the command may work later.
+  | failed      // Nothing was done, because of a fault in the server, such as a full disk.
   | unsure      // The change may or may not have been saved.

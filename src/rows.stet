@@ -92,6 +92,8 @@ fn convert(schema: Schema, column_type: ColumnType, node: json.Node) -> Value? {
     :date => values.read_date(try text)
     :ref(name) => {
       target = schema.tables.get(name) else panic("a schema has every table that it refers to")
+
+      // allow(may-not-terminate): A key only refers to earlier tables, and those are limited.
       :ref(try read_key(schema, target, node))
     }
   }

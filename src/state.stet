@@ -17,6 +17,9 @@ pub State is store.Tables
 
 pub const database = saved_state.Database<State>.new()
 
+// A commit is one change, and small updates can rewrite all that an account has.
+pub const store_options = saved_state.Options { max_change_bytes: 2 * records.max_account_size }
+
 pub State is saved_state.Stored {
   fn rules(before: State, after: State, edit tx: saved_state.Tx) {
     tx.guard_rule("every reference has a record", after.records.keeps_references(before.records))

@@ -75,7 +75,10 @@ fn sign_in(edit connection: Connection, tokens: config.Tokens) -> Text {
 fn respond(edit connection: Connection, account: Str, line: [u8]) -> Text {
   run(edit connection, account, protocol.parse(line)) catch error.Error(failure) {
     Log.line("the store failed: {failure}")
-    if failure.had_no_effect() { fail busy() }
+    if failure.had_no_effect() {
+      fail Refusal { code: :failed, message: "nothing was changed, and the server's log says why" }
+    }
+
     fail Refusal { code: :unsure, message: "the change may have been saved" }
   }
 }

@@ -1,0 +1,166 @@
+#!/usr/bin/env python3
+"""Runs the largest batches, many clients and a kill against the built server.
+
+It needs the server's path in PROGRAM, a free port in PORT, and an empty folder to run in.
+"""
+import json
+import os
+import random
+import socket
+import string
+import subprocess
+import time
+from concurrent.futures import ThreadPoolExecutor
+
+PORT = int(os.environ["PORT"])
+TOKEN = "0123456789abcdef0123"
+MAX_ROWS = 50_000
+MAX_BYTES = 16 << 20
+LONG_NAME = "w" * 64
+
+TABLES = [
+    {
+        "name": "people",
+        "key": ["id"],
+        "columns": {"id": "int", "boss": {"ref": "people"}, "born": "date", "note": "text"},
+    },
+    {
+        "name": LONG_NAME,
+        "key": ["id"],
+        "columns": {"id": "int", **{name: {"ref": LONG_NAME} for name in string.ascii_letters}},
+    },
+]
+
+
+def start_server():
+    server = subprocess.Popen(
+        [os.environ["PROGRAM"], "--listen", f"127.0.0.1:{PORT}"],
+        env={**os.environ, "TOKENS": f"acme:{TOKEN}"},
+        stdout=subprocess.PIPE,
+    )
+    assert server.stdout.readline().startswith(b"listening")
+    return server
+
+
+class Client:
+    def __init__(self):
+        self.stream = socket.create_connection(("127.0.0.1", PORT), timeout=120).makefile("rwb")
+        self.ask(f"AUTH {TOKEN}")
+
+    def ask(self, request):
+        self.stream.write(request.encode() + b"\n")
+        self.stream.flush()
+        reply = self.stream.readline().decode().strip()
+        assert reply.startswith("OK"), (request[:40], reply)
+        return json.loads(reply[3:] or "null")
+
+    def stage(self, batch, lines):
+        self.ask(f"OPEN {batch}")
+        self.ask("\n".join([f"SEND {batch} 1 {len(lines)}", *lines]))
+
+    def all_pages(self, request, cursor):
+        items = []
+        while True:
+            after = json.dumps(items[-1][cursor]) if items else ""
+            header = self.ask(f"{request} 1000 {after}")
+            items += [json.loads(self.stream.readline()) for _ in range(header["count"])]
+            if not header["more"]:
+                return items
+
+
+def row(table, **cells):
+    return table + " " + json.dumps(cells, separators=(",", ":"))
+
+
+def counts(**given):
+    zeros = {"inserted": 0, "updated": 0, "unchanged": 0, "rejected": 0}
+    return {"sent": sum(given.values()), **zeros, **given}
+
+
+def shuffled_chain():
+    """Everyone's boss is the person before, and the first row is for the person at the top."""
+    below = [row("people", id=i, boss=i - 1, note="x" * 290) for i in range(1, MAX_ROWS)]
+    random.Random(1).shuffle(below)
+    return [row("people", id=0), *below]
+
+
+def one_fault_holds_a_full_batch():
+    client = Client()
+    top, *below = shuffled_chain()
+    client.stage("chain", [row("people", id=0, born="never"), *below])
+    assert client.ask("STATUS chain") == counts(rejected=MAX_ROWS)
+
+    rejections = client.all_pages("REJECTIONS chain", "row")
+    assert [(it["row"], it["root"]) for it in rejections] == [(i + 1, 1) for i in range(MAX_ROWS)]
+    assert [it["holds"] for it in client.all_pages("CAUSES chain", "row")] == [MAX_ROWS - 1]
+
+    client.ask(f"REPAIR chain 1 {top}")
+    assert client.ask("COMMIT chain") == counts(inserted=MAX_ROWS)
+
+
+def a_second_load_changes_nothing():
+    client = Client()
+    client.ask("DISCARD chain")
+    client.stage("chain", shuffled_chain()[::-1])
+    assert client.ask("COMMIT chain") == counts(unchanged=MAX_ROWS)
+    records = client.all_pages("RECORDS people", "key")
+    assert sorted(it["key"] for it in records) == list(range(MAX_ROWS))
+
+
+def every_row_disputes_one_record():
+    client = Client()
+    client.stage("dispute", [row("people", id=-1, boss=-1, note=i) for i in range(MAX_ROWS)])
+    assert client.ask(f"COMMIT dispute {MAX_ROWS}") == counts(rejected=MAX_ROWS)
+
+
+def a_batch_of_nothing_but_references():
+    """These rows grow the most when they're parsed and stored."""
+    client = Client()
+    references = dict.fromkeys(string.ascii_letters, 0)
+    size = MAX_BYTES // len(row(LONG_NAME, id=MAX_ROWS, **references))
+    client.stage("wide", [row(LONG_NAME, id=i, **references) for i in range(size)])
+    assert client.ask("COMMIT wide") == counts(inserted=size)
+
+
+def many_clients_load_the_same_rows():
+    lines = [row("people", id=MAX_ROWS + i, boss=i) for i in range(5_000)]
+
+    def load(number):
+        client = Client()
+        client.stage(f"race-{number}", lines)
+        client.ask(f"STATUS race-{number}")
+        return client.ask(f"COMMIT race-{number}")
+
+    with ThreadPoolExecutor(12) as pool:
+        results = sorted(pool.map(load, range(12)), key=lambda it: it["unchanged"])
+    assert results == [counts(inserted=5_000)] + [counts(unchanged=5_000)] * 11
+
+
+def run(check):
+    started = time.monotonic()
+    check()
+    print(f"{check.__name__}: {time.monotonic() - started:.1f} s", flush=True)
+
+
+def main():
+    server = start_server()
+    try:
+        Client().ask("DEFINE " + json.dumps(TABLES))
+        run(one_fault_holds_a_full_batch)
+
+        server.kill()
+        server.wait()
+        server = start_server()
+        run(a_second_load_changes_nothing)
+        run(every_row_disputes_one_record)
+        run(many_clients_load_the_same_rows)
+        run(a_batch_of_nothing_but_references)
+
+        server.terminate()
+        assert server.wait(60) == 0
+    finally:
+        server.kill()
+
+
+if __name__ == "__main__":
+    main()
