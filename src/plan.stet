@@ -99,7 +99,7 @@ pub fn apply(batch: [Row], outcomes: [Outcome], edit records: Records, account: 
   require outcomes.size == batch.size
 
   // Only accepted rows are written, as they are, and to this account.
-  claim before Records.write(_, owner, written_id, written_cells, _) {
+  claim before Records.write(_, owner, written_id, written_cells) {
     owner == account and any i in 0..batch.size {
       batch[i] == :valid(written_id, written_cells) and not outcomes[i].is_rejected()
     }

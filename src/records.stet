@@ -61,26 +61,24 @@ pub fn Records.would_change(self, account: Str, id: RecordId, cells: Cells) -> B
 }
 
 // Inserts a record or updates it.
-pub fn Records.write(
-  edit self,
-  account: Str,
-  id: RecordId,
-  cells: Cells,
-  quota: Int = max_account_size,
-) {
+pub fn Records.write(edit self, account: Str, id: RecordId, cells: Cells) {
   stored = @get(account, id)
   old_size = stored.map(record => size_of(id, record)) else 0
   var record = stored else Record { cells: Map() }
   record.update(cells)
 
-  account_size = (@account_sizes.get(account) else 0) - old_size + size_of(id, record)
-  if account_size > quota {
-    fail Refusal { code: :limit, message: "an account's records may take {quota} bytes" }
-  }
-
-  @account_sizes.put(account, account_size)
+  @account_sizes.put(account, @account_size(account) - old_size + size_of(id, record))
   @records.put((account, id.table, id.key), record)
 }
+
+// Call this after a batch's last write. One row may free room for another, in either order.
+pub fn Records.check_quota(self, account: Str, quota: Int) {
+  if @account_size(account) > quota {
+    fail Refusal { code: :limit, message: "an account's records may take {quota} bytes" }
+  }
+}
+
+fn Records.account_size(self, account: Str) -> Int { @account_sizes.get(account) else 0 }
 
 // Roughly the memory that a record takes.
 fn size_of(id: RecordId, record: Record) -> Int {

@@ -22,12 +22,15 @@ test "a write keeps the columns that it leaves out, and null clears one" {
 test "each account has its own quota, and a record that shrinks gives room back" {
   var records = Records.new()
   large = cell("note", :text("x".repeat(1_000)))
-  for _ in 0..3 { records.write("acme", order(1), large, quota: 2_000) }
-  expect records.write("acme", order(2), large, quota: 2_000) fails Refusal { code: :limit, .. }
-  records.write("zenith", order(2), large, quota: 2_000)
+  for _ in 0..3 { records.write("acme", order(1), large) }
+  records.write("zenith", order(2), large)
+  for account in ["acme", "zenith"] { records.check_quota(account, 2_000) }
 
-  records.write("acme", order(1), cell("note", :null), quota: 2_000)
-  records.write("acme", order(2), large, quota: 2_000)
+  records.write("acme", order(2), large)
+  expect records.check_quota("acme", 2_000) fails Refusal { code: :limit, .. }
+
+  records.write("acme", order(1), cell("note", :null))
+  records.check_quota("acme", 2_000)
 }
 
 test "a reference needs a target in its own account, which can't be removed" {

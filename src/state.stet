@@ -40,7 +40,13 @@ pub fn State.outcomes(self, account: Str, name: Str) -> List<Outcome> {
 }
 
 // Writes a batch's accepted rows. A retry gets the first commit's counts, and writes nothing.
-pub fn State.commit(edit self, account: Str, name: Str, max_rejected: Size) -> Counts {
+pub fn State.commit(
+  edit self,
+  account: Str,
+  name: Str,
+  max_rejected: Size,
+  quota: Int = records.max_account_size,
+) -> Counts {
   // Nothing is written if more rows are rejected than the client accepts.
   claim before plan.apply(_, decided, _, _) {
     decided.count(outcome => outcome.is_rejected()) <= max_rejected
@@ -61,6 +67,7 @@ pub fn State.commit(edit self, account: Str, name: Str, max_rejected: Size) -> C
   }
 
   plan.apply(batch, outcomes, edit @records, account)
+  @records.check_quota(account, quota)
   @staging.mark_committed(account, name, outcomes)
   counts
 }
