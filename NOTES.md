@@ -18,3 +18,24 @@
 6. Nobody else sees my batches or records, and no record changes until I commit.
 7. A commit happens whole or not at all, never with more rejections than I accepted, and whatever
    the server has confirmed survives a crash.
+
+## Other rules that a user would notice
+- The rows for one record stand or fall together, so a bad one holds back its good duplicates.
+- Duplicates agree only if they have the same columns, with the same values once converted. The first
+  counts as the insert or the update, and the others as unchanged.
+- Rows may refer to themselves, or to one another in a cycle.
+- A row whose key can't be read describes no record, so it holds nothing back. A row that meant to
+  refer to it uses the stored record, or gets `missing_reference` if there's none.
+- Only the references in a row count. An update that leaves out a reference isn't held back by it.
+- A row reports one fault at a time. A row that several faults hold back names the nearest, and ties
+  go by table and key.
+- A key may include a reference, but only to a table that was defined earlier.
+- A name is 1 to 64 ASCII letters, digits, underscores, dashes or dots, and its case matters.
+- An open batch is judged against the records as they are at each command, so another commit can
+  change its outcomes. The later commit's values win. A committed batch's outcomes never change.
+- A batch belongs to its account, outlives its connection, and counts toward the 20 until it's
+  discarded, even if it's committed.
+- A page has 100 items by default and 1,000 at most, and ends early once it passes 1 MiB.
+- Records are listed in the order of their keys' JSON text, so 10 comes before 2.
+- The connection closes after a failed `AUTH`, `ERR syntax` or `ERR busy`, after ten idle minutes, and
+  if a command with its rows stalls for 30 seconds or takes two minutes to arrive.
