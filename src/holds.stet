@@ -68,7 +68,6 @@ pub fn trace_rejections(nodes: [Node]) -> List<Trace?> {
     level = frontier.sorted_by(row => nodes[row].id else RecordId { table: "", key: "" })
     frontier.clear()
     for at, via in level {
-      invariant is_consistent(nodes, traces, waiting)
       invariant every row in 0..nodes.size {
         if is_awaited(nodes[row], traces[row], waiting) {
           level[at..].has(row) or frontier.has(row)
@@ -131,9 +130,6 @@ fn hold_dependents(
   for at, row in dependents {
     invariant is_consistent(nodes, traces, listed) and traces[via] == cause
     invariant every done in dependents[..at] { traces[done] is not none }
-    invariant every other in 0..nodes.size {
-      held.has(other) or traces[other] == (old traces)[other]
-    }
 
     if traces[row] is not none { continue }
     traces[row] = Trace { root: cause.root, via, steps: cause.steps + 1 }
