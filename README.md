@@ -106,7 +106,8 @@ These hold for any batch, once its lines have been read as rows:
 - Each row gets one outcome, and the four counts add up to the number of rows.
 - No accepted row refers to a rejected one. Each of its references is to a stored record or to an
   accepted row. A row that couldn't be read is never accepted.
-- A row that's held back leads, along real dependencies, to the faulty row that's named as its root.
+- The search for root causes holds a row back only if it leads, along real dependencies, to the faulty
+  row that's named as its root.
 - A commit writes no rejected row, and writes nothing if more are rejected than the client allowed.
 - Merging a row into a record sets just that row's columns, and merging it again would change nothing.
 

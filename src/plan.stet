@@ -77,6 +77,7 @@ pub fn decide(batch: [Row], schema: Schema, records: Records, account: Str) -> L
       root < batch.size
         and result[root] is :faulty(_)
         and via < batch.size
+        and via != i
         and depends_on(batch[i], batch[via])
         and (via == root or (result[via] is :held(_, next_root) and next_root == root))
     }

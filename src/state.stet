@@ -47,6 +47,11 @@ pub fn State.commit(
   max_rejected: Size,
   quota: Int = records.max_account_size,
 ) -> Counts {
+  // The rows are written by the outcomes that were decided for them, in this account.
+  claim before plan.apply(written, decided, _, owner) {
+    owner == account and plan.decide(batch: written, account: account) returned decided
+  }
+
   // Nothing is written if more rows are rejected than the client accepts.
   claim before plan.apply(_, decided, _, _) {
     decided.count(outcome => outcome.is_rejected()) <= max_rejected
