@@ -139,18 +139,56 @@ table word_for(outcome: Outcome) -> Text {
   :faulty(_) or :held(_, _) => "rejected"
 }
 
-test "loading agrees with the model" (batches: List<List<Sent>>) {
+// ## The tests
+
+// Generated batches are mostly rejected, so these are followed by small ones that are mostly valid,
+// and reach updates and duplicates.
+fn with_likely_batches(take batches: List<List<Sent>>, seed: u64) -> List<List<Sent>> {
+  var rng = random.new(seed)
+  for _ in 0..12 {
+    var batch = List<Sent>()
+    for _ in 0..=rng.below(4) {
+      row = likely_row(edit rng)
+      batch.push(row)
+      if rng.below(4) == 0 { batch.push(Sent { ..row, damage: rng.below(12) }) }
+    }
+
+    batches.push(batch)
+  }
+
+  batches
+}
+
+fn likely_row(edit rng: random.Rng) -> Sent {
+  Sent {
+    id: rng.below(5),
+    name: if rng.below(4) == 0 { none } else { rng.below(2) },
+    boss: likely_cell(edit rng),
+    buddy: likely_cell(edit rng),
+    damage: rng.below(12),
+  }
+}
+
+fn likely_cell(edit rng: random.Rng) -> Cell {
+  match rng.below(4) {
+    0 => :number(rng.below(5))
+    1 => :blank
+    else => :left_out
+  }
+}
+
+test "loading agrees with the model" (batches: List<List<Sent>>, seed: u64) {
   var stored = Records.new(), model = World {}
-  for batch in batches {
+  for batch in with_likely_batches(batches, seed) {
     expect load(edit stored, batch).map(word_for) == model.load(batch)
     expect world_of(stored) == model
     expect stored.keeps_references(Records.new())
   }
 }
 
-test "loading a batch a second time changes nothing" (batches: List<List<Sent>>) {
+test "loading a batch a second time changes nothing" (batches: List<List<Sent>>, seed: u64) {
   var stored = Records.new()
-  for batch in batches {
+  for batch in with_likely_batches(batches, seed) {
     first = load(edit stored, batch)
     after_first = world_of(stored)
     expected = first.map(outcome => if outcome.is_rejected() { outcome } else { :unchanged })
@@ -175,7 +213,7 @@ fn fate(batch: [Sent], outcomes: [Outcome], i: Int) -> Text {
 
 test "the order of the rows doesn't matter" (batches: List<List<Sent>>, seed: u64) {
   var stored = Records.new(), stored_shuffled = Records.new(), rng = random.new(seed)
-  for batch in batches {
+  for batch in with_likely_batches(batches, seed) {
     var order = List.filled_by(batch.size, i => i)
     rng.shuffle(edit order)
     shuffled = order.map(i => batch[i])
