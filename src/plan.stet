@@ -1,6 +1,9 @@
 // Decides what committing a batch would do with each of its rows.
 import json { Json }
 import ./holds { Node }
+import ./load_rules {
+  conflicts, dangles, depends_on, describes, has_fault, is_real, lacks, refers_to,
+}
 import ./records { Records }
 import ./rows { Fault, Row }
 import ./schema { Schema }
@@ -36,15 +39,6 @@ pub fn count(outcomes: [Outcome]) -> Counts {
   }
 }
 
-spec fn refers_to(row: Row, target: RecordId) -> Bool {
-  row is :valid(_, cells) and any _, value in cells { value == :ref(target) }
-}
-
-// The rows for one record stand or fall together, so a row also depends on its duplicates.
-spec fn depends_on(row: Row, other: Row) -> Bool {
-  other.id() is some(id) and (refers_to(row, id) or row.id() == id)
-}
-
 // Returns each row's outcome, given the account's records.
 pub fn decide(batch: [Row], schema: Schema, records: Records, account: Str) -> List<Outcome> {
   claim result.size == batch.size
@@ -52,6 +46,15 @@ pub fn decide(batch: [Row], schema: Schema, records: Records, account: Str) -> L
   // A row that couldn't be read is never accepted.
   claim every i in 0..batch.size {
     if batch[i] is :invalid(_, fault) { result[i] == :faulty(fault) }
+  }
+
+  // A row is called faulty exactly when it has a fault, and the one that's named is real.
+  claim every i in 0..batch.size {
+    (result[i] is :faulty(_)) == has_fault(batch[i], batch, schema, records, account)
+  }
+
+  claim every i in 0..batch.size {
+    if result[i] is :faulty(fault) { is_real(fault, batch[i], batch, schema, records, account) }
   }
 
   // No accepted row depends on a rejected one.
@@ -118,13 +121,43 @@ data Group { first: Size? = none, dissenter: Size? = none }
 
 type Groups = Map<RecordId, Group>
 
+// `groups` has a Group for each record that the first `count` rows describe, and for no other.
+spec fn are_groups_of(groups: Groups, batch: [Row], count: Int) -> Bool {
+  require 0 <= count <= batch.size
+
+  (every i in 0..count {
+    if batch[i].id() is some(id) { groups.has(id) }
+  })
+    and every id, group in groups {
+      (any i in 0..count { batch[i].id() == id }) and is_group_of(group, id, batch, count)
+    }
+}
+
+spec fn is_group_of(group: Group, id: RecordId, batch: [Row], count: Int) -> Bool {
+  require 0 <= count <= batch.size
+
+  first = group.first
+    else return group.dissenter is none and every i in 0..count { not describes(batch[i], id) }
+
+  first < count
+    and describes(batch[first], id)
+    and (every i in 0..first { not describes(batch[i], id) })
+    and match group.dissenter {
+      some(other) => other < count and conflicts(batch[first], batch[other])
+      none => every i in 0..count { not conflicts(batch[first], batch[i]) }
+    }
+}
+
 fn group_by_id(batch: [Row]) -> Groups {
+  claim are_groups_of(result, batch, batch.size)
   claim every id, _ in result {
     any i in 0..batch.size { batch[i].id() == id }
   }
 
   var groups: Groups = Map()
   for i, row in batch {
+    invariant are_groups_of(groups, batch, i)
+
     edit group = groups.get_or_insert(row.id() else continue, Group {})
     if row is :invalid(_, _) { continue }
     match group.first {
@@ -144,6 +177,9 @@ fn find_fault(
   records: Records,
   account: Str,
 ) -> Fault? {
+  proved require are_groups_of(groups, batch, batch.size)
+  claim if result is some(fault) { is_real(fault, row, batch, schema, records, account) }
+  claim (result is not none) == has_fault(row, batch, schema, records, account)
   claim if row is :invalid(_, fault) { result == fault }
   claim every target: RecordId {
     if result is none and refers_to(row, target) {
@@ -171,6 +207,19 @@ fn find_fault(
 }
 
 fn find_missing_reference(cells: Cells, groups: Groups, records: Records, account: Str) -> Fault? {
+  claim if result is some(fault) {
+    fault is :missing_reference(column)
+      and cells.get(column) is some(:ref(target))
+      and not groups.has(target)
+      and records.stored(account, target) is none
+  }
+
+  claim every _, value in cells {
+    if result is none and value is :ref(target) {
+      groups.has(target) or records.stored(account, target) is not none
+    }
+  }
+
   for column, value in cells {
     if value is :ref(target) and not groups.has(target) and not records.has(account, target) {
       return :missing_reference(column)

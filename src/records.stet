@@ -36,7 +36,14 @@ fn Record.update(edit self, cells: Cells) {
   for column, value in cells { @cells[column] = value }
 }
 
+// What claims know of a record. It doesn't go through the lookups that the code uses.
+pub spec fn Records.stored(self, account: Str, id: RecordId) -> Record? {
+  @records.row((account, id.table, id.key))
+}
+
 pub fn Records.has(self, account: Str, id: RecordId) -> Bool {
+  claim result == (@stored(account, id) is not none)
+
   @records.has((account, id.table, id.key))
 }
 

@@ -1,0 +1,75 @@
+// The rules for loading a batch, written slowly and plainly for claims to use. None of this runs.
+import ./records { Records }
+import ./rows { Fault, Row }
+import ./schema { Schema }
+import ./values { RecordId }
+
+pub spec fn describes(row: Row, id: RecordId) -> Bool { row is :valid(own, _) and own == id }
+
+pub spec fn refers_to(row: Row, target: RecordId) -> Bool {
+  row is :valid(_, cells) and any _, value in cells { value == :ref(target) }
+}
+
+// The rows for one record stand or fall together, so a row also depends on its duplicates.
+pub spec fn depends_on(row: Row, other: Row) -> Bool {
+  other.id() is some(id) and (refers_to(row, id) or row.id() == id)
+}
+
+// ## Faults
+
+// Both rows could be read, and they describe the same record differently.
+pub spec fn conflicts(row: Row, other: Row) -> Bool {
+  row is :valid(id, cells)
+    and other is :valid(other_id, other_cells)
+    and id == other_id
+    and cells != other_cells
+}
+
+// The row would make a new record, and leaves out this required column.
+pub spec fn lacks(row: Row, column: Text, schema: Schema, records: Records, account: Str) -> Bool {
+  row is :valid(id, cells)
+    and records.stored(account, id) is none
+    and not cells.has(column)
+    and schema.tables.get(id.table) is some(table)
+    and any required in table.required { required == column }
+}
+
+// This column refers to something that's neither stored nor described by any row of the batch.
+pub spec fn dangles(row: Row, column: Text, batch: [Row], records: Records, account: Str) -> Bool {
+  row is :valid(_, cells)
+    and cells.get(column) is some(:ref(target))
+    and records.stored(account, target) is none
+    and every other in batch { other.id() != target }
+}
+
+// The row really has the fault that's reported.
+pub spec fn is_real(
+  fault: Fault,
+  row: Row,
+  batch: [Row],
+  schema: Schema,
+  records: Records,
+  account: Str,
+) -> Bool {
+  if row is :invalid(_, found) { return fault == found }
+  match fault {
+    :conflict(other) => other < batch.size and conflicts(row, batch[other])
+    :missing_value(column) => lacks(row, column, schema, records, account)
+    :missing_reference(column) => dangles(row, column, batch, records, account)
+    else => false
+  }
+}
+
+// Something is wrong with the row itself, whatever becomes of the rows that it depends on.
+pub spec fn has_fault(
+  row: Row,
+  batch: [Row],
+  schema: Schema,
+  records: Records,
+  account: Str,
+) -> Bool {
+  row is :invalid(_, _)
+    or (any other in batch { conflicts(row, other) })
+    or (any column: Text { lacks(row, column, schema, records, account) })
+    or any column: Text { dangles(row, column, batch, records, account) }
+}
