@@ -1,4 +1,5 @@
 // The rules for loading a batch, written slowly and plainly for claims to use. None of this runs.
+import ./plan { Outcome }
 import ./records { Records }
 import ./rows { Fault, Row }
 import ./schema { Schema }
@@ -72,4 +73,28 @@ pub spec fn has_fault(
     or (any other in batch { conflicts(row, other) })
     or (any column: Text { lacks(row, column, schema, records, account) })
     or any column: Text { dangles(row, column, batch, records, account) }
+}
+
+// ## What an accepted row does
+
+// No earlier row describes the same record.
+pub spec fn is_first(batch: [Row], i: Int) -> Bool {
+  require 0 <= i < batch.size
+
+  batch[i] is :valid(id, _) and every earlier in 0..i { not describes(batch[earlier], id) }
+}
+
+// The row's record exists, and has each of the row's values.
+pub spec fn is_stored(row: Row, records: Records, account: Str) -> Bool {
+  row is :valid(id, cells)
+    and records.stored(account, id) is not none
+    and every column, value in cells { records.value(account, id, column) == value }
+}
+
+pub spec fn effect_of(batch: [Row], i: Int, records: Records, account: Str) -> Outcome {
+  require 0 <= i < batch.size
+
+  if not is_first(batch, i) or is_stored(batch[i], records, account) { return :unchanged }
+  if batch[i] is :valid(id, _) and records.stored(account, id) is none { return :inserted }
+  :updated
 }

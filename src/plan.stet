@@ -2,7 +2,7 @@
 import json { Json }
 import ./holds { Node }
 import ./load_rules {
-  conflicts, dangles, depends_on, describes, has_fault, is_real, lacks, refers_to,
+  conflicts, dangles, depends_on, describes, effect_of, has_fault, is_real, lacks, refers_to,
 }
 import ./records { Records }
 import ./rows { Fault, Row }
@@ -16,7 +16,11 @@ pub type Outcome =
   | faulty(Fault)
   | held(via: Size, root: Size)  // It depends on the row `via`, which leads to the faulty `root`.
 
-pub fn Outcome.is_rejected(self) -> Bool { self is :faulty(_) | :held(_, _) }
+pub fn Outcome.is_rejected(self) -> Bool {
+  claim result == (self is not :inserted | :updated | :unchanged)
+
+  self is :faulty(_) | :held(_, _)
+}
 
 pub data Counts is Json {
   sent: Size,
@@ -55,6 +59,12 @@ pub fn decide(batch: [Row], schema: Schema, records: Records, account: Str) -> L
 
   claim every i in 0..batch.size {
     if result[i] is :faulty(fault) { is_real(fault, batch[i], batch, schema, records, account) }
+  }
+
+  // An accepted row is inserted if its record is new, updated if it changes that, or else
+  // unchanged.
+  claim every i in 0..batch.size {
+    if not result[i].is_rejected() { result[i] == effect_of(batch, i, records, account) }
   }
 
   // No accepted row depends on a rejected one.
@@ -242,7 +252,9 @@ fn node_for(row: Row, is_faulty: Bool) -> Node {
 
 // What an accepted row does. The first row for a record writes it, so a repeat changes nothing.
 fn effect(batch: [Row], i: Size, groups: Groups, records: Records, account: Str) -> Outcome {
+  proved require are_groups_of(groups, batch, batch.size)
   claim not result.is_rejected()
+  claim result == effect_of(batch, i, records, account)
 
   :valid(id, cells) = batch[i] else panic("an invalid row is rejected")
   if groups.get(id)?.first != i { return :unchanged }

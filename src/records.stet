@@ -41,6 +41,10 @@ pub spec fn Records.stored(self, account: Str, id: RecordId) -> Record? {
   @records.row((account, id.table, id.key))
 }
 
+pub spec fn Records.value(self, account: Str, id: RecordId, column: Text) -> Value {
+  if @stored(account, id) is some(record) { record.cells.get(column) else :null } else { :null }
+}
+
 pub fn Records.has(self, account: Str, id: RecordId) -> Bool {
   claim result == (@stored(account, id) is not none)
 
@@ -64,6 +68,11 @@ pub fn Records.walk(
 
 // Returns none if there's no such record.
 pub fn Records.would_change(self, account: Str, id: RecordId, cells: Cells) -> Bool? {
+  claim (result is none) == (@stored(account, id) is none)
+  claim if result is some(is_different) {
+    is_different == any column, value in cells { @value(account, id, column) != value }
+  }
+
   @records.read((account, id.table, id.key), record => record.is_changed_by(cells))
 }
 
