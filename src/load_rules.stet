@@ -98,3 +98,37 @@ pub spec fn effect_of(batch: [Row], i: Int, records: Records, account: Str) -> O
   if batch[i] is :valid(id, _) and records.stored(account, id) is none { return :inserted }
   :updated
 }
+
+// ## The whole batch
+
+// A chain of at most `steps` dependencies goes from `row` to `root`.
+pub spec fn leads_to(row: Row, root: Row, batch: [Row], steps: Int) -> Bool {
+  decreases steps
+
+  if identical(row, root) { return true }
+  steps > 0 and any next in batch {
+    depends_on(row, next) and leads_to(next, root, batch, steps - 1)
+  }
+}
+
+// Each row has the outcome that the rules give it.
+pub spec fn is_plan(
+  outcomes: [Outcome],
+  batch: [Row],
+  schema: Schema,
+  records: Records,
+  account: Str,
+) -> Bool {
+  outcomes.size == batch.size and every i in 0..batch.size {
+    (outcomes[i] is :faulty(_)) == has_fault(batch[i], batch, schema, records, account)
+      and match outcomes[i] {
+        :faulty(fault) => is_real(fault, batch[i], batch, schema, records, account)
+        :held(_, root) => root < batch.size
+          and outcomes[root] is :faulty(_)
+          and any steps: Int { leads_to(batch[i], batch[root], batch, steps) }
+        else => outcomes[i] == effect_of(batch, i, records, account) and every j in 0..batch.size {
+          if depends_on(batch[i], batch[j]) { not outcomes[j].is_rejected() }
+        }
+      }
+  }
+}

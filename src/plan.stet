@@ -1,8 +1,9 @@
 // Decides what committing a batch would do with each of its rows.
 import json { Json }
-import ./holds { Node }
+import ./holds { Node, Trace }
 import ./load_rules {
-  conflicts, dangles, depends_on, describes, effect_of, has_fault, is_real, lacks, refers_to,
+  conflicts, dangles, depends_on, describes, effect_of, has_fault, is_real, is_plan, lacks,
+  leads_to, refers_to,
 }
 import ./records { Records }
 import ./rows { Fault, Row }
@@ -52,20 +53,9 @@ pub fn decide(batch: [Row], schema: Schema, records: Records, account: Str) -> L
     if batch[i] is :invalid(_, fault) { result[i] == :faulty(fault) }
   }
 
-  // A row is called faulty exactly when it has a fault, and the one that's named is real.
-  claim every i in 0..batch.size {
-    (result[i] is :faulty(_)) == has_fault(batch[i], batch, schema, records, account)
-  }
-
-  claim every i in 0..batch.size {
-    if result[i] is :faulty(fault) { is_real(fault, batch[i], batch, schema, records, account) }
-  }
-
-  // An accepted row is inserted if its record is new, updated if it changes that, or else
-  // unchanged.
-  claim every i in 0..batch.size {
-    if not result[i].is_rejected() { result[i] == effect_of(batch, i, records, account) }
-  }
+  // Every fault is found and is real, a held row leads to its root, and any other row is inserted,
+  // updated or unchanged according to what's stored.
+  claim is_plan(result, batch, schema, records, account)
 
   // No accepted row depends on a rejected one.
   claim every i in 0..batch.size {
@@ -100,6 +90,11 @@ pub fn decide(batch: [Row], schema: Schema, records: Records, account: Str) -> L
   faults = batch.map(row => find_fault(row, batch, groups, schema, records, account))
   nodes = List.filled_by(batch.size, i => node_for(batch[i], faults[i] is not none))
   traces = holds.trace_rejections(nodes)
+  prove every i in 0..batch.size {
+    if traces[i] is some(found) { leads_to(batch[i], batch[found.root], batch, found.steps) }
+  } by {
+    trace_is_a_chain(batch, nodes, traces, i)
+  }
 
   List.filled_by(batch.size, i => {
     if faults[i] is some(fault) { return Outcome.faulty(fault) }
@@ -248,6 +243,28 @@ fn node_for(row: Row, is_faulty: Bool) -> Node {
   var needs = if row is :valid(_, cells) { values.references(cells) } else { [] }
   if row.id() is some(id) { needs.push(id) }
   Node { id: row.id(), needs, is_faulty }
+}
+
+proof fn trace_is_a_chain(batch: [Row], nodes: [Node], traces: [Trace?], i: Int) {
+  require nodes.size == batch.size, traces.size == batch.size, 0 <= i < batch.size
+  require every row in 0..batch.size { holds.is_explained(nodes, traces, row) }
+  require every row in 0..batch.size {
+    every other in 0..batch.size {
+      if holds.depends_on(nodes[row], nodes[other]) { depends_on(batch[row], batch[other]) }
+    }
+  }
+
+  claim every steps: Int {
+    if traces[i] is some(found) and steps >= found.steps {
+      leads_to(batch[i], batch[found.root], batch, steps)
+    }
+  }
+
+  decreases traces[i]?.steps else 0
+
+  if traces[i] is some(found) and not nodes[i].is_faulty {
+    trace_is_a_chain(batch, nodes, traces, found.via)
+  }
 }
 
 // What an accepted row does. The first row for a record writes it, so a repeat changes nothing.
