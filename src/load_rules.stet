@@ -132,3 +132,41 @@ pub spec fn is_plan(
       }
   }
 }
+
+// ## What a commit leaves
+
+// An inserted or updated row describes this record.
+pub spec fn is_written(id: RecordId, outcomes: [Outcome], batch: [Row]) -> Bool {
+  require outcomes.size == batch.size
+
+  any i in 0..batch.size {
+    outcomes[i] is :inserted | :updated and describes(batch[i], id)
+  }
+}
+
+// The row's record has the row's values, and its other columns are as they were.
+pub spec fn is_merged(row: Row, before: Records, after: Records, account: Str) -> Bool {
+  row is :valid(id, cells) and after.stored(account, id) is not none and every column: Text {
+    after.value(account, id, column) == (cells.get(column) else before.value(account, id, column))
+  }
+}
+
+// Each accepted row is in its record, and every other record of every account is as it was.
+pub spec fn is_loaded(
+  outcomes: [Outcome],
+  batch: [Row],
+  before: Records,
+  after: Records,
+  account: Str,
+) -> Bool {
+  outcomes.size == batch.size
+    and (every i in 0..batch.size {
+      outcomes[i].is_rejected() or is_merged(batch[i], before, after, account)
+    })
+    and every owner: Text {
+      every id: RecordId {
+        (owner == account and is_written(id, outcomes, batch))
+          or identical(after.stored(owner, id), before.stored(owner, id))
+      }
+    }
+}

@@ -2,8 +2,8 @@
 import json { Json }
 import ./holds { Node, Trace }
 import ./load_rules {
-  conflicts, dangles, depends_on, describes, effect_of, has_fault, is_real, is_plan, lacks,
-  leads_to, refers_to,
+  conflicts, dangles, depends_on, describes, effect_of, has_fault, is_real, is_first, is_loaded,
+  is_merged, is_plan, is_written, lacks, leads_to, refers_to,
 }
 import ./records { Records }
 import ./rows { Fault, Row }
@@ -56,6 +56,7 @@ pub fn decide(batch: [Row], schema: Schema, records: Records, account: Str) -> L
   // Every fault is found and is real, a held row leads to its root, and any other row is inserted,
   // updated or unchanged according to what's stored.
   claim is_plan(result, batch, schema, records, account)
+  claim is_writable(result, batch, records, account)
 
   // No accepted row depends on a rejected one.
   claim every i in 0..batch.size {
@@ -106,6 +107,14 @@ pub fn decide(batch: [Row], schema: Schema, records: Records, account: Str) -> L
 // Writes the rows that `decide` found to be new or different.
 pub fn apply(batch: [Row], outcomes: [Outcome], edit records: Records, account: Str) {
   require outcomes.size == batch.size
+  proved require is_writable(outcomes, batch, records, account)
+
+  claim is_loaded(outcomes, batch, old records, records, account)
+
+  // If no row is new or different, nothing at all is written.
+  claim if every outcome in outcomes { outcome is not :inserted | :updated } {
+    identical(records, old records)
+  }
 
   // Only accepted rows are written, as they are, and to this account.
   claim before Records.write(_, owner, written_id, written_cells) {
@@ -115,9 +124,38 @@ pub fn apply(batch: [Row], outcomes: [Outcome], edit records: Records, account: 
   }
 
   for i, row in batch {
+    invariant every done in 0..i {
+      if outcomes[done] is :inserted | :updated {
+        is_merged(batch[done], old records, records, account)
+      }
+    }
+
+    invariant every owner: Text {
+      every id: RecordId {
+        (owner == account and is_written(id, outcomes[..i], batch[..i]))
+          or identical(records.stored(owner, id), (old records).stored(owner, id))
+      }
+    }
+
     if outcomes[i] is not :inserted | :updated { continue }
     :valid(id, cells) = row else panic("an invalid row is rejected")
     records.write(account, id, cells)
+  }
+}
+
+// The part of a plan that `apply` relies on.
+pub spec fn is_writable(outcomes: [Outcome], batch: [Row], records: Records, account: Str) -> Bool {
+  outcomes.size == batch.size and every i in 0..batch.size {
+    if not outcomes[i].is_rejected() {
+      batch[i] is :valid(id, _)
+        and outcomes[i] == effect_of(batch, i, records, account)
+        and (any first in 0..batch.size { describes(batch[first], id) and is_first(batch, first) })
+        and every j in 0..batch.size {
+          if describes(batch[j], id) {
+            not outcomes[j].is_rejected() and not conflicts(batch[i], batch[j])
+          }
+        }
+    }
   }
 }
 

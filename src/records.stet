@@ -78,6 +78,18 @@ pub fn Records.would_change(self, account: Str, id: RecordId, cells: Cells) -> B
 
 // Inserts a record or updates it.
 pub fn Records.write(edit self, account: Str, id: RecordId, cells: Cells) {
+  claim @stored(account, id) is not none
+  claim every column: Text {
+    @value(account, id, column) == (cells.get(column) else (old self).value(account, id, column))
+  }
+
+  claim every owner: Text {
+    every other: RecordId {
+      (owner == account and other == id)
+        or identical(@stored(owner, other), (old self).stored(owner, other))
+    }
+  }
+
   stored = @get(account, id)
   old_size = stored.map(record => size_of(id, record)) else 0
   var record = stored else Record { cells: Map() }
