@@ -34,6 +34,9 @@ pub data Counts is Json {
 pub fn count(outcomes: [Outcome]) -> Counts {
   claim result.sent == outcomes.size
   claim result.inserted + result.updated + result.unchanged + result.rejected == result.sent
+  claim result.inserted == outcomes.count(outcome => outcome == :inserted)
+  claim result.updated == outcomes.count(outcome => outcome == :updated)
+  claim result.rejected == outcomes.count(outcome => outcome.is_rejected())
 
   Counts {
     sent: outcomes.size,

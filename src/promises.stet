@@ -1,13 +1,14 @@
 // Proves the promises that compare two loads. Nothing calls this code, and main imports it so that
 // `stet prove` covers it.
 import ./load_rules {
-  dangles, depends_on, describes, has_fault, is_loaded, is_plan, is_stored, is_written, lacks,
-  leads_to,
+  dangles, depends_on, describes, has_fault, is_first, is_loaded, is_merged, is_plan, is_stored,
+  is_written, lacks, leads_to,
 }
 import ./plan { Outcome }
 import ./records { Records }
 import ./rows { Row }
 import ./schema { Schema }
+import ./values { RecordId }
 
 // A second load rejects the same rows, finds all the others unchanged, and writes nothing.
 pub fn second_load_changes_nothing(
@@ -47,6 +48,105 @@ pub fn second_load_changes_nothing(
       if first[i].is_rejected() { second[i].is_rejected() } else { second[i] is :unchanged }
     }
   )
+}
+
+// The same rows in any other order get the same verdicts and counts, and leave the same records.
+// Order only decides which of a record's duplicates counts as writing it. This doesn't compare the
+// causes that are reported.
+pub fn order_does_not_matter(
+  batch: [Row],
+  shuffled: [Row],
+  schema: Schema,
+  records: Records,
+  account: Str,
+) -> ProofOnly<Bool> fails nothing {
+  proved require is_permutation(batch, shuffled)
+  claim result
+
+  (outcomes, loaded) = load(batch, schema, copy records, account)
+  (other_outcomes, other_loaded) = load(shuffled, schema, copy records, account)
+
+  prove has_rows_of(shuffled, batch) and has_rows_of(batch, shuffled)
+  prove every row in batch {
+    has_fault(row, batch, schema, records, account)
+      == has_fault(row, shuffled, schema, records, account)
+  }
+
+  proof rejections_carry_over(
+    outcomes, batch, records, other_outcomes, shuffled, records, schema, account,
+  )
+  proof rejections_carry_over(
+    other_outcomes, shuffled, records, outcomes, batch, records, schema, account,
+  )
+  prove have_same_verdicts(outcomes, batch, other_outcomes, shuffled)
+  prove have_same_verdicts(other_outcomes, shuffled, outcomes, batch)
+  proof writes_carry_over(outcomes, batch, other_outcomes, shuffled, records, account)
+  proof writes_carry_over(other_outcomes, shuffled, outcomes, batch, records, account)
+  proof as_many_rejected(outcomes, batch, other_outcomes, shuffled)
+  proof at_most_as_many(:inserted, outcomes, batch, other_outcomes, shuffled, records, account)
+  proof at_most_as_many(:inserted, other_outcomes, shuffled, outcomes, batch, records, account)
+  proof at_most_as_many(:updated, outcomes, batch, other_outcomes, shuffled, records, account)
+  proof at_most_as_many(:updated, other_outcomes, shuffled, outcomes, batch, records, account)
+
+  counts = plan.count(outcomes)
+  other_counts = plan.count(other_outcomes)
+  proof same_writes_leave_same_values(
+    outcomes, batch, loaded, other_outcomes, shuffled, other_loaded, records, account,
+  )
+
+  proof_only(
+    have_same_verdicts(outcomes, batch, other_outcomes, shuffled)
+      and counts == other_counts
+      and have_same_values(loaded, other_loaded)
+  )
+}
+
+fn load(
+  batch: [Row],
+  schema: Schema,
+  take records: Records,
+  account: Str,
+) -> (List<Outcome>, Records) {
+  claim is_plan(result.0, batch, schema, old records, account)
+  claim plan.is_writable(result.0, batch, old records, account)
+  claim is_loaded(result.0, batch, old records, result.1, account)
+
+  outcomes = plan.decide(batch, schema, records, account)
+  plan.apply(batch, outcomes, edit records, account)
+  (outcomes, records)
+}
+
+// A row is rejected in both or in neither. If it's accepted, and is its record's first row in both,
+// then it does the same in both.
+spec fn have_same_verdicts(
+  outcomes: [Outcome],
+  batch: [Row],
+  other_outcomes: [Outcome],
+  other: [Row],
+) -> Bool {
+  outcomes.size == batch.size and other_outcomes.size == other.size and every i in 0..batch.size {
+    every j in 0..other.size {
+      if identical(batch[i], other[j]) {
+        if outcomes[i].is_rejected() {
+          other_outcomes[j].is_rejected()
+        } else {
+          not other_outcomes[j].is_rejected()
+            and (outcomes[i] == other_outcomes[j] or is_first(batch, i) != is_first(other, j))
+        }
+      }
+    }
+  }
+}
+
+spec fn have_same_values(records: Records, other: Records) -> Bool {
+  every owner: Text {
+    every id: RecordId {
+      (records.stored(owner, id) is none) == (other.stored(owner, id) is none)
+        and every column: Text {
+          records.value(owner, id, column) == other.value(owner, id, column)
+        }
+    }
+  }
 }
 
 // ## Lemmas
@@ -160,4 +260,150 @@ proof fn chain_is_rejected(
   } by {
     chain_is_rejected(next, root, links, steps - 1, outcomes, batch, schema, records, account)
   }
+}
+
+// Each record that one order inserts or updates, the other does too.
+spec fn has_writes_of(
+  other_outcomes: [Outcome],
+  other: [Row],
+  outcomes: [Outcome],
+  batch: [Row],
+) -> Bool {
+  outcomes.size == batch.size and other_outcomes.size == other.size and every i in 0..batch.size {
+    if outcomes[i] is :inserted | :updated {
+      any j in 0..other.size { other[j] == batch[i] and other_outcomes[j] == outcomes[i] }
+    }
+  }
+}
+
+proof fn writes_carry_over(
+  outcomes: [Outcome],
+  batch: [Row],
+  other_outcomes: [Outcome],
+  other: [Row],
+  records: Records,
+  account: Str,
+) {
+  require plan.is_writable(outcomes, batch, records, account)
+  require plan.is_writable(other_outcomes, other, records, account)
+  require has_rows_of(other, batch), have_same_verdicts(outcomes, batch, other_outcomes, other)
+  claim has_writes_of(other_outcomes, other, outcomes, batch)
+
+  prove every i in 0..batch.size {
+    every j in 0..other.size {
+      if outcomes[i] is :inserted | :updated
+          and other[j].id() == batch[i].id()
+          and is_first(other, j) {
+        other[j] == batch[i] and other_outcomes[j] == outcomes[i]
+      }
+    }
+  }
+}
+
+proof fn same_writes_leave_same_values(
+  outcomes: [Outcome],
+  batch: [Row],
+  loaded: Records,
+  other_outcomes: [Outcome],
+  other: [Row],
+  other_loaded: Records,
+  records: Records,
+  account: Str,
+) {
+  require is_loaded(outcomes, batch, records, loaded, account)
+  require is_loaded(other_outcomes, other, records, other_loaded, account)
+  require has_writes_of(other_outcomes, other, outcomes, batch)
+  require has_writes_of(outcomes, batch, other_outcomes, other)
+  claim have_same_values(loaded, other_loaded)
+
+  prove every id: RecordId {
+    is_written(id, outcomes, batch) == is_written(id, other_outcomes, other)
+  }
+
+  prove every i in 0..batch.size {
+    if outcomes[i] is :inserted | :updated { is_merged(batch[i], records, other_loaded, account) }
+  }
+}
+
+// No record is written twice, so the writes of a kind can be matched up by their records.
+proof fn at_most_as_many(
+  kind: Outcome,
+  outcomes: [Outcome],
+  batch: [Row],
+  other_outcomes: [Outcome],
+  other: [Row],
+  records: Records,
+  account: Str,
+) {
+  require kind is :inserted | :updated
+  require plan.is_writable(outcomes, batch, records, account)
+  require has_writes_of(other_outcomes, other, outcomes, batch)
+  claim outcomes.count(outcome => outcome == kind)
+    <= other_outcomes.count(outcome => outcome == kind)
+
+  spec ids = ids_with(kind, outcomes, batch, batch.size)
+  spec other_ids = ids_with(kind, other_outcomes, other, other.size)
+  ids_are_distinct(kind, outcomes, batch, batch.size)
+  prove every id in ids { other_ids.has(id) }
+  pigeonhole(ids, id => id, other_ids)
+}
+
+// The ids of those of the first `count` rows that have this outcome.
+spec fn ids_with(kind: Outcome, outcomes: [Outcome], batch: [Row], count: Int) -> [RecordId?] {
+  require 0 <= count <= batch.size, outcomes.size == batch.size
+  decreases count
+  claim result.size == outcomes[..count].count(outcome => outcome == kind)
+  claim every i in 0..count {
+    if outcomes[i] == kind { result.has(batch[i].id()) }
+  }
+
+  claim every id in result {
+    any i in 0..count { outcomes[i] == kind and batch[i].id() == id }
+  }
+
+  if count == 0 { return [] }
+  earlier = ids_with(kind, outcomes, batch, count - 1)
+  if outcomes[count - 1] == kind { earlier + [batch[count - 1].id()] } else { earlier }
+}
+
+proof fn ids_are_distinct(kind: Outcome, outcomes: [Outcome], batch: [Row], count: Int) {
+  require 0 <= count <= batch.size, outcomes.size == batch.size
+  require every i in 0..batch.size {
+    if outcomes[i] == kind { is_first(batch, i) }
+  }
+
+  claim ids_with(kind, outcomes, batch, count).all_distinct(id => id)
+  decreases count
+
+  if count > 0 { ids_are_distinct(kind, outcomes, batch, count - 1) }
+}
+
+proof fn as_many_rejected(
+  outcomes: [Outcome],
+  batch: [Row],
+  other_outcomes: [Outcome],
+  other: [Row],
+) {
+  require is_permutation(batch, other), has_rows_of(other, batch), has_rows_of(batch, other)
+  require have_same_verdicts(outcomes, batch, other_outcomes, other)
+  claim outcomes.count(outcome => outcome.is_rejected())
+    == other_outcomes.count(outcome => outcome.is_rejected())
+
+  prove every i in 0..batch.size {
+    outcomes[i].is_rejected() == rejects(batch[i], outcomes, batch)
+  }
+
+  prove every j in 0..other.size {
+    other_outcomes[j].is_rejected() == rejects(other[j], outcomes, batch)
+  }
+
+  prove outcomes.count(outcome => outcome.is_rejected())
+    == batch.count(row => rejects(row, outcomes, batch))
+  prove other_outcomes.count(outcome => outcome.is_rejected())
+    == other.count(row => rejects(row, outcomes, batch))
+}
+
+spec fn rejects(row: Row, outcomes: [Outcome], batch: [Row]) -> Bool {
+  outcomes.size == batch.size
+    and any i in 0..batch.size { identical(batch[i], row) and outcomes[i].is_rejected() }
 }
