@@ -27,6 +27,61 @@ pub Batches is store.Tables
 
 pub fn Batches.new() -> Batches { Batches {} }
 
+// What claims know of a batch. These don't go through the lookups that the code uses.
+pub spec fn Batches.stored(self, account: Str, name: Str) -> Batch? {
+  @batches.row((account, name))
+}
+
+pub spec fn Batches.stored_line(self, account: Str, name: Str, index: Int) -> Line? {
+  if 0 <= index <= Int.max_value() { @lines.row((account, name, index)) } else { none }
+}
+
+pub spec fn Batches.stored_report(self, account: Str, name: Str) -> List<Outcome>? {
+  @reports.row((account, name))?.outcomes
+}
+
+// How many rows have been sent to a batch.
+pub spec fn Batches.sent(self, account: Str, name: Str) -> Int {
+  @stored(account, name)?.rows else 0
+}
+
+pub spec fn Batches.has_same_lines(self, other: Batches, account: Str, name: Str) -> Bool {
+  every i: Int {
+    identical(@stored_line(account, name, i), other.stored_line(account, name, i))
+  }
+}
+
+pub spec fn Batches.has_same_batch(self, other: Batches, account: Str, name: Str) -> Bool {
+  identical(@stored(account, name), other.stored(account, name))
+    and identical(@stored_report(account, name), other.stored_report(account, name))
+    and @has_same_lines(other, account, name)
+}
+
+// Every batch but this one is as it was.
+pub spec fn Batches.differs_only_in(self, before: Batches, account: Str, name: Str) -> Bool {
+  every owner: Text {
+    every other: Text {
+      (owner == account and other == name) or @has_same_batch(before, owner, other)
+    }
+  }
+}
+
+// A batch has a line for each row that was sent, and once it's committed, an outcome too. There are
+// no other lines or outcomes.
+pub spec fn Batches.is_valid(self) -> Bool {
+  (every key: (Text, Text, Int) {
+    (@lines.row(key) is not none) == (0 <= key.2 < @sent(key.0, key.1))
+  })
+    and every key: (Text, Text) {
+      match @reports.row(key) {
+        some(report) => @batches.row(key) is some(batch)
+          and batch.is_committed
+          and report.outcomes.size == batch.rows
+        none => @batches.row(key)?.is_committed != true
+      }
+    }
+}
+
 pub fn Batches.get(self, account: Str, name: Str) -> Batch {
   @batches.get((account, name))
     else fail Refusal { code: :missing, message: "there's no batch {name}" }
@@ -56,13 +111,53 @@ pub fn Batches.line(self, account: Str, name: Str, row: RowNumber) -> Line {
 }
 
 pub fn Batches.parse_rows(self, account: Str, name: Str, schema: Schema) -> List<Row> {
+  claim if succeeds { result.size == @sent(account, name) }
+  claim if succeeds and @is_valid() {
+    every i in 0..result.size {
+      @stored_line(account, name, i) is some(line)
+        and identical(result[i], rows.parse(schema, line))
+    }
+  }
+
   batch = @get(account, name)
-  parsed = @lines.all().under((account, name)).map(stored => rows.parse(schema, stored.value()))
+  var parsed = List<Row>()
+  for stored in @lines.all().under((account, name)) {
+    invariant if @is_valid() {
+      every key: (Text, Text, Int) {
+        (_rest.rows_left().get(key) is not none)
+          == (key.0 == account and key.1 == name and parsed.size <= key.2 < batch.rows)
+      }
+    }
+
+    invariant if @is_valid() {
+      every i in 0..parsed.size {
+        @stored_line(account, name, i) is some(line)
+          and identical(parsed[i], rows.parse(schema, line))
+      }
+    }
+
+    spec next: (Text, Text, Int) = (account, name, parsed.size)
+    prove if @is_valid() {
+      stored.key().0 == account
+        and stored.key().1 == name
+        and parsed.size <= stored.key().2 < batch.rows
+    }
+
+    prove if @is_valid() { @lines.row(next) is not none }
+    prove if @is_valid() { stored.key() == next }
+    prove if @is_valid() { identical(@lines.row(next), some(stored.value())) }
+    parsed.push(rows.parse(schema, stored.value()))
+  }
+
   if parsed.size != batch.rows { panic("every row that was sent is staged") }
   parsed
 }
 
 pub fn Batches.open(edit self, account: Str, name: Str) {
+  claim if succeeds { @stored(account, name) == Batch {} }
+  claim @differs_only_in(old self, account, name)
+  claim if succeeds and (old self).is_valid() { @is_valid() }
+
   if @batches.has((account, name)) {
     fail Refusal { code: :exists, message: "there's already a batch {name}" }
   }
@@ -76,16 +171,57 @@ pub fn Batches.open(edit self, account: Str, name: Str) {
 
 // Adds rows to the end. The client says where that is, so that a retry can't add them twice.
 pub fn Batches.append(edit self, account: Str, name: Str, first: RowNumber, lines: [Line]) {
+  claim if succeeds {
+    first == (old self).sent(account, name) + 1 and @sent(account, name) == first - 1 + lines.size
+  }
+
+  claim if succeeds {
+    every i in 0..@sent(account, name) {
+      @stored_line(account, name, i)
+        == if i < first - 1 {
+          (old self).stored_line(account, name, i)
+        } else {
+          some(lines[i - (first - 1)])
+        }
+    }
+  }
+
+  claim @differs_only_in(old self, account, name)
+  claim if succeeds and (old self).is_valid() { @is_valid() }
+
   batch = @get_open(account, name)
   if first != batch.rows + 1 {
     fail Refusal { code: :position, message: "the next row is {batch.rows + 1}" }
   }
 
   @resize(account, name, batch.rows + lines.size, batch.bytes + lines.sum(line => line.size()))
-  for i, line in lines { @lines.insert((account, name, batch.rows + i), line) }
+  spec resized = self
+  for i, line in lines {
+    invariant identical(self, Batches { ..resized, lines: @lines })
+    invariant every key: (Text, Text, Int) {
+      if key.0 == account and key.1 == name and batch.rows <= key.2 < batch.rows + i {
+        @lines.row(key) == lines[key.2 - batch.rows]
+      } else {
+        identical(@lines.row(key), resized.lines.row(key))
+      }
+    }
+
+    @lines.insert((account, name, batch.rows + i), line)
+  }
 }
 
 pub fn Batches.repair(edit self, account: Str, name: Str, row: RowNumber, line: Line) {
+  claim @sent(account, name) == (old self).sent(account, name)
+  claim if succeeds {
+    every i in 0..@sent(account, name) {
+      @stored_line(account, name, i)
+        == if i == row - 1 { some(line) } else { (old self).stored_line(account, name, i) }
+    }
+  }
+
+  claim @differs_only_in(old self, account, name)
+  claim if succeeds and (old self).is_valid() { @is_valid() }
+
   batch = @get_open(account, name)
   replaced = @line(account, name, row)
   @resize(account, name, batch.rows, batch.bytes - replaced.size() + line.size())
@@ -93,11 +229,23 @@ pub fn Batches.repair(edit self, account: Str, name: Str, row: RowNumber, line: 
 }
 
 pub fn Batches.mark_committed(edit self, account: Str, name: Str, take outcomes: List<Outcome>) {
+  claim if succeeds { identical(@stored_report(account, name), some(old outcomes)) }
+  claim @sent(account, name) == (old self).sent(account, name)
+  claim @has_same_lines(old self, account, name)
+  claim @differs_only_in(old self, account, name)
+  claim if succeeds and (old self).is_valid() and (old outcomes).size == @sent(account, name) {
+    @is_valid()
+  }
+
   @batches.put((account, name), Batch { ..@get_open(account, name), is_committed: true })
   @reports.insert((account, name), Report { outcomes })
 }
 
 pub fn Batches.discard(edit self, account: Str, name: Str) {
+  claim @stored(account, name) is none
+  claim @differs_only_in(old self, account, name)
+  claim if succeeds and (old self).is_valid() { @is_valid() }
+
   _ = @get(account, name)
   @batches.remove((account, name))
   @reports.remove((account, name))

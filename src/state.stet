@@ -23,8 +23,13 @@ pub const store_options = saved_state.Options { max_change_bytes: 2 * records.ma
 pub State is saved_state.Stored {
   fn rules(before: State, after: State, edit tx: saved_state.Tx) {
     tx.guard_rule("every reference has a record", after.records.keeps_references(before.records))
+    if not tx.skips_proof {
+      proved require if before.staging.is_valid() { after.staging.is_valid() }
+    }
   }
 }
+
+pub proof fn new_state_is_valid() { claim State {}.staging.is_valid() }
 
 pub fn State.schema(self, account: Str) -> Schema { @schemas.get(account) else Schema.new() }
 
