@@ -1,14 +1,47 @@
-// Proves the promises that compare two loads. Nothing calls this code, and main imports it so that
-// `stet prove` covers it.
+// Proves the promises that compare two loads or replies. Nothing calls this code, and main imports
+// it so that `stet prove` covers it.
+import ./commands
 import ./load_rules {
   dangles, depends_on, describes, has_fault, is_first, is_loaded, is_merged, is_plan, is_stored,
   is_written, lacks, leads_to,
 }
 import ./plan { Outcome }
+import ./names { Name }
 import ./records { Records }
+import ./replies
 import ./rows { Row }
 import ./schema { Schema }
+import ./state { State }
 import ./values { RecordId }
+
+// STATUS and COMMIT reply with counts that add up to the rows that were staged. If nothing comes
+// between them, COMMIT reports what STATUS foretold, and STATUS then repeats it.
+pub fn replies_count_every_row(
+  edit state: State,
+  account: Str,
+  name: Name,
+  allowed: Size,
+) -> ProofOnly<Bool> fails nothing {
+  proved require state.staging.is_valid()
+  claim result
+
+  spec sent = state.staging.sent(account, name)
+  spec is_missing = state.staging.stored(account, name) is none
+  counts = plan.count(state.outcomes(account, name) catch _ { return proof_only(is_missing) })
+  expected = replies.counts(counts)
+  status = commands.answer(state, account, :status(name)) catch _ { return proof_only(false) }
+  spec is_status_right = status == expected
+    and counts.sent == sent
+    and counts.inserted + counts.updated + counts.unchanged + counts.rejected == sent
+
+  // `State.commit` claims when it may be refused.
+  committed = commands.write(edit state, account, :commit(name, allowed)) catch _ {
+    return proof_only(is_status_right)
+  }
+
+  later = commands.answer(state, account, :status(name)) catch _ { return proof_only(false) }
+  proof_only(is_status_right and committed == expected and later == expected)
+}
 
 // A second load rejects the same rows, finds all the others unchanged, and writes nothing.
 pub fn second_load_changes_nothing(

@@ -45,6 +45,8 @@ pub spec fn Records.value(self, account: Str, id: RecordId, column: Text) -> Val
   if @stored(account, id) is some(record) { record.cells.get(column) else :null } else { :null }
 }
 
+pub spec fn Records.stored_size(self, account: Str) -> Int { @account_sizes.row(account) else 0 }
+
 pub fn Records.has(self, account: Str, id: RecordId) -> Bool {
   claim result == (@stored(account, id) is not none)
 

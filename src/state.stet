@@ -2,6 +2,7 @@
 import server/saved_state
 import server/store
 import ./batches { Batches }
+import ./load_rules { is_loaded, is_plan }
 import ./plan { Counts, Outcome }
 import ./records { Records }
 import ./refusal { Refusal }
@@ -39,6 +40,14 @@ pub fn State.define(edit self, account: Str, tables: [Table]) {
 
 // Returns what a batch's commit did with each row, or what committing it now would do.
 pub fn State.outcomes(self, account: Str, name: Str) -> List<Outcome> {
+  claim if @staging.is_valid() { succeeds == (@staging.stored(account, name) is not none) }
+  claim if succeeds and @staging.is_valid() { result.size == @staging.sent(account, name) }
+  claim if @staging.stored_report(account, name) is some(report) { succeeds and result == report }
+  claim if @staging.stored_report(account, name) is none
+      and @staging.parse_rows(account, name, @schema(account)) returns batch {
+    succeeds and is_plan(result, batch, @schema(account), @records, account)
+  }
+
   if @staging.report(account, name) is some(outcomes) { return outcomes }
   tables = @schema(account)
   plan.decide(@staging.parse_rows(account, name, tables), tables, @records, account)
@@ -60,6 +69,38 @@ pub fn State.commit(
   // Nothing is written if more rows are rejected than the client accepts.
   claim before plan.apply(_, decided, _, _) {
     decided.count(outcome => outcome.is_rejected()) <= max_rejected
+  }
+
+  // The counts add up to the rows that were staged, and are those of the outcomes that are kept.
+  claim if succeeds and (old self).staging.is_valid() {
+    result.sent == (old self).staging.sent(account, name)
+      and result.inserted + result.updated + result.unchanged + result.rejected == result.sent
+  }
+
+  claim if succeeds {
+    @staging.stored_report(account, name) is some(report) and result == plan.count(report)
+  }
+
+  // Those outcomes are right for the staged lines, and the records are what they say.
+  claim if succeeds
+      and (old self).staging.stored_report(account, name) is none
+      and (old self).staging.parse_rows(account, name, @schema(account)) returns batch {
+    @staging.stored_report(account, name) is some(report)
+      and is_plan(report, batch, @schema(account), (old self).records, account)
+      and is_loaded(report, batch, (old self).records, @records, account)
+      and result.rejected <= max_rejected
+  }
+
+  // Only too many rejections or the quota can stop a batch.
+  claim if (old self).staging.is_valid()
+      and (old self).outcomes(account, name) returns expected
+      and plan.count(expected).rejected <= max_rejected {
+    if succeeds { result == plan.count(expected) } else { @records.stored_size(account) > quota }
+  }
+
+  // A retry changes nothing.
+  claim if (old self).staging.stored_report(account, name) is not none {
+    succeeds and identical(self, old self)
   }
 
   if @staging.report(account, name) is some(earlier) { return plan.count(earlier) }
