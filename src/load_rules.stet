@@ -170,3 +170,35 @@ pub spec fn is_loaded(
       }
     }
 }
+
+// Following a plan never stores a reference that points at nothing.
+pub proof fn loading_keeps_references(
+  outcomes: [Outcome],
+  batch: [Row],
+  schema: Schema,
+  before: Records,
+  after: Records,
+  account: Str,
+) {
+  require is_plan(outcomes, batch, schema, before, account)
+  require is_loaded(outcomes, batch, before, after, account)
+  claim if before.is_valid() { after.is_valid() }
+
+  prove every owner: Text {
+    every id: RecordId {
+      if before.stored(owner, id) is not none { after.stored(owner, id) is not none }
+    }
+  }
+
+  prove every i in 0..batch.size {
+    every column: Text {
+      if not outcomes[i].is_rejected()
+          and batch[i] is :valid(_, cells)
+          and cells.get(column) is some(:ref(target)) {
+        not dangles(batch[i], column, batch, before, account)
+          and refers_to(batch[i], target)
+          and after.stored(account, target) is not none
+      }
+    }
+  }
+}

@@ -47,6 +47,17 @@ pub spec fn Records.value(self, account: Str, id: RecordId, column: Text) -> Val
 
 pub spec fn Records.stored_size(self, account: Str) -> Int { @account_sizes.row(account) else 0 }
 
+// Every stored reference points at a record of the same account.
+pub spec fn Records.is_valid(self) -> Bool {
+  every account: Text {
+    every id: RecordId {
+      every column: Text {
+        if @value(account, id, column) is :ref(target) { @stored(account, target) is not none }
+      }
+    }
+  }
+}
+
 pub fn Records.has(self, account: Str, id: RecordId) -> Bool {
   claim result == (@stored(account, id) is not none)
 

@@ -26,11 +26,14 @@ pub State is saved_state.Stored {
     tx.guard_rule("every reference has a record", after.records.keeps_references(before.records))
     if not tx.skips_proof {
       proved require if before.staging.is_valid() { after.staging.is_valid() }
+      proved require if before.records.is_valid() { after.records.is_valid() }
     }
   }
 }
 
-pub proof fn new_state_is_valid() { claim State {}.staging.is_valid() }
+pub proof fn new_state_is_valid() {
+  claim State {}.staging.is_valid() and State {}.records.is_valid()
+}
 
 pub fn State.schema(self, account: Str) -> Schema { @schemas.get(account) else Schema.new() }
 
@@ -91,6 +94,8 @@ pub fn State.commit(
       and result.rejected <= max_rejected
   }
 
+  claim if succeeds and (old self).records.is_valid() { @records.is_valid() }
+
   // Only too many rejections or the quota can stop a batch.
   claim if (old self).staging.is_valid()
       and (old self).outcomes(account, name) returns expected
@@ -117,7 +122,9 @@ pub fn State.commit(
     }
   }
 
+  spec before = @records
   plan.apply(batch, outcomes, edit @records, account)
+  proof load_rules.loading_keeps_references(outcomes, batch, tables, before, @records, account)
   @records.check_quota(account, quota)
   @staging.mark_committed(account, name, outcomes)
   counts
