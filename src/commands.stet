@@ -11,6 +11,10 @@ import ./values { RecordId }
 
 // This edits a draft, which is discarded if the command is refused.
 pub fn write(edit state: State, account: Str, command: Write) -> Text {
+  // No command changes anything of another account's, and only a commit changes a record.
+  claim every other: Text { other == account or state.has_same_account(old state, other) }
+  claim command is :commit(_, _) or identical(state.records, (old state).records)
+
   match command {
     :define(tables) => state.define(account, tables)
     :open(batch) => state.staging.open(account, batch)

@@ -113,6 +113,9 @@ pub fn apply(batch: [Row], outcomes: [Outcome], edit records: Records, account: 
   proved require is_writable(outcomes, batch, records, account)
 
   claim is_loaded(outcomes, batch, old records, records, account)
+  claim every other: Text {
+    other == account or records.has_same_account(old records, other)
+  }
 
   // If no row is new or different, nothing at all is written.
   claim if every outcome in outcomes { outcome is not :inserted | :updated } {

@@ -47,6 +47,11 @@ pub spec fn Records.value(self, account: Str, id: RecordId, column: Text) -> Val
 
 pub spec fn Records.stored_size(self, account: Str) -> Int { @account_sizes.row(account) else 0 }
 
+pub spec fn Records.has_same_account(self, other: Records, account: Str) -> Bool {
+  @stored_size(account) == other.stored_size(account)
+    and every id: RecordId { identical(@stored(account, id), other.stored(account, id)) }
+}
+
 // Every stored reference points at a record of the same account.
 pub spec fn Records.is_valid(self) -> Bool {
   every account: Text {
@@ -101,6 +106,10 @@ pub fn Records.write(edit self, account: Str, id: RecordId, cells: Cells) {
       (owner == account and other == id)
         or identical(@stored(owner, other), (old self).stored(owner, other))
     }
+  }
+
+  claim every owner: Text {
+    owner == account or @stored_size(owner) == (old self).stored_size(owner)
   }
 
   stored = @get(account, id)

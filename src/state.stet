@@ -35,6 +35,13 @@ pub proof fn new_state_is_valid() {
   claim State {}.staging.is_valid() and State {}.records.is_valid()
 }
 
+// The account has the same tables, batches and records in both states.
+pub spec fn State.has_same_account(self, other: State, account: Str) -> Bool {
+  identical(@schemas.row(account), other.schemas.row(account))
+    and (every name: Text { @staging.has_same_batch(other.staging, account, name) })
+    and @records.has_same_account(other.records, account)
+}
+
 pub fn State.schema(self, account: Str) -> Schema { @schemas.get(account) else Schema.new() }
 
 pub fn State.define(edit self, account: Str, tables: [Table]) {
@@ -102,6 +109,8 @@ pub fn State.commit(
       and plan.count(expected).rejected <= max_rejected {
     if succeeds { result == plan.count(expected) } else { @records.stored_size(account) > quota }
   }
+
+  claim every other: Text { other == account or @has_same_account(old self, other) }
 
   // A retry changes nothing.
   claim if (old self).staging.stored_report(account, name) is not none {
