@@ -45,6 +45,8 @@ pub spec fn Batches.sent(self, account: Str, name: Str) -> Int {
   @stored(account, name)?.rows else 0
 }
 
+pub spec fn Batches.count(self, account: Str) -> Int { @batches.count_in(:under(account)) }
+
 pub spec fn Batches.has_same_lines(self, other: Batches, account: Str, name: Str) -> Bool {
   every i: Int {
     identical(@stored_line(account, name, i), other.stored_line(account, name, i))
@@ -102,7 +104,18 @@ pub fn Batches.report(self, account: Str, name: Str) -> List<Outcome>? {
 }
 
 pub fn Batches.list(self, account: Str) -> List<(Text, Batch)> {
-  @batches.all().under(account).map(row => (row.key().1, row.value()))
+  claim result.size == @count(account)
+  claim every i in 0..result.size {
+    every j in 0..i { result[j].0 < result[i].0 }
+  }
+
+  claim every (name, batch) in result { identical(@stored(account, name), some(batch)) }
+  claim every name: Text {
+    if @stored(account, name) is some(batch) { result.has((name, batch)) }
+  }
+
+  @batches.keys_in(:under(account))
+    .map(key => (key.1, @batches.get(key) else panic("it was just listed")))
 }
 
 pub fn Batches.line(self, account: Str, name: Str, row: RowNumber) -> Line {
@@ -111,6 +124,7 @@ pub fn Batches.line(self, account: Str, name: Str, row: RowNumber) -> Line {
 }
 
 pub fn Batches.parse_rows(self, account: Str, name: Str, schema: Schema) -> List<Row> {
+  claim succeeds == (@stored(account, name) is not none)
   claim if succeeds { result.size == @sent(account, name) }
   claim if succeeds and @is_valid() {
     every i in 0..result.size {

@@ -1,5 +1,10 @@
 // Carries out the commands on a State, and returns their replies. Nothing here waits.
+part privacy
+
 import json
+import ./batches { Batch, Batches }
+import ./records { RecordKey, Records }
+import ./names { Name }
 import ./plan { Outcome }
 import ./protocol { PageSize, Paging, Query, RowFilter, Write }
 import ./refusal { Refusal }
@@ -14,6 +19,8 @@ pub fn write(edit state: State, account: Str, command: Write) -> Text {
   // No command changes anything of another account's, and only a commit changes a record.
   claim every other: Text { other == account or state.has_same_account(old state, other) }
   claim command is :commit(_, _) or identical(state.records, (old state).records)
+
+  claim if succeeds and (old state).staging.is_valid() { state.staging.is_valid() }
 
   match command {
     :define(tables) => state.define(account, tables)
@@ -40,20 +47,73 @@ pub fn answer(state: State, account: Str, query: Query) -> Text {
 
 fn list_rows(state: State, account: Str, batch: Str, filter: RowFilter, paging: Paging) -> Text {
   outcomes = state.outcomes(account, batch)
+  held_rows = count_held_rows(outcomes)
+  (page, has_more) = row_page(state.staging, account, batch, outcomes, held_rows, filter, paging)
+  page.finish(has_more)
+}
+
+// Returns how many rows are traced to each one.
+fn count_held_rows(outcomes: [Outcome]) -> List<Int> {
   var held_rows = List.filled(outcomes.size, 0)
   for outcome in outcomes {
     if outcome is :held(_, root) { held_rows[root] += 1 }
   }
 
+  held_rows
+}
+
+// The indexes of those of the first `count` rows that a listing has.
+spec fn listed_rows(outcomes: [Outcome], filter: RowFilter, after: Size, count: Int) -> [Size] {
+  require 0 <= count <= outcomes.size <= 1 << 48
+  decreases count
+  claim every index in result { index < count }
+  claim every earlier in 0..count {
+    listed_rows(outcomes, filter, after, earlier).is_prefix_of(result)
+  }
+
+  if count == 0 { return [] }
+  before = listed_rows(outcomes, filter, after, count - 1)
+  last: Size = count - 1
+  if last >= after and is_shown(outcomes[last], filter) { before + [last] } else { before }
+}
+
+// Returns a page of rows, and whether there are more.
+fn row_page(
+  staging: Batches,
+  account: Str,
+  batch: Str,
+  outcomes: [Outcome],
+  held_rows: [Int],
+  filter: RowFilter,
+  paging: Paging,
+) -> (Page, Bool) {
+  spec listed = listed_rows(outcomes, filter, paging.after, outcomes.size)
+  claim if staging.is_valid() and outcomes.size == staging.sent(account, batch) { succeeds }
+  claim if succeeds { result.0.starts_listing(listed.size, paging.limit, result.1) }
+  claim if succeeds {
+    every i, item in result.0.items {
+      staging.stored_line(account, batch, listed[i]) is some(line)
+        and item == replies.staged_row(outcomes, listed[i], held_rows[listed[i]], line)
+    }
+  }
+
   var page = Page(paging.limit)
   for index, outcome in outcomes {
+    invariant page.limit == paging.limit and page.was_never_full()
+    invariant page.items.size == listed_rows(outcomes, filter, paging.after, index).size
+    invariant every i, item in page.items {
+      staging.stored_line(account, batch, listed[i]) is some(line)
+        and item == replies.staged_row(outcomes, listed[i], held_rows[listed[i]], line)
+    }
+
     if index < paging.after or not is_shown(outcome, filter) { continue }
-    if page.is_full() { return page.finish(has_more: true) }
-    line = state.staging.line(account, batch, index + 1)
+    prove page.items.size < listed.size and listed[page.items.size] == index
+    if page.is_full() { return (page, true) }
+    line = staging.line(account, batch, index + 1)
     page.add(replies.staged_row(outcomes, index, held_rows[index], line))
   }
 
-  page.finish(has_more: false)
+  (page, false)
 }
 
 fn is_shown(outcome: Outcome, filter: RowFilter) -> Bool {
@@ -83,13 +143,47 @@ fn list_records(
   schema = state.schema(account)
   table = find_table(schema, table_name)
   after = after_key.map(key => parse_key(schema, table, key))
+  (page, has_more) = record_page(state.records, account, table, limit, after)
+  page.finish(has_more)
+}
+
+// Returns a page of records, and whether there are more.
+fn record_page(
+  records: Records,
+  account: Str,
+  table: Table,
+  limit: PageSize,
+  after: RecordId?,
+) -> (Page, Bool) {
+  spec listed = records.in_order(records.walk(account, table.name, after).rows_left())
+  claim result.0.starts_listing(listed.size, limit, result.1)
+  claim every i, item in result.0.items {
+    item == replies.record(table, listed[i].0.2, listed[i].1)
+  }
+
   var page = Page(limit)
-  for stored in state.records.walk(account, table.name, after) {
-    if page.is_full() { return page.finish(has_more: true) }
+  for stored in records.walk(account, table.name, after) {
+    invariant page.limit == limit and page.was_never_full() and page.items.size <= listed.size
+    invariant every key: RecordKey {
+      (_rest.rows_left().get(key) is not none)
+        == any i in page.items.size..listed.size { listed[i].0 == key }
+    }
+
+    invariant every i, item in page.items {
+      item == replies.record(table, listed[i].0.2, listed[i].1)
+    }
+
+    invariant page.items.size == listed.size
+      or _rest.rows_left().get(listed[page.items.size].0) is not none
+
+    prove page.items.size < listed.size
+    prove stored.key() == listed[page.items.size].0
+    prove identical(stored.value(), listed[page.items.size].1)
+    if page.is_full() { return (page, true) }
     page.add(replies.record(table, stored.key().2, stored.value()))
   }
 
-  page.finish(has_more: false)
+  (page, false)
 }
 
 fn find_table(schema: Schema, name: Str) -> Table {

@@ -1,4 +1,6 @@
 // Decides what committing a batch would do with each of its rows.
+part plan_privacy
+
 import json { Json }
 import ./holds { Node, Trace }
 import ./load_rules {
@@ -90,9 +92,26 @@ pub fn decide(batch: [Row], schema: Schema, records: Records, account: Str) -> L
     }
   }
 
+  // Which fault, and which root, depend on nothing but what `first_fault` reads.
+  claim if group_by_id(batch) returns found_groups {
+    spec first_faults =
+      batch.map(row => first_fault(row, batch, found_groups, schema, records, account))
+    every i in 0..batch.size {
+      identical(
+        result[i],
+        rejection(first_faults[i], holds.trace_rejections(nodes_for(batch, first_faults))[i])
+          else effect_of(batch, i, records, account),
+      )
+    }
+  }
+
   groups = group_by_id(batch)
   faults = batch.map(row => find_fault(row, batch, groups, schema, records, account))
-  nodes = List.filled_by(batch.size, i => node_for(batch[i], faults[i] is not none))
+  prove identical(
+    faults,
+    batch.map(row => first_fault(row, batch, groups, schema, records, account)),
+  )
+  nodes = nodes_for(batch, faults)
   traces = holds.trace_rejections(nodes)
   prove every i in 0..batch.size {
     if traces[i] is some(found) { leads_to(batch[i], batch[found.root], batch, found.steps) }
@@ -101,9 +120,7 @@ pub fn decide(batch: [Row], schema: Schema, records: Records, account: Str) -> L
   }
 
   List.filled_by(batch.size, i => {
-    if faults[i] is some(fault) { return Outcome.faulty(fault) }
-    if traces[i] is some(found) { return Outcome.held(found.via, found.root) }
-    effect(batch, i, groups, records, account)
+    rejection(faults[i], traces[i]) else effect(batch, i, groups, records, account)
   })
 }
 
@@ -229,6 +246,7 @@ fn find_fault(
   proved require are_groups_of(groups, batch, batch.size)
   claim if result is some(fault) { is_real(fault, row, batch, schema, records, account) }
   claim (result is not none) == has_fault(row, batch, schema, records, account)
+  claim identical(result, first_fault(row, batch, groups, schema, records, account))
   claim if row is :invalid(_, fault) { result == fault }
   claim every target: RecordId {
     if result is none and refers_to(row, target) {
@@ -246,8 +264,9 @@ fn find_fault(
 
       // An update may leave out a required column, since the record has a value for it.
       table = schema.tables.get(id.table) else panic("a valid row's table exists")
-      for column in table.required {
-        if not cells.has(column) and not records.has(account, id) { return :missing_value(column) }
+      if table.required.first_where(name => not cells.has(name)) is some(column)
+          and not records.has(account, id) {
+        return :missing_value(column)
       }
 
       find_missing_reference(cells, groups, records, account)
@@ -269,6 +288,8 @@ fn find_missing_reference(cells: Cells, groups: Groups, records: Records, accoun
     }
   }
 
+  claim identical(result, first_missing_reference(cells, groups, records, account))
+
   for column, value in cells {
     if value is :ref(target) and not groups.has(target) and not records.has(account, target) {
       return :missing_reference(column)
@@ -276,6 +297,15 @@ fn find_missing_reference(cells: Cells, groups: Groups, records: Records, accoun
   }
 
   none
+}
+
+fn nodes_for(batch: [Row], faults: [Fault?]) -> List<Node> {
+  List.filled_by(batch.size, i => node_for(batch[i], faults[i] is not none))
+}
+
+fn rejection(fault: Fault?, trace: Trace?) -> Outcome? {
+  if fault is some(own) { return :faulty(own) }
+  trace.map(found => Outcome.held(found.via, found.root))
 }
 
 fn node_for(row: Row, is_faulty: Bool) -> Node {

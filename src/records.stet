@@ -48,8 +48,9 @@ pub spec fn Records.value(self, account: Str, id: RecordId, column: Text) -> Val
 pub spec fn Records.stored_size(self, account: Str) -> Int { @account_sizes.row(account) else 0 }
 
 pub spec fn Records.has_same_account(self, other: Records, account: Str) -> Bool {
-  @stored_size(account) == other.stored_size(account)
-    and every id: RecordId { identical(@stored(account, id), other.stored(account, id)) }
+  @stored_size(account) == other.stored_size(account) and every key: (Text, Text, Text) {
+    key.0 != account or identical(@records.row(key), other.records.row(key))
+  }
 }
 
 // Every stored reference points at a record of the same account.
@@ -71,6 +72,27 @@ pub fn Records.has(self, account: Str, id: RecordId) -> Bool {
 
 pub fn Records.get(self, account: Str, id: RecordId) -> Record? {
   @records.get((account, id.table, id.key))
+}
+
+pub type RecordKey = (Text, Text, Text)
+
+// The records that a walk has still to give, in order.
+pub spec fn Records.in_order(self, left: SpecMap<RecordKey, Record>) -> [(RecordKey, Record)] {
+  claim every i in 0..result.size {
+    every j in 0..i { result[j].0 < result[i].0 }
+  }
+
+  claim every (key, record) in result {
+    left.get(key) is not none and identical(@records.row(key), some(record))
+  }
+
+  claim every key: RecordKey {
+    if left.get(key) is not none and @records.row(key) is not none {
+      any item in result { item.0 == key }
+    }
+  }
+
+  @records.entries().filter(entry => left.get(entry.0) is not none)
 }
 
 // Walks a table's records in the order of their keys' JSON text.
@@ -108,9 +130,7 @@ pub fn Records.write(edit self, account: Str, id: RecordId, cells: Cells) {
     }
   }
 
-  claim every owner: Text {
-    owner == account or @stored_size(owner) == (old self).stored_size(owner)
-  }
+  claim every owner: Text { owner == account or @has_same_account(old self, owner) }
 
   stored = @get(account, id)
   old_size = stored.map(record => size_of(id, record)) else 0

@@ -10,7 +10,47 @@ import ./schema { Schema, Table }
 const max_page_bytes = 1 << 20
 
 // A listing, which is sent as a header and then a line for each item.
-pub type Page { limit: PageSize, items: List<Text> = [], bytes: Int = 0 }
+pub type Page { pub readonly limit: PageSize, pub readonly items: List<Text> = [], bytes: Int = 0 }
+  claim @bytes == @items.sum(item => item.size)
+
+spec fn fill_a_page(items: [Text], limit: Int) -> Bool {
+  items.size >= limit or items.sum(item => item.size) >= max_page_bytes
+}
+
+// There was room for each item when it was added.
+pub spec fn Page.was_never_full(self) -> Bool {
+  every count in 0..@items.size { not fill_a_page(@items[..count], @limit) }
+}
+
+// The page has as many of a listing's `total` items as fit, and says whether that leaves any.
+pub spec fn Page.starts_listing(self, total: Int, limit: Int, has_more: Bool) -> Bool {
+  @limit == limit
+    and @was_never_full()
+    and if has_more {
+      @items.size < total and fill_a_page(@items, limit)
+    } else {
+      @items.size == total
+    }
+}
+
+// Two first pages of one listing end at the same item.
+pub proof fn pages_agree(
+  page: Page,
+  has_more: Bool,
+  other: Page,
+  other_has_more: Bool,
+  total: Int,
+) {
+  require page.starts_listing(total, page.limit, has_more),
+    other.starts_listing(total, page.limit, other_has_more)
+  require every i in 0..min(page.items.size, other.items.size) { page.items[i] == other.items[i] }
+  claim identical((page, has_more), (other, other_has_more))
+
+  spec common = min(page.items.size, other.items.size)
+  prove page.items[..common] == other.items[..common]
+  prove page.items.size == other.items.size
+  prove page.items == other.items
+}
 
 pub fn Page.new(limit: PageSize) -> Page { Page { limit } }
 

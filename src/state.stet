@@ -101,6 +101,7 @@ pub fn State.commit(
       and result.rejected <= max_rejected
   }
 
+  claim if succeeds and (old self).staging.is_valid() { @staging.is_valid() }
   claim if succeeds and (old self).records.is_valid() { @records.is_valid() }
 
   // Only too many rejections or the quota can stop a batch.
