@@ -16,6 +16,8 @@ pub type State {
 
 pub State is store.Tables
 
+pub fn State.new() -> State { State {} }
+
 pub const database = saved_state.Database<State>.new()
 
 // A commit is one change, and small updates can rewrite all that an account has.
