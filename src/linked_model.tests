@@ -387,3 +387,45 @@ test "the drawn batches reach every outcome and fault" {
     expect words.count(other => other == word) >= 5
   }
 }
+
+test "a repaired batch that's spelled anew changes nothing the second time" (seed: u64) {
+  var client = Client(seed)
+  for _ in 0..batches_per_run {
+    var batch = draw_batch(edit client.rng)
+    client.stage(batch)
+    client.repair_some(edit batch)
+    first = client.commit()
+    after_first = client.records()
+
+    expected =
+      first.map(fate => if fate.root is none { Fate { ..fate, word: "unchanged" } } else { fate })
+    expect client.load(batch) == expected
+    expect client.records() == after_first
+  }
+}
+
+// What became of each row, with records in place of row numbers. It's sorted, since the order of
+// duplicates does decide which of them counts as writing their record.
+fn stories(batch: [Sent], fates: [Fate]) -> List<Text> {
+  told = List.filled_by(batch.size, i => {
+    root = fates[i].root.map(index => "{batch[index].id}") else "none"
+    via = fates[i].via.map(index => "{batch[index].id}") else "none"
+    "{batch[i].id}: {fates[i].word}, by {root} via {via}"
+  })
+
+  told.sorted()
+}
+
+test "shuffled rows get the same outcomes and root causes as ones that were repaired" (seed: u64) {
+  var client = Client(seed), other = Client(seed +% 1)
+  for _ in 0..batches_per_run {
+    var batch = draw_batch(edit client.rng)
+    client.stage(batch)
+    client.repair_some(edit batch)
+
+    var shuffled = copy batch
+    client.rng.shuffle(edit shuffled)
+    expect stories(batch, client.commit()) == stories(shuffled, other.load(shuffled))
+    expect client.records() == other.records()
+  }
+}
