@@ -8,6 +8,7 @@ import server/scenarios {
 with scenarios
 
 const tokens = "TOKENS=acme:acme-0123456789abcdef,zenith:zenith-0123456789abcdef"
+  + ",ann:ann-0123456789abcdef,anna:anna-0123456789abcdef"
 
 const define_tables = "DEFINE ["
   + `{"name":"customers","columns":{"id":"int","name":"text"},"key":["id"],"required":["name"]},`
@@ -339,6 +340,88 @@ test "a table's records come in pages, which don't run into the next table" {
       == [`OK {"count":1,"more":false}`, `{"key":2,"values":{"id":2,"name":"Bo"}}`]
     expect items("a", "RECORDS orders") == [`{"key":7,"values":{"id":7,"customer":null}}`]
   })
+}
+
+// ## Privacy
+//
+// privacy.stet proves that commands ignore other accounts. These tests also cover signing in, and
+// the account that a connection passes on.
+
+// With so few names and keys, two accounts often use the same ones.
+type Small = Int where 0 <= it <= 1
+
+type Step =
+  | define(has_text_key: Bool)
+  | open(batch: Small)
+  | load(batch: Small, customer: Small, name: Small)
+  | order(batch: Small, customer: Small)
+  | repair(batch: Small, customer: Small)
+  | commit(batch: Small, allowed: Small)
+  | discard(batch: Small)
+
+type Steps = List<(Step, Step)> where it.size <= 8
+
+fn Step.requests(self) -> Text {
+  match self {
+    :define(has_text_key) => {
+      key_type = if has_text_key { "text" } else { "int" }
+      `DEFINE [{"name":"notes","key":["id"],"columns":{"id":"` + key_type + `"}}]`
+    }
+    :open(batch) => "OPEN b{batch}"
+    :load(batch, customer, name) =>
+      "OPEN b{batch}\nSEND b{batch} 1 1\ncustomers \{\"id\":{customer},\"name\":{name}}"
+    :order(batch, customer) => "SEND b{batch} 2 1\norders \{\"id\":7,\"customer\":{customer}}"
+    :repair(batch, customer) => "REPAIR b{batch} 1 customers \{\"id\":{customer}}"
+    :commit(batch, allowed) => "COMMIT b{batch} {allowed}"
+    :discard(batch) => "DISCARD b{batch}"
+  }
+}
+
+const every_query = "TABLES\nBATCHES\nSTATUS b0\nSTATUS b1\nROWS b0\nREJECTIONS b1\nCAUSES b0\n"
+  + "GET customers 0\nGET customers 1\nRECORDS customers 1\nRECORDS customers 1 0\nRECORDS orders"
+
+// Takes a step, and returns its replies and all that the account can then see.
+fn take_step(account: Str, step: Step) -> Text {
+  requests = "{step.requests()}\n{every_query}"
+  seen = send(account, requests)
+
+  // Each command got a reply. Rows and listed items don't begin with a capital.
+  expect seen.lines().count(line => line[0] is 'A'..='Z')
+    == requests.lines().count(line => line[0] is 'A'..='Z')
+  seen
+}
+
+// Zenith takes its steps while nobody else has batches or records. Then Ann takes the same ones,
+// at the same time as Anna, whose name starts with hers, takes others.
+fn expect_same_replies(steps: [(Step, Step)], interleave: fn(Step, Step) -> Text) {
+  for account in ["zenith", "ann", "anna"] {
+    sign_in(account, account)
+    expect send(account, define_tables) == "OK"
+  }
+
+  alone = steps.map(((step, _)) => take_step("zenith", step))
+  for i, (step, other_step) in steps { expect interleave(step, other_step) == alone[i] }
+}
+
+test "an account gets the same replies whatever another does" (steps: Steps) {
+  with_server(() => expect_same_replies(steps, (step, other_step) => {
+    _ = take_step("anna", other_step)
+    take_step("ann", step)
+  }))
+}
+
+test "accounts that load the same keys at once don't affect each other" {
+  steps: List<(Step, Step)> = [
+    (:load(0, 0, 0), :load(0, 1, 1)),
+    (:order(0, 1), :commit(0, 0)),
+    (:commit(0, 1), :load(1, 0, 1)),
+    (:load(1, 1, 0), :commit(1, 0)),
+    (:repair(1, 1), :discard(1)),
+  ]
+
+  with_server(() => simulate(only: [], () => expect_same_replies(steps, (step, other_step) => {
+    tasks.all(() => take_step("ann", step), () => take_step("anna", other_step)).0
+  })))
 }
 
 // ## Overload
