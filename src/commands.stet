@@ -3,10 +3,10 @@ part privacy
 
 import json
 import ./batches { Batch, Batches }
-import ./records { RecordKey, Records }
 import ./names { Name }
 import ./plan { Outcome }
 import ./protocol { PageSize, Paging, Query, RowFilter, Write }
+import ./records { RecordKey, Records }
 import ./refusal { Refusal }
 import ./replies { Page }
 import ./rows
@@ -21,6 +21,11 @@ pub fn write(edit state: State, account: Str, command: Write) -> Text {
   claim command is :commit(_, _) or identical(state.records, (old state).records)
 
   claim if succeeds and (old state).staging.is_valid() { state.staging.is_valid() }
+
+  // A batch is sent, repaired and committed just as the client asked.
+  claim before Batches.append(_, _, batch, first, lines) { command == :append(batch, first, lines) }
+  claim before Batches.repair(_, _, batch, row, line) { command == :repair(batch, row, line) }
+  claim before State.commit(_, _, batch, allowed, _) { command == :commit(batch, allowed) }
 
   match command {
     :define(tables) => state.define(account, tables)

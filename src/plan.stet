@@ -4,8 +4,8 @@ part plan_privacy
 import json { Json }
 import ./holds { Node, Trace }
 import ./load_rules {
-  conflicts, dangles, depends_on, describes, effect_of, has_fault, is_real, is_first, is_loaded,
-  is_merged, is_plan, is_written, lacks, leads_to, refers_to,
+  conflicts, dangles, depends_on, describes, effect_of, has_fault, is_first, is_loaded, is_merged,
+  is_plan, is_real, is_written, lacks, leads_to, refers_to,
 }
 import ./records { Records }
 import ./rows { Fault, Row }

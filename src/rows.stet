@@ -34,6 +34,9 @@ pub type Fault =
 pub type Row = valid(id: RecordId, cells: Cells) | invalid(id: RecordId?, fault: Fault)
 
 pub fn Row.id(self) -> RecordId? {
+  claim if self is :valid(id, _) { result == id }
+  claim if self is :invalid(id, _) { result == id }
+
   match self {
     :valid(id, _) => id
     :invalid(id, _) => id

@@ -26,6 +26,10 @@ pub const options: listener.Options = listener.Options {
 }
 
 pub fn handle_connection(edit connection: Connection, tokens: config.Tokens) {
+  // Every command runs as the account that this connection signed in to.
+  claim before commands.answer(_, owner, _) { sign_in returned owner }
+  claim before commands.write(_, owner, _) { sign_in returned owner }
+
   account = sign_in(edit connection, tokens) catch Refusal(refusal) {
     return send_refusal(edit connection, refusal)
   }
