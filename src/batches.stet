@@ -143,6 +143,7 @@ pub fn Batches.parse_rows(self, account: Str, name: Str, schema: Schema) -> List
       }
     }
 
+    // So the walk gives the lines in the order of their indexes, and skips none.
     invariant if @is_valid() {
       every i in 0..parsed.size {
         @stored_line(account, name, i) is some(line)
@@ -159,7 +160,6 @@ pub fn Batches.parse_rows(self, account: Str, name: Str, schema: Schema) -> List
 
     prove if @is_valid() { @lines.row(next) is not none }
     prove if @is_valid() { stored.key() == next }
-    prove if @is_valid() { identical(@lines.row(next), some(stored.value())) }
     parsed.push(rows.parse(schema, stored.value()))
   }
 

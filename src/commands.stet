@@ -174,10 +174,6 @@ fn record_page(
         == any i in page.items.size..listed.size { listed[i].0 == key }
     }
 
-    invariant every i, item in page.items {
-      item == replies.record(table, listed[i].0.2, listed[i].1)
-    }
-
     invariant page.items.size == listed.size
       or _rest.rows_left().get(listed[page.items.size].0) is not none
 

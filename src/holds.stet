@@ -45,7 +45,6 @@ pub fn trace_rejections(nodes: [Node]) -> List<Trace?> {
   var waiting = rows_by_need(nodes)
   var traces = List<Trace?>(), frontier = List<Size>()
   for row, node in nodes {
-    invariant traces.size == row
     invariant every done in 0..row {
       if nodes[done].is_faulty {
         traces[done] is some(own) and own.root == done and own.steps == 0 and frontier.has(done)
@@ -59,6 +58,7 @@ pub fn trace_rejections(nodes: [Node]) -> List<Trace?> {
   }
 
   while not frontier.is_empty() {
+    // The traces so far are right, and only the frontier's dependents have still to be held.
     invariant is_consistent(nodes, traces, waiting)
     invariant every row in 0..nodes.size {
       if is_awaited(nodes[row], traces[row], waiting) { frontier.has(row) }

@@ -189,16 +189,4 @@ pub proof fn loading_keeps_references(
       if before.stored(owner, id) is not none { after.stored(owner, id) is not none }
     }
   }
-
-  prove every i in 0..batch.size {
-    every column: Text {
-      if not outcomes[i].is_rejected()
-          and batch[i] is :valid(_, cells)
-          and cells.get(column) is some(:ref(target)) {
-        not dangles(batch[i], column, batch, before, account)
-          and refers_to(batch[i], target)
-          and after.stored(account, target) is not none
-      }
-    }
-  }
 }

@@ -160,6 +160,16 @@ fn commits_agree(
   other_reply = tell(edit other, account, :commit(name, allowed))
   prove if plan.count(outcomes).rejected <= allowed { identical(state.records, loaded) }
   prove if plan.count(outcomes).rejected <= allowed { identical(other.records, other_loaded) }
+
+  // Both are refused for their rejections, or both reach the quota check with the same size.
+  spec is_allowed = plan.count(outcomes).rejected <= allowed
+  prove if not is_allowed { reply == other_reply }
+
+  // This is all that the quota check reads.
+  prove if is_allowed {
+    state.records.stored_size(account) == other.records.stored_size(account)
+  }
+
   prove reply == other_reply
   prove reply is :refused(_) or state.has_same_account(other, account)
   proof_only(reply == other_reply and (reply is :refused(_) or look_alike(state, other, account)))
@@ -182,8 +192,6 @@ fn retries_agree(
   reply = tell(edit state, account, :commit(name, allowed))
   other_reply = tell(edit other, account, :commit(name, allowed))
   prove if is_missing { reply is :refused(_) }
-  prove if is_missing { reply == other_reply }
-  prove if not is_missing { reply == other_reply }
   proof_only(reply == other_reply and (reply is :refused(_) or look_alike(state, other, account)))
 }
 
@@ -207,8 +215,6 @@ fn list_both(
 
   listed = state.staging.list(account)
   other_listed = other.staging.list(account)
-  prove every item in listed { other_listed.has(item) }
-  prove every item in other_listed { listed.has(item) }
   proof same_members_sorted(listed, other_listed, (a, b) => a.0 < b.0)
   (listed, other_listed)
 }
@@ -284,7 +290,6 @@ fn record_page_both(
 
   prove every key: RecordKey { walk.rows_left().get(key) is none or key.0 == account }
   prove every item in listed { other_listed.has(item) }
-  prove every item in other_listed { listed.has(item) }
   proof same_members_sorted(listed, other_listed, (a, b) => a.0 < b.0)
 
   (page, has_more) = record_page(records, account, table, limit, after)

@@ -69,12 +69,11 @@ pub fn second_load_changes_nothing(
 
   proof rejections_carry_over(first, batch, before, second, batch, between, schema, account)
   proof rejections_carry_over(second, batch, between, first, batch, before, schema, account)
-  prove every i in 0..batch.size { first[i].is_rejected() == second[i].is_rejected() }
+
+  // So the same rows are accepted again, and the first load has already stored each of them.
   prove every i in 0..batch.size {
     first[i].is_rejected() or is_stored(batch[i], between, account)
   }
-
-  prove every i in 0..batch.size { first[i].is_rejected() or second[i] is :unchanged }
 
   proof_only(
     identical(records, between) and every i in 0..batch.size {
@@ -377,7 +376,6 @@ proof fn at_most_as_many(
   spec ids = ids_with(kind, outcomes, batch, batch.size)
   spec other_ids = ids_with(kind, other_outcomes, other, other.size)
   ids_are_distinct(kind, outcomes, batch, batch.size)
-  prove every id in ids { other_ids.has(id) }
   pigeonhole(ids, id => id, other_ids)
 }
 
@@ -424,10 +422,6 @@ proof fn as_many_rejected(
 
   prove every i in 0..batch.size {
     outcomes[i].is_rejected() == rejects(batch[i], outcomes, batch)
-  }
-
-  prove every j in 0..other.size {
-    other_outcomes[j].is_rejected() == rejects(other[j], outcomes, batch)
   }
 
   prove outcomes.count(outcome => outcome.is_rejected())

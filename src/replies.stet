@@ -48,8 +48,6 @@ pub proof fn pages_agree(
 
   spec common = min(page.items.size, other.items.size)
   prove page.items[..common] == other.items[..common]
-  prove page.items.size == other.items.size
-  prove page.items == other.items
 }
 
 pub fn Page.new(limit: PageSize) -> Page { Page { limit } }
