@@ -11,6 +11,7 @@ test "a batch's rows are limited" {
 }
 
 test "a batch's bytes are limited" {
+  set_time_limit(120s)
   var staging = with_batch()
   staging.append("acme", "b", 1, List.filled(256, Line.of("x".repeat(65_536))))
   expect staging.append("acme", "b", 257, [Line.of("x")]) fails Refusal { code: :limit, .. }

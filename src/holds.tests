@@ -27,6 +27,14 @@ test "the nearest fault is blamed, and a tie doesn't go by position" {
   expect roots([bad(2), bad(1), good(3, [2, 1])])[2] == 1
 }
 
+test "a tie goes by table, and only then by key" {
+  (early, late) = (RecordId("a", [:int(each(1, 2))]), RecordId("b", [:int(1)]))
+  faults = [early, late].map(id => Node { id, needs: [], is_faulty: true })
+  held = Node { id: id_of(3), needs: [late, early], is_faulty: false }
+  expect roots([faults[0], faults[1], held])[2] == 0
+  expect roots([faults[1], faults[0], held])[2] == 1
+}
+
 test "a long chain is traced to its end" {
   chain = List.filled_by(50_000, i => if i == 49_999 { bad(i) } else { good(i, [i + 1]) })
   expect trace_rejections(chain)[0] == Trace { root: 49_999, via: 1, steps: 49_999 }

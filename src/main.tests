@@ -189,6 +189,36 @@ test "repairing a root cause frees the rows that it held" {
   })
 }
 
+test "each fault is reported with its column, or with the row that it conflicts with" {
+  with_server(() => {
+    expect send("a", `DEFINE [{"name":"tags","columns":{"id":"text"},"key":["id"]}]`) == "OK"
+    stage("a", "b", [
+      "?",
+      `tags {"id":"` + "x".repeat(1_024) + `"}`,
+      `plums {"id":1}`,
+      `orders {"id":1,"size":2}`,
+      `orders {"id":2,"customer":"x"}`,
+      `orders {"id":3,"customer":9}`,
+      `customers {"id":1,"name":"Ann"}`,
+      `customers {"id":1,"name":"Anne"}`,
+    ])
+    causes = items("a", "CAUSES b").map(item => {
+      "{(item.cut_text(`"cause":`).1 else "").cut_text(`,"holds":`).0}"
+    })
+
+    expect causes == [
+      `{"fault":"malformed"}`,
+      `{"fault":"key_too_long"}`,
+      `{"fault":"unknown_table"}`,
+      `{"fault":"unknown_column","column":"size"}`,
+      `{"fault":"bad_value","column":"customer","expected":{"ref":"customers"}}`,
+      `{"fault":"missing_reference","column":"customer"}`,
+      `{"fault":"conflict","with":8}`,
+      `{"fault":"conflict","with":7}`,
+    ]
+  })
+}
+
 test "paging neither skips nor repeats a rejection, even with repairs in between" {
   with_server(() => {
     stage("a", "b", [

@@ -45,6 +45,7 @@ test "a line that isn't a table and an object is malformed" {
   )
   expect shop.row(line) == :invalid(none, :malformed)
   expect shop.row(concat([`customers {"email":"`, [0xff], `"}`])) == :invalid(none, :malformed)
+  expect shop.row(concat([`orders`, [0xff], ` {"id":7}`])) == :invalid(none, :malformed)
 }
 
 test "keys and lines are limited" {

@@ -33,6 +33,12 @@ test "yes and no have several spellings" {
   expect read_bool(each("2", "maybe")) is none
 }
 
+test "caseless text is folded, and keeps its accents" {
+  expect read_caseless(each("Straße", "STRASSE")) == :text("strasse")
+  expect read_caseless(each("É", "e\u{301}")) == read_caseless("é")
+  expect read_caseless("é") != read_caseless("e")
+}
+
 test "a date has to exist, and have its year first" {
   expect read_date(each("2024-02-09", "2024/2/9", "2024-2-09"))?.json() == `"2024-02-09"`
   expect read_date(each("2023-02-29", "03/04/2026", "24-02-09", "2024-02/09", "2024--1")) is none
