@@ -27,6 +27,11 @@ pub fn write(edit state: State, account: Str, command: Write) -> Text {
   claim before Batches.repair(_, _, batch, row, line) { command == :repair(batch, row, line) }
   claim before State.commit(_, _, batch, allowed, _) { command == :commit(batch, allowed) }
 
+  // OK means that it was done.
+  claim if succeeds and command is :append(_, _, _) { Batches.append returned _ }
+  claim if succeeds and command is :repair(_, _, _) { Batches.repair returned _ }
+  claim if succeeds and command is :commit(_, _) { State.commit returned _ }
+
   match command {
     :define(tables) => state.define(account, tables)
     :open(batch) => state.staging.open(account, batch)
