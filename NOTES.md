@@ -23,6 +23,7 @@
 - The rows for one record stand or fall together, so a bad one holds back its good duplicates.
 - Duplicates agree only if they have the same columns, with the same values once converted. The first
   counts as the insert or the update, and the others as unchanged.
+- Caseless text is case-folded, so "Straße" is stored as "strasse". Accents still count.
 - Rows may refer to themselves, or to one another in a cycle.
 - A row whose key can't be read describes no record, so it holds nothing back. A row that meant to
   refer to it uses the stored record, or gets `missing_reference` if there's none.

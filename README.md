@@ -101,26 +101,67 @@ references takes 3 s and over 1 GB to commit. Other writes wait during a commit.
 
 ## What's proved
 
-These hold for any batch, once its lines have been read as rows:
+For any batch, once its lines have been read as rows:
 
-- Each row gets one outcome, and the four counts add up to the number of rows.
-- No accepted row refers to a rejected one. Each of its references is to a stored record or to an
-  accepted row. A row that couldn't be read is never accepted.
-- The search for root causes holds a row back only if it leads, along real dependencies, to the faulty
-  row that's named as its root.
-- A commit writes no rejected row, and writes nothing if more are rejected than the client allowed.
-- Merging a row into a record sets just that row's columns, and merging it again would change nothing.
+- **Every row is counted.** A batch holds exactly the lines that were sent and repaired, and the four
+  counts of `STATUS` and `COMMIT` add up to their number. If nothing comes between them, `COMMIT`
+  reports what `STATUS` foretold, and `STATUS` then repeats it.
+- **Rejections are real.** A row is faulty exactly when it can't be read, conflicts with another,
+  would make a record without a required column, or refers to nothing. The fault that's named is one
+  that it has. Any other row is held back exactly when its dependencies lead to a faulty one, and they
+  do lead to the root that's named.
+- **The other outcomes mean what they say.** A record's first row is inserted if the record is new,
+  and updated if one of its values differs. Every other accepted row is unchanged.
+- **A commit stores just the accepted rows.** Each is then in its record, whose other columns are as
+  they were, and so is every other record. Only the quota, or more rejections than the client allowed,
+  makes `State.commit` refuse a batch. Repeating a commit changes nothing, and no other command changes
+  a record.
+- **No accepted row refers to a rejected one,** and no stored reference points at nothing.
+- **A second load changes nothing.** If nothing comes between the two, it rejects the same rows, finds
+  the rest unchanged and writes nothing.
+- **Order doesn't matter.** The same rows in any order have the same ones rejected, get the same
+  counts, and leave the same values in the same records. Order only decides which of a record's
+  duplicates counts as writing it. This leaves out which cause is reported, and the quota.
 
-Every change to the store is also checked at run time: no record is removed, and no stored reference
-points at nothing.
+For every command, once it has been parsed:
 
-The rest is only tested. A slow model checks which rows are faulty, inserted, updated or unchanged,
-and what gets stored. Generated batches check that a second load changes nothing, and that order
-doesn't matter. Examples and simulations cover type conversion, the replies, privacy, races and
-crashes, and [test/largest.py](test/largest.py) runs the largest batches through the built server.
+- **Accounts are private.** No reply or refusal from `commands` depends on another account's tables,
+  batches or records, and no command changes them. A connection's commands run as the account that
+  signing in returned.
+
+[load_rules.stet](src/load_rules.stet) states the rules, and [promises.stet](src/promises.stet) and
+[privacy.stet](src/privacy.stet) have the proofs that compare two runs.
+
+### Where the proofs stop
+
+- They're about calls that return, so they don't rule out a panic. They take the store's word for what
+  its tables do, and suppose that the data was written by these commands, starting from an empty store.
+- They start after a token is checked, a command is parsed and a row is converted, so they don't say
+  that a row which "can't be read" deserved its fault. They end before a reply is written as JSON.
+- A refusal may come after some writes, as the quota's does. The store then discards the whole change.
+- Accounts share a machine. So `ERR busy`, `ERR failed`, `ERR unsure` and how long a reply takes can
+  depend on what others are doing.
+
+### Checked at run time
+
+Every change to the store is refused if it removes a record, or leaves a reference pointing at nothing.
+
+### Only tested
+
+- Two slow models check loading from the rows' text to the records. One has
+  [linked tables](src/linked_model.tests), keys of several columns, references inside keys and repairs,
+  and reads the commands' replies. Their generated batches also check that a second load, or another
+  order, reports the same causes.
+- Generated commands check, through the whole server, that an account's replies are the same whatever
+  another does.
+- Examples and simulations cover signing in, parsing, type conversion, table definitions, which of
+  several faults is blamed, the replies' text and paging, limits and the quota, and that a commit is
+  whole or absent and survives races and crashes.
+- [test/largest.py](test/largest.py) runs the largest batches through the built server.
 
 ## The source
 
 A line goes through `rows` (with `values` and `schema`), then `plan` (with `holds`), and into
 `records`. `batches` is the staging area, and `state` ties those together in a commit. `talk` handles a
-connection, using `protocol`, `commands`, `replies` and `turns`.
+connection, using `protocol`, `commands`, `replies` and `turns`. `load_rules`, `promises`, `privacy` and
+`plan_privacy` are only for proofs, and never run.
