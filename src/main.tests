@@ -276,6 +276,19 @@ test "a commit waits until the client accepts the rejections, and is then final"
   })
 }
 
+test "an order isn't committed if its customer's row is in Latin-1" {
+  with_server(() => {
+    stage("a", "first", [ann])
+    expect send("a", "COMMIT first") == counts(inserted: 1)
+
+    stage("a", "b", [anns_order])
+    request = concat(["SEND b 2 1\n", `customers {"id":1,"name":"Ren`, [0xe9], "e\"}\n"])
+    expect write_bytes("a", request, 10s).bytes() == "OK\n"
+    expect send("a", "COMMIT b 2") == counts(rejected: 2)
+    expect page("CAUSES b") == ([2], false)
+  })
+}
+
 test "loading the same batch again changes nothing" {
   with_server(() => {
     stage("a", "b", [anns_order, "?", ann])

@@ -49,6 +49,26 @@ test "a stored parent will do, unless the batch's row for it is rejected" {
   expect load(edit stored, [order]) == [:inserted]
 }
 
+test "a malformed row holds back the rows that refer to it" {
+  var stored = Records.new()
+  if each(false, true) { _ = load(edit stored, [ann]) }
+  parent = each(
+    `customers {"email":"ann","name":"Ann \ud83d"}`,
+    `customers {"name":NaN,"email":"ann"}`,
+    `customers {"email":"ann","name":"Ann","name":"Anne"}`,
+    `customers {"email":"ann","name":"An`,
+  )
+  expect load(edit stored, [`orders {"id":7,"customer":"ann"}`, parent])
+    == [:held(1, 1), :faulty(:malformed)]
+}
+
+test "a row whose key is too long is the root cause for the rows that refer to it" {
+  email = "a".repeat(1_023)
+  order = `orders {"id":7,"customer":"` + email + `"}`
+  parent = `customers {"email":"` + email + `","name":"Ann"}`
+  expect load_first([order, parent]) == [:held(1, 1), :faulty(:key_too_long)]
+}
+
 test "rows for the same record have to agree" {
   expect load_first([ann, `customers {"name":"Ann ","email":"ANN"}`]) == [:inserted, :unchanged]
   expect load_first([ann, ann, `customers {"email":"ann","name":"Anne"}`])
