@@ -48,6 +48,56 @@ test "a line that isn't a table and an object is malformed" {
   expect shop.row(concat([`orders`, [0xff], ` {"id":7}`])) == :invalid(none, :malformed)
 }
 
+// What an untidy export can put among a row's good columns, or after them.
+type Flaw = quoted(List<u8>) | unquoted(List<u8>) | escape(u8) | half_a_pair | nested | extra_comma
+type Ending = closed | followed_by(List<u8>) | broken_off(List<u8>)
+
+fn Flaw.member(self) -> List<u8> {
+  match self {
+    :quoted(bytes) => concat([`"count":"`, bytes.filter(byte => not `"\`.has(byte)), `"`])
+    :unquoted(bytes) => concat([`"count":`, bytes.filter(byte => not `"[]{}`.has(byte))])
+    :escape(byte) => concat([`"note":"\`, [byte], `,}"`])
+    :half_a_pair => concat([`"note":"\ud83d"`])
+    :nested => concat([`"note":[{"a":0,"sku":"other"},NaN]`])
+    :extra_comma => []
+  }
+}
+
+test "a row has the identity that references give it, whatever else is wrong with it" (
+  order: Int,
+  sku: Text,
+  is_sku_long: Bool,
+  flaws: List<(Flaw, u8)>,
+  ending: Ending,
+) {
+  spelled = json.quote("s{sku}" + "x".repeat(if is_sku_long { max_key_size } else { 0 }))
+  :valid(_, cells) =
+    shop.row("refunds \{\"id\":1,\"item\":[{order},{spelled}]}") else panic("it's valid")
+
+  var members: List<List<u8>> = [concat([` "order" : `, "{order}"]), concat([`"sku":`, spelled])]
+  for (flaw, place) in flaws {
+    members.insert(Int(place) % (members.size + 1), flaw.member())
+  }
+
+  end = match ending {
+    :closed => concat(["}"])
+    :followed_by(bytes) => concat(["}", bytes])
+    :broken_off(bytes) => concat([`,"note":"`, bytes.filter(byte => byte != '"')])
+  }
+
+  id = shop.row(concat(["items \{", members.join(","), end])).id()
+  expect id.map(found => Value.ref(found)) == cells.get("item")
+}
+
+test "a row that's cut off never takes another record's identity" (id: Int) {
+  line = "orders \{\"total\":1,\"id\":{id},\"customer\":\"ann\"}"
+  key_end = line.find_last(',') else panic("it has commas")
+  for size in 0..=line.size {
+    expected: RecordId? = if size > key_end { RecordId("orders", [:int(id)]) } else { none }
+    expect shop.row(line[..size]).id() == expected
+  }
+}
+
 test "keys and lines are limited" {
   expect shop.row(`customers {"email":"` + "a".repeat(1_022) + `"}`) is :valid(_, _)
   expect shop.row(`customers {"email":"` + "a".repeat(1_023) + `"}`)
