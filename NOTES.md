@@ -7,6 +7,9 @@
   Yes. The row refers to a rejected one, and may rely on the update.
 - **Which wins if two rows describe the same record differently?** Neither, since "the last one"
   would make their order matter. Both are rejected until they agree.
+- **Should a row of over 64 KiB hold back the rows that refer to it?** It doesn't, since none of it is
+  kept, and so its key is unknown. If its record is already stored, those rows can be committed. Keeping
+  its start would find most keys, but would use up the batch's 16 MiB.
 
 ## Rules that must always hold
 1. Every row that I sent is counted once: inserted, updated, unchanged or rejected.
@@ -25,6 +28,8 @@
   counts as the insert or the update, and the others as unchanged.
 - Caseless text is case-folded, so "Straße" is stored as "strasse". Accents still count.
 - Rows may refer to themselves, or to one another in a cycle.
+- A malformed row still describes its record, and holds rows back, if its table and key can be picked
+  out. They can't if the key is damaged, repeated or cut off, or follows an unmatched quote or bracket.
 - A row whose key can't be read describes no record, so it holds nothing back. A row that meant to
   refer to it uses the stored record, or gets `missing_reference` if there's none.
 - Only the references in a row count. An update that leaves out a reference isn't held back by it.

@@ -91,7 +91,7 @@ the row that it depends on (`via`), and a root says how many rows are traced to 
 | `unknown_table`, `unknown_column` | It hasn't been defined |
 | `bad_value` | A value can't be read as its column's type |
 | `missing_value` | An identifying or required column would be empty |
-| `missing_reference` | No record, and no row of this batch, has that key |
+| `missing_reference` | No record has that key, and nor does any row of this batch whose key could be read |
 | `conflict` | The row `with` describes the same record differently |
 
 A batch may have 50,000 rows and 16 MiB, and a command's line 128 KiB. An account may have 20 batches,
@@ -161,7 +161,7 @@ Every change to the store is refused if it removes a record, or leaves a referen
 
 ## The source
 
-A line goes through `rows` (with `values` and `schema`), then `plan` (with `holds`), and into
-`records`. `batches` is the staging area, and `state` ties those together in a commit. `talk` handles a
+A line goes through `rows` (with `values`, `schema` and `salvage`), then `plan` (with `holds`), and
+into `records`. `batches` is the staging area, and `state` ties those together in a commit. `talk` handles a
 connection, using `protocol`, `commands`, `replies` and `turns`. `load_rules`, `promises`, `privacy` and
 `plan_privacy` are only for proofs, and never run.

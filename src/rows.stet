@@ -1,6 +1,7 @@
 // Reads one staged line, such as `orders {"id": " 7", "customer": 12}`, as a typed row.
 import json
 import unicode
+import ./salvage
 import ./schema { ColumnType, Schema, Table }
 import ./values { Cells, RecordId, Value }
 
@@ -47,22 +48,30 @@ pub fn parse(schema: Schema, line: Line) -> Row {
   :whole(bytes) = line else return :invalid(none, :too_long)
   start = bytes.find('{') else return :invalid(none, :malformed)
   table_name = bytes[..start].utf8() else return :invalid(none, :malformed)
-  document = json.parse_object(bytes[start..]) else return :invalid(none, :malformed)
+  found_table = schema.tables.get(table_name.trim())
+  document = json.parse_object(bytes[start..]) else {
+    table = found_table else return :invalid(none, :malformed)
+    return :invalid(salvage_id(schema, table, bytes[start..]), :malformed)
+  }
 
-  // The parser would turn half a surrogate pair into U+FFFD, and so merge keys that differ.
-  if json.has_lone_surrogate(bytes[start..]) { return :invalid(none, :malformed) }
-
-  table = schema.tables.get(table_name.trim()) else return :invalid(none, :unknown_table)
+  table = found_table else return :invalid(none, :unknown_table)
   id = read_id(schema, table, document.root()) catch fault { return :invalid(none, fault) }
+  if id.key.size > max_key_size { return :invalid(id, :key_too_long) }
   cells = read_cells(schema, table, document.root()) catch fault { return :invalid(id, fault) }
   :valid(id, cells)
 }
 
 fn read_id(schema: Schema, table: Table, object: json.Node) -> RecordId {
   parts = table.key.map(column => read_cell(schema, table, column, object.at(column)))
-  id = RecordId(table.name, parts)
-  if id.key.size > max_key_size { fail Fault.key_too_long }
-  id
+  RecordId(table.name, parts)
+}
+
+// Reads a malformed row's key as strictly as any other, so one that's damaged or repeated gets
+// none.
+fn salvage_id(schema: Schema, table: Table, object: [u8]) -> RecordId? {
+  key_members = salvage.members_named(object, name => table.key.any(column => column == name))
+  document = try json.parse_object(key_members)
+  read_id(schema, table, document.root()) catch _ { return none }
 }
 
 fn read_cells(schema: Schema, table: Table, object: json.Node) -> Cells {

@@ -31,6 +31,8 @@ test "a bad row keeps its identity if its key can be read" {
   expect shop.row(`orders {"id":"seven"}`) == :invalid(none, :bad_value("id", :int))
   expect shop.row(`orders {"total":1}`) == :invalid(none, :missing_value("id"))
   expect shop.row(`customers {"email":"a","name":" "}`) is :invalid(some(_), :missing_value("name"))
+  expect shop.row(`orders {"id":7} x`) == :invalid(seven, :malformed)
+  expect shop.row(`orders {"id":7,"total":"\ud800"}`) == :invalid(seven, :malformed)
   expect shop.row(`plums {"id":7}`) == :invalid(none, :unknown_table)
 }
 
@@ -39,8 +41,9 @@ test "a line that isn't a table and an object is malformed" {
     "",
     "orders [7]",
     `orders {"id":7`,
-    `orders {"id":7} x`,
     `orders {"id":7,"id":8}`,
+    `orders {"id":1,234}`,
+    `plums {"id":7,}`,
     `customers {"email":"\ud800"}`,
   )
   expect shop.row(line) == :invalid(none, :malformed)
@@ -101,7 +104,7 @@ test "a row that's cut off never takes another record's identity" (id: Int) {
 test "keys and lines are limited" {
   expect shop.row(`customers {"email":"` + "a".repeat(1_022) + `"}`) is :valid(_, _)
   expect shop.row(`customers {"email":"` + "a".repeat(1_023) + `"}`)
-    == :invalid(none, :key_too_long)
+    == :invalid(RecordId("customers", [:text("a".repeat(1_023))]), :key_too_long)
   expect shop.row(`orders {"id":7}`.pad_end(65_536)) is :valid(_, _)
   expect shop.row(`orders {"id":7}`.pad_end(65_537)) == :invalid(none, :too_long)
 }
