@@ -373,6 +373,17 @@ test "a record can be read once it's committed, and only by its account" {
   })
 }
 
+test "half a surrogate pair is no key, and doesn't find another record" {
+  with_server(() => {
+    expect send("a", `DEFINE [{"name":"tags","columns":{"id":"text"},"key":["id"]}]`) == "OK"
+    stage("a", "b", [`tags {"id":"\ufffd"}`])
+    expect send("a", "COMMIT b") == counts(inserted: 1)
+    for request in [`GET tags "\ud83d"`, `RECORDS tags 1 "\ud83d"`] {
+      expect send("a", request) == "ERR key that isn't a key of tags in JSON"
+    }
+  })
+}
+
 test "a table's records come in pages, which don't run into the next table" {
   with_server(() => {
     stage("a", "b", [`customers {"id":2,"name":"Bo"}`, ann, `orders {"id":7}`])
