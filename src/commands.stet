@@ -198,6 +198,9 @@ fn find_table(schema: Schema, name: Str) -> Table {
 
 fn parse_key(schema: Schema, table: Table, key: Str) -> RecordId {
   invalid = Refusal { code: :key, message: "that isn't a key of {table.name} in JSON" }
+
+  // The parser would turn half a surrogate pair into U+FFFD, and so find another record.
+  if json.has_lone_surrogate(key) { fail invalid }
   document = json.parse(key) catch _ { fail invalid }
   rows.read_key(schema, table, document.root()) else fail invalid
 }
