@@ -13,7 +13,7 @@ import time
 from concurrent.futures import ThreadPoolExecutor
 
 PORT = int(os.environ["PORT"])
-TOKEN = "0123456789abcdef0123"
+ACCOUNTS = ["acme", *(f"shape{i}" for i in range(20))]
 MAX_ROWS = 50_000
 MAX_BYTES = 16 << 20
 LONG_NAME = "w" * 64
@@ -32,10 +32,14 @@ TABLES = [
 ]
 
 
+def token(account):
+    return f"{account}-0123456789abcdef"
+
+
 def start_server():
     server = subprocess.Popen(
         [os.environ["PROGRAM"], "--listen", f"127.0.0.1:{PORT}"],
-        env={**os.environ, "TOKENS": f"acme:{TOKEN}"},
+        env={**os.environ, "TOKENS": ",".join(f"{it}:{token(it)}" for it in ACCOUNTS)},
         stdout=subprocess.PIPE,
     )
     assert server.stdout.readline().startswith(b"listening")
@@ -43,9 +47,9 @@ def start_server():
 
 
 class Client:
-    def __init__(self):
+    def __init__(self, account="acme"):
         self.stream = socket.create_connection(("127.0.0.1", PORT), timeout=120).makefile("rwb")
-        self.ask(f"AUTH {TOKEN}")
+        self.ask(f"AUTH {token(account)}")
 
     def ask(self, request):
         self.stream.write(request.encode() + b"\n")
@@ -136,6 +140,42 @@ def many_clients_load_the_same_rows():
     assert results == [counts(inserted=5_000)] + [counts(unchanged=5_000)] * 11
 
 
+def nested_tables(widths):
+    """Each table's key is that many references to the table before it, and `top` refers to the last.
+
+    Returns the tables, and a row of `top`.
+    """
+    tables, column_type, key = [], "int", 0
+    for level, width in enumerate(widths):
+        name, columns = f"t{level}".ljust(64, "t"), [f"k{i}" for i in range(width)]
+        tables.append({"name": name, "key": columns, "columns": dict.fromkeys(columns, column_type)})
+        column_type, key = {"ref": name}, [key] * width if width > 1 else key
+
+    columns = {"id": "int", **dict.fromkeys(string.ascii_letters, column_type)}
+    tables.append({"name": "top", "key": ["id"], "columns": columns})
+    return tables, row("top", id=0, **dict.fromkeys(string.ascii_letters, key))
+
+
+def review_time(account, tables, line):
+    """The best of three times for reviewing a MiB of this line."""
+    client = Client(account)
+    client.ask("DEFINE " + json.dumps(tables))
+    size = (1 << 20) // len(line)
+    client.stage("b", [line] * size)
+    times = []
+    for _ in range(3):
+        started = time.monotonic()
+        assert client.ask("STATUS b") == counts(rejected=size)
+        times.append(time.monotonic() - started)
+    return min(times)
+
+
+def a_chain_of_keys_costs_no_more_than_one():
+    plain = review_time("shape0", *nested_tables([1]))
+    chained = review_time("shape1", *nested_tables([1] * 99))
+    assert chained < 5 * plain, (chained, plain)
+
+
 def run(check):
     started = time.monotonic()
     check()
@@ -154,6 +194,7 @@ def main():
         run(a_second_load_changes_nothing)
         run(every_row_disputes_one_record)
         run(many_clients_load_the_same_rows)
+        run(a_chain_of_keys_costs_no_more_than_one)
         run(a_batch_of_nothing_but_references)
 
         server.terminate()
