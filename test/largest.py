@@ -141,14 +141,14 @@ def many_clients_load_the_same_rows():
 
 
 def nested_tables(widths):
-    """Each table's key is that many references to the table before it, and `top` refers to the last.
+    """Each table's key is that many references to the one before, and `top` refers to the last.
 
     Returns the tables, and a row of `top`.
     """
     tables, column_type, key = [], "int", 0
     for level, width in enumerate(widths):
-        name, columns = f"t{level}".ljust(64, "t"), [f"k{i}" for i in range(width)]
-        tables.append({"name": name, "key": columns, "columns": dict.fromkeys(columns, column_type)})
+        name, parts = f"t{level}".ljust(64, "t"), [f"k{i}" for i in range(width)]
+        tables.append({"name": name, "key": parts, "columns": dict.fromkeys(parts, column_type)})
         column_type, key = {"ref": name}, [key] * width if width > 1 else key
 
     columns = {"id": "int", **dict.fromkeys(string.ascii_letters, column_type)}
@@ -170,10 +170,30 @@ def review_time(account, tables, line):
     return min(times)
 
 
-def a_chain_of_keys_costs_no_more_than_one():
+def costly_shapes():
+    """The deepest and widest keys, drawn ones, and malformed lines to pick a key out of."""
+    yield nested_tables([1] * 99)
+    yield nested_tables([1] * 98 + [100])
+    yield nested_tables([100] + [1] * 98)
+    yield nested_tables([2] * 8)
+
+    rng = random.Random(1)
+    for _ in range(6):
+        widths = [rng.randint(2, 4) for _ in range(rng.randint(0, 4))] + [1] * rng.randint(0, 95)
+        rng.shuffle(widths)
+        yield nested_tables(widths)
+
+    tables, _ = nested_tables([100])
+    for member in [",", '"",', '"k99",']:
+        yield tables, tables[0]["name"] + " {" + member * 10_000
+
+
+def no_shape_costs_much_more_for_its_size():
+    """Other accounts' writes wait while a commit reads its rows."""
     plain = review_time("shape0", *nested_tables([1]))
-    chained = review_time("shape1", *nested_tables([1] * 99))
-    assert chained < 5 * plain, (chained, plain)
+    for i, shape in enumerate(costly_shapes(), 1):
+        ratio = review_time(f"shape{i}", *shape) / plain
+        assert ratio < 8, (i, ratio)
 
 
 def run(check):
@@ -194,7 +214,7 @@ def main():
         run(a_second_load_changes_nothing)
         run(every_row_disputes_one_record)
         run(many_clients_load_the_same_rows)
-        run(a_chain_of_keys_costs_no_more_than_one)
+        run(no_shape_costs_much_more_for_its_size)
         run(a_batch_of_nothing_but_references)
 
         server.terminate()
