@@ -2,7 +2,7 @@
 import server/store
 import ./plan { Outcome }
 import ./refusal { Refusal }
-import ./rows { Line, Row }
+import ./rows { Line, Reader, Row }
 import ./schema { Schema }
 
 pub const max_rows = 50_000
@@ -129,11 +129,12 @@ pub fn Batches.parse_rows(self, account: Str, name: Str, schema: Schema) -> List
   claim if succeeds and @is_valid() {
     every i in 0..result.size {
       @stored_line(account, name, i) is some(line)
-        and identical(result[i], rows.parse(schema, line))
+        and identical(result[i], Reader(schema).parse(line))
     }
   }
 
   batch = @get(account, name)
+  reader = Reader(schema)
   var parsed = List<Row>()
   for stored in @lines.all().under((account, name)) {
     invariant if @is_valid() {
@@ -146,8 +147,7 @@ pub fn Batches.parse_rows(self, account: Str, name: Str, schema: Schema) -> List
     // So the walk gives the lines in the order of their indexes, and skips none.
     invariant if @is_valid() {
       every i in 0..parsed.size {
-        @stored_line(account, name, i) is some(line)
-          and identical(parsed[i], rows.parse(schema, line))
+        @stored_line(account, name, i) is some(line) and identical(parsed[i], reader.parse(line))
       }
     }
 
@@ -160,7 +160,7 @@ pub fn Batches.parse_rows(self, account: Str, name: Str, schema: Schema) -> List
 
     prove if @is_valid() { @lines.row(next) is not none }
     prove if @is_valid() { stored.key() == next }
-    parsed.push(rows.parse(schema, stored.value()))
+    parsed.push(reader.parse(stored.value()))
   }
 
   if parsed.size != batch.rows { panic("every row that was sent is staged") }

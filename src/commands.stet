@@ -202,5 +202,5 @@ fn parse_key(schema: Schema, table: Table, key: Str) -> RecordId {
   // The parser would turn half a surrogate pair into U+FFFD, and so find another record.
   if json.has_lone_surrogate(key) { fail invalid }
   document = json.parse(key) catch _ { fail invalid }
-  rows.read_key(schema, table, document.root()) else fail invalid
+  rows.Reader(schema).read_key(table.name, document.root()) else fail invalid
 }

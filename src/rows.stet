@@ -44,55 +44,62 @@ pub fn Row.id(self) -> RecordId? {
   }
 }
 
-pub fn parse(schema: Schema, line: Line) -> Row {
+// Reads the rows of one schema. It follows each chain of keys once, and not for every reference.
+pub type Reader { schema: read Schema, key_types: Map<Text, List<ColumnType>> }
+
+pub fn Reader.new(schema: Schema) -> Reader {
+  key_types = schema.tables.map((name, table) => (name, schema.key_types(table)))
+  Reader { schema, key_types: Map.of_pairs(key_types) }
+}
+
+pub fn Reader.parse(self, line: Line) -> Row {
   :whole(bytes) = line else return :invalid(none, :too_long)
   start = bytes.find('{') else return :invalid(none, :malformed)
   table_name = bytes[..start].utf8() else return :invalid(none, :malformed)
-  found_table = schema.tables.get(table_name.trim())
+  found_table = @schema.tables.get(table_name.trim())
   document = json.parse_object(bytes[start..]) else {
     table = found_table else return :invalid(none, :malformed)
-    return :invalid(salvage_id(schema, table, bytes[start..]), :malformed)
+    return :invalid(@salvage_id(table, bytes[start..]), :malformed)
   }
 
   table = found_table else return :invalid(none, :unknown_table)
-  id = read_id(schema, table, document.root()) catch fault { return :invalid(none, fault) }
+  id = @read_id(table, document.root()) catch fault { return :invalid(none, fault) }
   if id.key.size > max_key_size { return :invalid(id, :key_too_long) }
-  cells = read_cells(schema, table, document.root()) catch fault { return :invalid(id, fault) }
+  cells = @read_cells(table, document.root()) catch fault { return :invalid(id, fault) }
   :valid(id, cells)
 }
 
-fn read_id(schema: Schema, table: Table, object: json.Node) -> RecordId {
-  parts = table.key.map(column => read_cell(schema, table, column, object.at(column)))
+fn Reader.read_id(self, table: Table, object: json.Node) -> RecordId {
+  parts = table.key.map(column => @read_cell(table, column, object.at(column)))
   RecordId(table.name, parts)
 }
 
-// Reads a malformed row's key as strictly as any other, so one that's damaged or repeated gets
-// none.
-fn salvage_id(schema: Schema, table: Table, object: [u8]) -> RecordId? {
+// Reads a malformed row's key as strictly as any other, so a damaged or repeated one gives none.
+fn Reader.salvage_id(self, table: Table, object: [u8]) -> RecordId? {
   key_members = salvage.members_named(object, name => table.key.any(column => column == name))
   document = try json.parse_object(key_members)
-  read_id(schema, table, document.root()) catch _ { return none }
+  @read_id(table, document.root()) catch _ { return none }
 }
 
-fn read_cells(schema: Schema, table: Table, object: json.Node) -> Cells {
+fn Reader.read_cells(self, table: Table, object: json.Node) -> Cells {
   members = object.as_object() else panic("it was parsed as an object")
   var cells: Cells = Map()
   for member in members {
-    cells[member.name] = read_cell(schema, table, member.name, member.value)
+    cells[member.name] = @read_cell(table, member.name, member.value)
   }
 
   cells
 }
 
-fn read_cell(schema: Schema, table: Table, column: Str, node: json.Node) -> Value {
+fn Reader.read_cell(self, table: Table, column: Str, node: json.Node) -> Value {
   column_type = table.columns.get(column) else fail Fault.unknown_column(column)
-  value = convert(schema, column_type, node) else fail Fault.bad_value(column, column_type)
+  value = @convert(column_type, node) else fail Fault.bad_value(column, column_type)
   if value is :null and table.needs_value(column) { fail Fault.missing_value(column) }
   value
 }
 
 // Returns none if `node` can't be read as that type. A blank is null in every type.
-fn convert(schema: Schema, column_type: ColumnType, node: json.Node) -> Value? {
+fn Reader.convert(self, column_type: ColumnType, node: json.Node) -> Value? {
   text = scalar_text(node)
   if text == "" { return :null }
   match column_type {
@@ -102,29 +109,25 @@ fn convert(schema: Schema, column_type: ColumnType, node: json.Node) -> Value? {
     :decimal => values.read_decimal(try text)
     :bool => values.read_bool(try text)
     :date => values.read_date(try text)
-    :ref(name) => {
-      target = schema.tables.get(name) else panic("a schema has every table that it refers to")
-
-      // allow(may-not-terminate): A key only refers to earlier tables, and those are limited.
-      :ref(try read_key(schema, target, node))
-    }
+    // allow(may-not-terminate): Each call goes one array deeper, or reads a value that isn't a key.
+    :ref(table) => :ref(try @read_key(table, node))
   }
 }
 
 // Reads a key as a reference spells it: one value, or an array if the key has several columns.
-pub fn read_key(schema: Schema, table: Table, node: json.Node) -> RecordId? {
-  is_single = table.key.size == 1
-  if not is_single and (try node.as_list()).count() != table.key.size { return none }
+pub fn Reader.read_key(self, table: Str, node: json.Node) -> RecordId? {
+  types = @key_types.get(table) else panic("a schema has every table that it refers to")
+  is_single = types.size == 1
+  if not is_single and (try node.as_list()).count() != types.size { return none }
 
   var parts = List<Value>()
-  for i, column in table.key {
-    column_type = table.columns.get(column) else panic("a key's columns are its table's")
-    part = try convert(schema, column_type, if is_single { node } else { node.item(i) })
+  for i, part_type in types {
+    part = try @convert(part_type, if is_single { node } else { node.item(i) })
     if part is :null { return none }
     parts.push(part)
   }
 
-  RecordId(table.name, parts)
+  RecordId(table, parts)
 }
 
 // Sources disagree on whether to quote numbers, so every scalar is read by its text.

@@ -111,11 +111,12 @@ test "keys and lines are limited" {
 
 test "a value that's shown can be sent back, and means the same" (sample: json.Sample, text: Text) {
   schema = shop.new_schema()
+  reader = Reader(schema)
   column_types: List<ColumnType> = [:text, :caseless, :int, :decimal, :bool, :date, :ref("items")]
   for column_type in column_types {
     for tree in [sample.tree(), json.from_text(text)] {
-      value = convert(schema, column_type, tree.root()) else continue
-      expect convert(schema, column_type, json.parse(value.json()).root()) == value
+      value = reader.convert(column_type, tree.root()) else continue
+      expect reader.convert(column_type, json.parse(value.json()).root()) == value
     }
   }
 }

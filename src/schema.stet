@@ -29,6 +29,16 @@ pub Schema is store.Row
 
 pub fn Schema.new() -> Schema { Schema {} }
 
+// The types of the parts that spell a table's key. A key that's just one reference is spelled as
+// its target's is.
+pub fn Schema.key_types(self, table: Table) -> List<ColumnType> {
+  types = table.key.map(column => table.columns.get(column) else panic("it's the table's own"))
+  [:ref(name)] = types else return types
+
+  // allow(may-not-terminate): A key only refers to earlier tables.
+  @key_types(@tables.get(name) else panic("a schema has every table that it refers to"))
+}
+
 // Returns this schema with more tables, which may refer to one another. A table that exists already
 // can only be repeated as it is, so stored records always fit their table.
 pub fn Schema.with_tables(take self, tables: [Table]) -> Schema {

@@ -20,4 +20,7 @@ pub fn new_schema() -> Schema {
   Schema.new().with_tables(tables()) catch _ { panic("the tables are valid") }
 }
 
-pub fn row(line: [u8]) -> Row { rows.parse(new_schema(), Line.of(line)) }
+pub fn row(line: [u8]) -> Row {
+  schema = new_schema()
+  rows.Reader(schema).parse(Line.of(line))
+}
