@@ -508,3 +508,10 @@ test "a commit on a full disk changes nothing, and works once there's room" {
     expect send("a", "COMMIT b") == counts(inserted: 1)
   })
 }
+
+test "repeating a definition writes nothing, so it works on a full disk" {
+  with_server(() => {
+    set_disk_fault(:full)
+    expect send("a", each(define_tables, "DEFINE []")) == "OK"
+  })
+}
