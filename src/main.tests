@@ -515,3 +515,16 @@ test "repeating a definition writes nothing, so it works on a full disk" {
     expect send("a", each(define_tables, "DEFINE []")) == "OK"
   })
 }
+
+// REPAIR does write again, but no more than the row that came with it.
+test "a command that's repeated has nothing to write" (steps: Steps, last: Step) {
+  if last is :repair(_, _) { return }
+  with_server(() => {
+    for (step, _) in steps { _ = send("a", step.requests()) }
+    seen = take_step("a", last)
+
+    set_disk_fault(:full)
+    expect not send("a", last.requests()).contains("ERR failed")
+    expect seen.ends_with(send("a", every_query))
+  })
+}
