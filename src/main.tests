@@ -511,7 +511,7 @@ test "a commit on a full disk changes nothing, and works once there's room" {
 
 test "repeating a definition writes nothing, so it works on a full disk" {
   with_server(() => {
-    set_disk_fault(:full)
+    set_disk_fault(:full, optional: true)
     expect send("a", each(define_tables, "DEFINE []")) == "OK"
   })
 }
@@ -523,7 +523,7 @@ test "a command that's repeated has nothing to write" (steps: Steps, last: Step)
     for (step, _) in steps { _ = send("a", step.requests()) }
     seen = take_step("a", last)
 
-    set_disk_fault(:full)
+    set_disk_fault(:full, optional: true)
     expect not send("a", last.requests()).contains("ERR failed")
     expect seen.ends_with(send("a", every_query))
   })

@@ -47,7 +47,11 @@ pub spec fn State.has_same_account(self, other: State, account: Str) -> Bool {
 pub fn State.schema(self, account: Str) -> Schema { @schemas.get(account) else Schema.new() }
 
 pub fn State.define(edit self, account: Str, tables: [Table]) {
-  @schemas.put(account, @schema(account).with_tables(tables))
+  before = @schema(account)
+  after = before.with_tables(tables)
+
+  // A schema can take megabytes, and a repeat of its definition only a few bytes.
+  if after.tables.size > before.tables.size { @schemas.put(account, after) }
 }
 
 // Returns what a batch's commit did with each row, or what committing it now would do.
