@@ -128,6 +128,8 @@ For every command, once it has been parsed:
 - **Accounts are private.** No reply or refusal from `commands` depends on another account's tables,
   batches or records, and no command changes them. A connection's commands run as the account that
   signing in returned.
+- **A command changes only what it names.** The account's other batches stay as they were, only `SEND`,
+  `REPAIR` and `DISCARD` change a batch's lines, and a table never changes once it's defined.
 
 [load_rules.stet](src/load_rules.stet) states the rules, and [promises.stet](src/promises.stet) and
 [privacy.stet](src/privacy.stet) have the proofs that compare two runs.

@@ -33,12 +33,17 @@ pub fn write_ignores_others(
   proved require look_alike(state, other, account)
   claim result
 
+  // Each kind has its own arm, which keeps the prover's search short.
   match command {
     :open(name) => opens_agree(edit state, edit other, account, name)
     :commit(name, allowed) if is_open(state, account, name) =>
       commits_agree(edit state, edit other, account, name, allowed)
     :commit(name, allowed) => retries_agree(edit state, edit other, account, name, allowed)
-    else => tell_both(edit state, edit other, account, command)
+    :define(tables) => tell_both(edit state, edit other, account, :define(tables))
+    :append(name, first, lines) =>
+      tell_both(edit state, edit other, account, :append(name, first, lines))
+    :repair(name, row, line) => tell_both(edit state, edit other, account, :repair(name, row, line))
+    :discard(name) => tell_both(edit state, edit other, account, :discard(name))
   }
 }
 

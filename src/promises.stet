@@ -1,5 +1,5 @@
-// Proves the promises that compare two loads or replies. Nothing calls this code, and main imports
-// it so that `stet prove` covers it.
+// Proves the promises that compare two loads, replies or states. Nothing calls this code, and main
+// imports it so that `stet prove` covers it.
 import ./commands
 import ./load_rules {
   dangles, depends_on, describes, has_fault, is_first, is_loaded, is_merged, is_plan, is_stored,
@@ -7,6 +7,7 @@ import ./load_rules {
 }
 import ./plan { Outcome }
 import ./names { Name }
+import ./protocol { Write }
 import ./records { Records }
 import ./replies
 import ./rows { Row }
@@ -41,6 +42,31 @@ pub fn replies_count_every_row(
 
   later = commands.answer(state, account, :status(name)) catch _ { return proof_only(false) }
   proof_only(is_status_right and committed == expected and later == expected)
+}
+
+// Within its own account, a command leaves alone whatever it wasn't asked to change.
+pub fn write_keeps_the_rest(edit state: State, account: Str, command: Write) {
+  claim state.schema(account).extends((old state).schema(account))
+  claim every name: Text {
+    is_about(command, name) or state.staging.has_same_batch((old state).staging, account, name)
+  }
+
+  // Only SEND, REPAIR and DISCARD change a batch's lines.
+  claim if command is :open(batch) | :commit(batch, _) {
+    state.staging.has_same_lines((old state).staging, account, batch)
+  }
+
+  claim if succeeds and command is :discard(batch) { state.staging.stored(account, batch) is none }
+
+  _ = commands.write(edit state, account, command)
+}
+
+spec fn is_about(command: Write, name: Text) -> Bool {
+  match command {
+    :define(_) => false
+    :open(batch) | :append(batch, _, _) | :repair(batch, _, _) => batch == name
+    :commit(batch, _) | :discard(batch) => batch == name
+  }
 }
 
 // A second load rejects the same rows, finds all the others unchanged, and writes nothing.

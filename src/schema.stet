@@ -39,9 +39,18 @@ pub fn Schema.key_types(self, table: Table) -> List<ColumnType> {
   @key_types(@tables.get(name) else panic("a schema has every table that it refers to"))
 }
 
+// Every table of `earlier` is here, as it was.
+pub spec fn Schema.extends(self, earlier: Schema) -> Bool {
+  every name: Text {
+    earlier.tables.get(name) is none or identical(@tables.get(name), earlier.tables.get(name))
+  }
+}
+
 // Returns this schema with more tables, which may refer to one another. A table that exists already
 // can only be repeated as it is, so stored records always fit their table.
 pub fn Schema.with_tables(take self, tables: [Table]) -> Schema {
+  claim if succeeds { result.extends(old self) }
+
   for table in tables {
     if @tables.get(table.name) is some(existing) {
       if existing != table { fail invalid(table, "is already defined differently") }

@@ -105,6 +105,7 @@ pub fn State.commit(
       and is_plan(report, batch, @schema(account), (old self).records, account)
       and is_loaded(report, batch, (old self).records, @records, account)
       and result.rejected <= max_rejected
+      and @records.stored_size(account) <= quota
   }
 
   claim if succeeds and (old self).staging.is_valid() { @staging.is_valid() }
@@ -118,6 +119,10 @@ pub fn State.commit(
   }
 
   claim every other: Text { other == account or @has_same_account(old self, other) }
+
+  // No line changes, and nor does any other batch.
+  claim @staging.has_same_lines((old self).staging, account, name)
+  claim @staging.differs_only_in((old self).staging, account, name)
 
   // A retry changes nothing.
   claim if (old self).staging.stored_report(account, name) is not none {
