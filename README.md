@@ -140,6 +140,8 @@ For every command, once it has been parsed:
   its tables do, and suppose that the data was written by these commands, starting from an empty store.
 - They start after a token is checked, a command is parsed and a row is converted, so they don't say
   that a row which "can't be read" deserved its fault. They end before a reply is written as JSON.
+- A rejected row holds others back by the key that was read from it, and finding that key is only tested.
+  If there's none, as for a `too_long` row, a row that meant to refer to it may use the stored record.
 - A refusal may come after some writes, as the quota's does. The store then discards the whole change.
 - Accounts share a machine. So `ERR busy`, `ERR failed`, `ERR unsure` and how long a reply takes can
   depend on what others are doing.
@@ -156,10 +158,12 @@ Every change to the store is refused if it removes a record, or leaves a referen
   order, reports the same causes.
 - Generated commands check, through the whole server, that an account's replies are the same whatever
   another does.
+- Generated damage checks that a bad row keeps its key, and never takes another's when it's cut off.
 - Examples and simulations cover signing in, parsing, type conversion, table definitions, which of
   several faults is blamed, the replies' text and paging, limits and the quota, and that a commit is
   whole or absent and survives races and crashes.
-- [test/largest.py](test/largest.py) runs the largest batches through the built server.
+- [test/largest.py](test/largest.py) runs the largest batches, and the costliest keys, through the built
+  server.
 
 ## The source
 
