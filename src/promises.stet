@@ -450,6 +450,7 @@ proof fn as_many_rejected(
     outcomes[i].is_rejected() == rejects(batch[i], outcomes, batch)
   }
 
+  // Both sides count the rows that one test picks out, and a permutation has as many of those.
   prove outcomes.count(outcome => outcome.is_rejected())
     == batch.count(row => rejects(row, outcomes, batch))
   prove other_outcomes.count(outcome => outcome.is_rejected())
