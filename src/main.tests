@@ -355,6 +355,122 @@ test "whatever fails, a commit is whole or absent, a confirmed one is kept, and 
   })
 }
 
+// ## Rows over 64 KiB
+
+const define_noted_tables = "DEFINE ["
+  + `{"name":"customers","key":["email"],"columns":{"email":"caseless","notes":"text"}},`
+  + `{"name":"orders","key":["id"],"columns":{"id":"int","customer":{"ref":"customers"}}}]`
+
+const over_limit = "ERR limit a batch may have 50000 rows and 16777216 bytes"
+const too_long = `"cause":{"fault":"too_long"}`
+
+// Starts the server with the connection "z" signed in to zenith, which has the customer ann.
+fn with_ann_stored(scenario: fn()) {
+  with_server(() => {
+    sign_in("z", "zenith")
+    expect send("z", define_noted_tables) == "OK"
+    stage("z", "first", [`customers {"email":"ann"}`])
+    expect send("z", "COMMIT first") == counts(inserted: 1)
+    scenario()
+  })
+}
+
+// Puts 70,000 letters in the place of each Y.
+fn lengthened(line: Str) -> Text { line.replace("Y", "y".repeat(70_000)) }
+
+// How a row that's too long is listed.
+fn long_root(row: Int, holds: Int) -> Text {
+  "\{\"row\":{row},\"outcome\":\"rejected\",\"root\":{row},{too_long},\"holds\":{holds},"
+    + `"line":null}`
+}
+
+// How a row is listed when it depends directly on one that's too long.
+fn held_by_long(row: Int, root: Int, line: Str) -> Text {
+  "\{\"row\":{row},\"outcome\":\"rejected\",\"root\":{root},{too_long},\"via\":{root},"
+    + "\"line\":{json.quote(line)}}"
+}
+
+test "an order isn't committed if the update to its customer is too long" {
+  with_ann_stored(() => {
+    order = `orders {"id":1,"customer":"ann"}`
+    stage("z", "b", [lengthened(`customers {"email":"ann","notes":"Y"}`), order])
+    expect items("z", "ROWS b") == [long_root(1, holds: 1), held_by_long(2, root: 1, line: order)]
+    expect send("z", "COMMIT b 1") == "ERR rejections 2 rejected, but 1 allowed"
+    expect send("z", "COMMIT b 2") == counts(rejected: 2)
+    expect send("z", "GET orders 1") == "ERR missing there's no such record"
+  })
+}
+
+test "a long row whose key comes last is its orders' root cause, even after a restart" {
+  with_ann_stored(() => {
+    stage("z", "b", [
+      `orders {"id":2,"customer":"bo"}`,
+      `orders {"id":3,"customer":"BO"}`,
+      lengthened(`customers {"notes":"Y","email":"bo"}`),
+    ])
+    power_loss()
+    start([])
+    sign_in("again", "zenith")
+    expect items("again", "CAUSES b") == [long_root(3, holds: 2)]
+    expect send("again", `REPAIR b 3 customers {"email":"bo"}`) == "OK"
+    expect send("again", "STATUS b") == counts(inserted: 3)
+  })
+}
+
+test "a repair that's too long holds back its duplicate" {
+  with_ann_stored(() => {
+    cy = `customers {"email":"cy"}`
+    stage("z", "b", [cy, "x"])
+    expect send("z", lengthened(`REPAIR b 2 customers {"email":"cy","notes":"Y"}`)) == "OK"
+    expect items("z", "ROWS b") == [held_by_long(1, root: 2, line: cy), long_root(2, holds: 1)]
+  })
+}
+
+test "a long row with no table or no key holds nothing back" {
+  with_ann_stored(() => {
+    order = `orders {"id":4,"customer":"ann"}`
+    stage("z", "b", [lengthened("Y"), lengthened(`customers {"notes":"Y"}`), order])
+    expect items("z", "REJECTIONS b") == [long_root(1, holds: 0), long_root(2, holds: 0)]
+    expect send("z", "STATUS b") == counts(inserted: 1, rejected: 2)
+  })
+}
+
+test "a long row holds rows back once its table is defined" {
+  with_server(() => {
+    sign_in("z", "zenith")
+    stage("z", "b", [
+      lengthened(`customers {"notes":"Y","email":"bo"}`),
+      `orders {"id":1,"customer":"bo"}`,
+    ])
+    expect items("z", "CAUSES b 1") == [long_root(1, holds: 0)]
+    expect send("z", define_noted_tables) == "OK"
+    expect items("z", "CAUSES b") == [long_root(1, holds: 1)]
+  })
+}
+
+test "long rows count toward a batch's bytes" {
+  set_time_limit(120s)
+  with_server(() => {
+    expect send("a", "OPEN b") == "OK"
+    expect send("a", "SEND b 1 240" + lengthened("\nY").repeat(240)) == over_limit
+    expect send("a", "STATUS b") == counts()
+    expect send("a", "SEND b 1 239" + lengthened("\nY").repeat(239)) == "OK"
+    expect send("a", "STATUS b") == counts(rejected: 239)
+  })
+}
+
+test "one row may fill a batch, and no more" {
+  set_time_limit(120s)
+  with_server(() => {
+    expect send("a", "OPEN b") == "OK"
+    expect send("a", "SEND b 1 1\n" + "y".repeat(16_777_217)) == over_limit
+    expect send("a", "SEND b 1 1\n" + "y".repeat(16_777_216)) == "OK"
+    expect send("a", "SEND b 2 1\nx") == over_limit
+    expect send("a", "REPAIR b 1 x") == "OK"
+    expect send("a", "SEND b 2 1\nx") == "OK"
+  })
+}
+
 // ## Reading records
 
 test "a record can be read once it's committed, and only by its account" {
