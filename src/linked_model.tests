@@ -23,7 +23,7 @@ type Bit = Int where 0 <= it <= 1
 type Table = teams | members | badges | shifts
 type Id = team(Bit) | member(team: Bit, number: Bit) | badge(Bit, Bit) | shift(Bit, Bit, day: Bit)
 type Cell<T> = left_out | blank | set(T)
-type Damage = intact | bad_label | bad_key
+type Damage = intact | bad_label | bad_key | too_long
 
 data Sent { id: Id, label: Cell<Bit>, link: Cell<Id>, damage: Damage }
 
@@ -58,6 +58,7 @@ data Stored { label: Bit? = none, link: Id? = none }
 data World { records: Map<Id, Stored> = Map() }
 
 fn World.fault(self, row: Sent, batch: [Sent]) -> Text? {
+  if row.damage is :too_long { return "too_long" }
   if row.damage is not :intact { return "bad_value" }
   if is_unlabeled_team(row) and row.label is :blank { return "missing_value" }
   if batch.any(other => is_readable(other) and other.id == row.id and other != row) {
@@ -172,6 +173,7 @@ fn Sent.line(self, edit rng: random.Rng) -> Text {
     :set(target) => cells.push(("link", target.key(is_tidy: rng.below(2) == 0)))
   }
 
+  if @damage is :too_long { cells.push(("notes", json.quote("y".repeat(65_536)))) }
   rng.shuffle(edit cells)
   "{table_of(@id).name} \{{cells.map(((column, value)) => "\"{column}\":{value}").join(",")}}"
 }
@@ -314,6 +316,7 @@ fn draw_row(edit rng: random.Rng, id: Id) -> Sent {
     damage: match rng.below(24) {
       0 => :bad_label
       1 => :bad_key
+      2 => :too_long
       else => :intact
     },
   }
@@ -382,7 +385,7 @@ test "the drawn batches reach every outcome and fault" {
   for seed in 0..12 { words.append(load_beside_model(u64(seed))) }
   for word in [
     "inserted", "updated", "unchanged", "held", "bad_value", "missing_value", "missing_reference",
-    "conflict",
+    "conflict", "too_long",
   ] {
     expect words.count(other => other == word) >= 5
   }

@@ -1,5 +1,6 @@
 // These tests run the real main on a simulated network, disk and clock.
 import json
+import sim
 import tasks
 import server/scenarios {
   checkpoint, close, power_loss, send_sigterm, set_disk_fault, start, write_bytes,
@@ -165,8 +166,8 @@ fn counts(inserted: Int = 0, updated: Int = 0, unchanged: Int = 0, rejected: Int
 }
 
 // Returns the row numbers on a page, and whether there are more.
-fn page(request: Str) -> (List<Int>, Bool) {
-  documents = send("a", request).trim_prefix("OK ").lines().map(line => json.parse(line))
+fn page(request: Str, connection: Str = "a") -> (List<Int>, Bool) {
+  documents = send(connection, request).trim_prefix("OK ").lines().map(line => json.parse(line))
   expect documents[0].at("count").int() == documents.size - 1
   (documents[1..].map(item => item.at("row").int()), documents[0].at("more").bool())
 }
@@ -445,6 +446,40 @@ test "a long row holds rows back once its table is defined" {
     expect items("z", "CAUSES b 1") == [long_root(1, holds: 0)]
     expect send("z", define_noted_tables) == "OK"
     expect items("z", "CAUSES b") == [long_root(1, holds: 1)]
+  })
+}
+
+// Either side of the limits on a row and on a command, or anywhere up to a few times those.
+type RowSize = Int where 100 <= it <= 400_000
+
+test "no row is committed without a row that it depends on, whatever that one's length" (
+  drawn_size: RowSize,
+  letters_before_key: Size,
+  is_repair: Bool,
+  is_stored: Bool,
+  has_crlf: Bool,
+) {
+  size = sim.one_of([drawn_size, 65_536, 65_537, 131_061, 131_073])
+  email = if is_stored { "ann" } else { "bo" }
+  before = "y".repeat(letters_before_key % (size - 50))
+  start = "customers \{\"notes\":\"{before}\",\"email\":\"{email}\",\"age\":\""
+  bad_row = start.pad_end(size - 2, 'y') + `"}` + if has_crlf { "\r" } else { "" }
+
+  with_ann_stored(() => {
+    dependents = [
+      "orders \{\"id\":1,\"customer\":\"{email}\"}",
+      "customers \{\"email\":\"{email}\"}",
+    ]
+    if is_repair and size <= 131_061 {
+      stage("z", "b", [dependents[0], "x", dependents[1]])
+      expect send("z", "REPAIR b 2 {bad_row}") == "OK"
+    } else {
+      stage("z", "b", [dependents[0], bad_row, dependents[1]])
+    }
+
+    expect send("z", "COMMIT b 3") == counts(rejected: 3)
+    expect page("CAUSES b", "z") == ([2], false)
+    expect (items("z", "CAUSES b") == [long_root(2, holds: 2)]) == (size > 65_536)
   })
 }
 

@@ -18,6 +18,7 @@ type Damage = Int where 0 <= it < 12
 
 const bad_age = 5
 const bad_id = 7
+const too_long = 9
 
 data Sent { id: Person, name: Person?, boss: Cell, buddy: Cell, damage: Damage }
 
@@ -41,7 +42,7 @@ data World { people: Set<Int> = Set(), facts: Map<(Int, Text), Text> = Map() }
 
 fn World.rejects(self, batch: [Sent]) -> List<Bool> {
   var rejected = batch.map(row => {
-    is_damaged = row.damage == bad_age or row.damage == bad_id
+    is_damaged = [bad_age, bad_id, too_long].has(row.damage)
     lacks_name = row.name is none and not @people.has(row.id)
     is_disputed = batch.any(other => {
       other.describes(row.id) and Column.all.any(column => other.cell(column) != row.cell(column))
@@ -107,7 +108,7 @@ fn Sent.line(self) -> Line {
     }
   }
 
-  Line.of("people {object.finish()}")
+  Line.of("people {object.finish()}".pad_start(if @damage == too_long { 65_537 } else { 0 }))
 }
 
 fn load(edit stored: Records, batch: [Sent]) -> List<Outcome> {

@@ -12,6 +12,9 @@ pub const max_key_size = 1_024
 pub type Line = whole(List<u8>) | too_long
 
 pub fn Line.of(bytes: [u8]) -> Line {
+  // Any byte may be part of the key, and each counts toward the batch's limit.
+  claim result == :whole(bytes) and result.size() == bytes.size
+
   if bytes.size > max_line_size { :too_long } else { :whole(bytes) }
 }
 

@@ -52,7 +52,15 @@ test "a line that isn't a table and an object is malformed" {
 }
 
 // What an untidy export can put among a row's good columns, or after them.
-type Flaw = quoted(List<u8>) | unquoted(List<u8>) | escape(u8) | half_a_pair | nested | extra_comma
+type Flaw =
+  | quoted(List<u8>)
+  | unquoted(List<u8>)
+  | escape(u8)
+  | half_a_pair
+  | nested
+  | extra_comma
+  | long
+
 type Ending = closed | followed_by(List<u8>) | broken_off(List<u8>)
 
 fn Flaw.member(self) -> List<u8> {
@@ -63,6 +71,7 @@ fn Flaw.member(self) -> List<u8> {
     :half_a_pair => concat([`"note":"\ud83d"`])
     :nested => concat([`"note":[{"a":0,"sku":"other"},NaN]`])
     :extra_comma => []
+    :long => concat([`"note":"`, "y".repeat(65_536), `"`])
   }
 }
 
@@ -88,8 +97,10 @@ test "a row has the identity that references give it, whatever else is wrong wit
     :broken_off(bytes) => concat([`,"note":"`, bytes.filter(byte => byte != '"')])
   }
 
-  id = shop.row(concat(["items \{", members.join(","), end])).id()
-  expect id.map(found => Value.ref(found)) == cells.get("item")
+  line = concat(["items \{", members.join(","), end])
+  row = shop.row(line)
+  expect row.id().map(found => Value.ref(found)) == cells.get("item")
+  expect (row is :invalid(_, :too_long)) == (line.size > 65_536)
 }
 
 test "a row that's cut off never takes another record's identity" (id: Int) {
@@ -99,6 +110,26 @@ test "a row that's cut off never takes another record's identity" (id: Int) {
     expected: RecordId? = if size > key_end { RecordId("orders", [:int(id)]) } else { none }
     expect shop.row(line[..size]).id() == expected
   }
+}
+
+test "a row that's made too long describes just the record that it did before" {
+  (before, after) = each(
+    ("", `orders {"id":7}`),
+    (`orders {"id":"`, `7"}`),
+    (`orders {"id":7}`, "x"),
+    (`orders {"id":7`, ""),
+    (`orders {"id":7,`, `"id":8}`),
+    (`orders {"id":"seven"`, "}"),
+    (`orders {"total":"1,`, `"id":7}`),
+    (`orders {"total":[`, `,"id":7}`),
+    (`orders {"a:b":{"id":8},`, `"\u0069d":7}`),
+    (`items {"sku":"a",`, `"order":7}`),
+    (`items {"sku":"a"`, "}"),
+    (`plums {"id":7`, "}"),
+    ("orders", "[7]"),
+  )
+  expect shop.row(before + " ".repeat(65_536) + after)
+    == :invalid(shop.row(before + after).id(), :too_long)
 }
 
 test "keys and lines are limited" {

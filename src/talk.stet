@@ -112,6 +112,13 @@ fn save(account: Str, write: Write) -> Text {
 
 // Reads all of a SEND's rows even if it has to refuse them, so that none is taken for a command.
 fn read_rows(edit connection: Connection, count: Size) -> List<Line> {
+  // All that's read is kept, apart from the line endings.
+  claim if succeeds {
+    result.size == count
+      and connection.consumed.size
+        <= (old connection.consumed).size + result.sum(line => line.size()) + 2 * count
+  }
+
   var lines = List<Line>(), bytes = 0
   for _ in 0..count {
     line = Line.of(connection.read_line(rows.max_line_size)) catch :too_long {
