@@ -96,7 +96,12 @@ pub fn staged_row(outcomes: [Outcome], index: Size, held_rows: Int, line: Line) 
     :held(via, root) => with_root(start, outcomes, root).int("via", via + 1)
   }
 
-  text: Text? = if line is :whole(bytes) { bytes.utf8_lossy() } else { none }
+  text: Text? = if line is :whole(bytes) and not line.is_too_long() {
+    bytes.utf8_lossy()
+  } else {
+    none
+  }
+
   described.opt_text("line", text).finish()
 }
 

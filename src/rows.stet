@@ -5,22 +5,26 @@ import ./salvage
 import ./schema { ColumnType, Schema, Table }
 import ./values { Cells, RecordId, Value }
 
-pub const max_line_size = 64 << 10
+const max_line_size = 64 << 10
 pub const max_key_size = 1_024
 
-// A row as the client sent it. One that's over `max_line_size` isn't kept, but it still counts.
-pub type Line = whole(List<u8>) | too_long
+// A row as the client sent it, however long it is.
+pub type Line =
+  | whole(List<u8>)
+  | too_long  // Only in old data, from a server that didn't keep a row over `max_line_size`.
 
 pub fn Line.of(bytes: [u8]) -> Line {
   // Any byte may be part of the key, and each counts toward the batch's limit.
   claim result == :whole(bytes) and result.size() == bytes.size
 
-  if bytes.size > max_line_size { :too_long } else { :whole(bytes) }
+  :whole(bytes)
 }
 
 pub fn Line.size(self) -> Size {
   if self is :whole(bytes) { bytes.size } else { 0 }
 }
+
+pub fn Line.is_too_long(self) -> Bool { self is :too_long or @size() > max_line_size }
 
 // What's wrong with a row itself, as opposed to a row that it depends on.
 pub type Fault =
@@ -56,20 +60,23 @@ pub fn Reader.new(schema: Schema) -> Reader {
 }
 
 pub fn Reader.parse(self, line: Line) -> Row {
-  :whole(bytes) = line else return :invalid(none, :too_long)
-  start = bytes.find('{') else return :invalid(none, :malformed)
-  table_name = bytes[..start].utf8() else return :invalid(none, :malformed)
-  found_table = @schema.tables.get(table_name.trim())
-  document = json.parse_object(bytes[start..]) else {
-    table = found_table else return :invalid(none, :malformed)
-    return :invalid(@salvage_id(table, bytes[start..]), :malformed)
-  }
+  claim if line.size() > 65_536 { result is :invalid(_, :too_long) }
 
-  table = found_table else return :invalid(none, :unknown_table)
+  :whole(bytes) = line else return :invalid(none, :too_long)
+  if line.is_too_long() { return :invalid(@salvage_id(bytes), :too_long) }
+  (table_name, object) = split_line(bytes) else return :invalid(none, :malformed)
+  document = json.parse_object(object) else return :invalid(@salvage_id(bytes), :malformed)
+  table = @schema.tables.get(table_name) else return :invalid(none, :unknown_table)
   id = @read_id(table, document.root()) catch fault { return :invalid(none, fault) }
   if id.key.size > max_key_size { return :invalid(id, :key_too_long) }
   cells = @read_cells(table, document.root()) catch fault { return :invalid(id, fault) }
   :valid(id, cells)
+}
+
+// Returns the table's name, and the rest of the line from its first brace.
+fn split_line(bytes: [u8]) -> (Str, [u8])? {
+  start = try bytes.find('{')
+  ((try bytes[..start].utf8()).trim(), bytes[start..])
 }
 
 fn Reader.read_id(self, table: Table, object: json.Node) -> RecordId {
@@ -77,8 +84,11 @@ fn Reader.read_id(self, table: Table, object: json.Node) -> RecordId {
   RecordId(table.name, parts)
 }
 
-// Reads a malformed row's key as strictly as any other, so a damaged or repeated one gives none.
-fn Reader.salvage_id(self, table: Table, object: [u8]) -> RecordId? {
+// Picks the key out of a line that's malformed or too long. It's read as strictly as any other, so
+// a damaged or repeated one gives none.
+fn Reader.salvage_id(self, bytes: [u8]) -> RecordId? {
+  (table_name, object) = try split_line(bytes)
+  table = try @schema.tables.get(table_name)
   key_members = salvage.members_named(object, name => table.key.any(column => column == name))
   document = try json.parse_object(key_members)
   @read_id(table, document.root()) catch _ { return none }

@@ -137,7 +137,8 @@ test "keys and lines are limited" {
   expect shop.row(`customers {"email":"` + "a".repeat(1_023) + `"}`)
     == :invalid(RecordId("customers", [:text("a".repeat(1_023))]), :key_too_long)
   expect shop.row(`orders {"id":7}`.pad_end(65_536)) is :valid(_, _)
-  expect shop.row(`orders {"id":7}`.pad_end(65_537)) == :invalid(none, :too_long)
+  expect shop.row(`orders {"id":7}`.pad_end(65_537))
+    == :invalid(RecordId("orders", [:int(7)]), :too_long)
 }
 
 test "a value that's shown can be sent back, and means the same" (sample: json.Sample, text: Text) {

@@ -1,4 +1,4 @@
-// Picks members out of a JSON object that can't be parsed as a whole.
+// Picks members out of a JSON object that's too damaged or too long to parse as a whole.
 import json
 
 // Returns the text of an object that has just the members whose names are wanted, as they were

@@ -111,6 +111,7 @@ fn save(account: Str, write: Write) -> Text {
 }
 
 // Reads all of a SEND's rows even if it has to refuse them, so that none is taken for a command.
+// It never holds more than a batch may, however long a line is.
 fn read_rows(edit connection: Connection, count: Size) -> List<Line> {
   // All that's read is kept, apart from the line endings.
   claim if succeeds {
@@ -119,19 +120,16 @@ fn read_rows(edit connection: Connection, count: Size) -> List<Line> {
         <= (old connection.consumed).size + result.sum(line => line.size()) + 2 * count
   }
 
-  var lines = List<Line>(), bytes = 0
-  for _ in 0..count {
-    line = Line.of(connection.read_line(rows.max_line_size)) catch :too_long {
-      connection.skip_line()
-      Line.too_long
-    }
-
-    bytes += line.size()
-    if count <= batches.max_rows and bytes <= batches.max_bytes { lines.push(line) }
+  var lines = List<Line>(), room = batches.max_bytes
+  while lines.size < count <= batches.max_rows {
+    bytes = connection.read_line(room) catch :too_long { break }
+    room -= bytes.size
+    lines.push(Line.of(bytes))
   }
 
-  if lines.size < count { fail batches.too_large() }
-  lines
+  if lines.size == count { return lines }
+  for _ in lines.size..count { connection.skip_line() }
+  fail batches.too_large()
 }
 
 fn busy() -> Refusal { Refusal { code: :busy, message: "try again later" } }
