@@ -506,6 +506,42 @@ test "one row may fill a batch, and no more" {
   })
 }
 
+test "a SEND that passes the limit partway stages nothing, and runs none of its rows" {
+  set_time_limit(120s)
+  with_server(() => {
+    // The limit is passed by the first row, a middle one or the last.
+    first_size = each(16_777_217, 16_777_216, 16_777_216 - 11)
+    lines = "OPEN x".pad_end(first_size) + "\nOPEN y\nOPEN z\n"
+    expect send("a", "OPEN b") == "OK"
+    expect send("a", "SEND b 1 3\n{lines}BATCHES").lines()
+      == [over_limit, `OK {"count":1,"more":false}`, `{"name":"b","sent":0}`]
+  })
+}
+
+test "a long repair has to fit the batch, to the byte, and the limit on a command" {
+  set_time_limit(120s)
+  with_server(() => {
+    expect send("a", "OPEN b") == "OK"
+    expect send("a", "SEND b 1 2\nx\n" + "y".repeat(16_777_216 - 70_000)) == "OK"
+    before = items("a", "ROWS b")
+    expect send("a", lengthened("REPAIR b 1 Yy")) == over_limit
+    expect items("a", "ROWS b") == before
+    expect send("a", lengthened("REPAIR b 1 Y")) == "OK"
+
+    reply = write_bytes("a", lengthened("REPAIR b 2 YY\nOPEN x\n"), 10s)
+    expect reply.bytes() == "ERR syntax the line is too long\n"
+    expect reply.is_closed()
+  })
+}
+
+test "a row's line ending doesn't count toward the limit" {
+  set_time_limit(120s)
+  with_server(() => {
+    expect send("a", "OPEN b") == "OK"
+    expect send("a", "SEND b 1 2\r\n" + "y".repeat(16_777_216) + "\r\n\r") == "OK"
+  })
+}
+
 // ## Reading records
 
 test "a record can be read once it's committed, and only by its account" {

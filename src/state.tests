@@ -1,3 +1,4 @@
+import ./replies
 import ./rows { Line }
 import ./shop
 
@@ -20,4 +21,23 @@ test "whether a batch fits the quota doesn't depend on its order" {
   if each(false, true) { swapped.reverse() }
   expect load(edit state, "second", swapped).rejected == 0
   expect load(edit state, "third", [customer("cy", 3_000)]) fails Refusal { code: :limit, .. }
+}
+
+test "a long row that an older server didn't keep holds nothing back, and counts no bytes" {
+  var state = State {}
+  state.define("acme", shop.tables())
+  expect load(edit state, "first", [customer("ann", 1)]).inserted == 1
+
+  order = Line.of(`orders {"id":1,"customer":"ann"}`)
+  state.staging.open("acme", "b")
+  state.staging.append("acme", "b", 1, [:too_long, order])
+  expect state.staging.get("acme", "b").bytes == order.size()
+  outcomes = state.outcomes("acme", "b")
+  expect outcomes == [:faulty(:too_long), :inserted]
+  expect replies.staged_row(outcomes, 0, 0, :too_long).ends_with(`"line":null}`)
+
+  long = customer("ann", 70_000)
+  state.staging.repair("acme", "b", 1, long)
+  expect state.staging.get("acme", "b").bytes == order.size() + long.size()
+  expect state.outcomes("acme", "b") == [:faulty(:too_long), :held(0, 0)]
 }

@@ -51,10 +51,13 @@ class Client:
         self.stream = socket.create_connection(("127.0.0.1", PORT), timeout=120).makefile("rwb")
         self.ask(f"AUTH {token(account)}")
 
-    def ask(self, request):
+    def reply_to(self, request):
         self.stream.write(request.encode() + b"\n")
         self.stream.flush()
-        reply = self.stream.readline().decode().strip()
+        return self.stream.readline().decode().strip()
+
+    def ask(self, request):
+        reply = self.reply_to(request)
         assert reply.startswith("OK"), (request[:40], reply)
         return json.loads(reply[3:] or "null")
 
@@ -100,6 +103,30 @@ def one_fault_holds_a_full_batch():
 
     client.ask(f"REPAIR chain 1 {top}")
     assert client.ask("COMMIT chain") == counts(inserted=MAX_ROWS)
+
+
+def stage_the_longest_row():
+    """Its key comes last, and the rest of the batch's rows and bytes depend on it."""
+    below = [row("people", id=-3 - i, boss=-2) for i in range(MAX_ROWS - 1)]
+    room = MAX_BYTES - sum(map(len, below)) - len(row("people", note="", id=-2))
+    Client().stage("long", [*below, row("people", note="y" * room, id=-2)])
+
+
+def the_longest_row_holds_a_full_batch():
+    client = Client()
+    [cause] = client.all_pages("CAUSES long", "row")
+    assert (cause["row"], cause["holds"], cause["line"]) == (MAX_ROWS, MAX_ROWS - 1, None)
+    assert client.ask(f"COMMIT long {MAX_ROWS}") == counts(rejected=MAX_ROWS)
+
+
+def a_line_far_over_the_limit_is_refused():
+    client = Client()
+    client.ask("OPEN endless")
+    client.stream.write(b"SEND endless 1 2\n")
+    for _ in range(32):
+        client.stream.write(b"y" * MAX_BYTES)
+    assert client.reply_to("\nDISCARD endless").startswith("ERR limit")
+    assert client.ask("STATUS endless") == counts()
 
 
 def a_second_load_changes_nothing():
@@ -171,7 +198,7 @@ def review_time(account, tables, line):
 
 
 def costly_shapes():
-    """The deepest and widest keys, drawn ones, and malformed lines to pick a key out of."""
+    """The deepest and widest keys, drawn ones, and malformed or long lines to pick a key out of."""
     yield nested_tables([1] * 99)
     yield nested_tables([1] * 98 + [100])
     yield nested_tables([100] + [1] * 98)
@@ -185,7 +212,8 @@ def costly_shapes():
 
     tables, _ = nested_tables([100])
     for member in [",", '"",', '"k99",']:
-        yield tables, tables[0]["name"] + " {" + member * 10_000
+        for count in [10_000, 170_000]:
+            yield tables, tables[0]["name"] + " {" + member * count
 
 
 def no_shape_costs_much_more_for_its_size():
@@ -207,10 +235,13 @@ def main():
     try:
         Client().ask("DEFINE " + json.dumps(TABLES))
         run(one_fault_holds_a_full_batch)
+        run(stage_the_longest_row)
 
         server.kill()
         server.wait()
         server = start_server()
+        run(the_longest_row_holds_a_full_batch)
+        run(a_line_far_over_the_limit_is_refused)
         run(a_second_load_changes_nothing)
         run(every_row_disputes_one_record)
         run(many_clients_load_the_same_rows)
