@@ -84,20 +84,30 @@ or not. A blank or a null clears a column, and a column that's left out keeps it
 **A rejection** gives its `root` row and that row's `cause`. A row that's only held back also gives
 the row that it depends on (`via`), and a root says how many rows are traced to it (`holds`).
 
+A bad row holds back its dependents and its duplicates, even if it's malformed or too long, so long as
+its table and key can be read. **If they can't, it holds nothing back,** since any choice of record
+would be a guess. A row that meant to refer to it then uses the stored record, and can be committed,
+or gets `missing_reference` if there's none.
+
 | Fault | Meaning |
 |-|-|
 | `malformed` | The line isn't a table's name and a JSON object |
-| `too_long`, `key_too_long` | The line is over 64 KiB, or its key's JSON is over 1 KiB |
+| `too_long` | The line is over 64 KiB, whatever else is wrong with it. It's listed with `"line":null` |
+| `key_too_long` | The key's JSON is over 1 KiB |
 | `unknown_table`, `unknown_column` | It hasn't been defined |
 | `bad_value` | A value can't be read as its column's type |
 | `missing_value` | An identifying or required column would be empty |
 | `missing_reference` | No record has that key, and nor does any row of this batch whose key could be read |
 | `conflict` | The row `with` describes the same record differently |
 
-A batch may have 50,000 rows and 16 MiB, and a command's line 128 KiB. An account may have 20 batches,
-100 tables of 100 columns, and about 512 MiB of records, which are kept in memory as well as on disk.
-A full batch of ordinary rows takes about 0.1 s to review and 0.3 s to commit. One with two million
-references takes 3 s and over 1 GB to commit. Other writes wait during a commit.
+A batch may have 50,000 rows and 16 MiB. Every row's whole length counts, apart from its line ending,
+even if it's `too_long`. A `SEND` or `REPAIR` that would pass those limits gets `ERR limit` and changes
+nothing, and the connection stays open. A command's own line may have 128 KiB.
+
+An account may have 20 batches, 100 tables of 100 columns, and about 512 MiB of records, which are
+kept in memory as well as on disk. A full batch of ordinary rows takes about 0.1 s to review and 0.3 s
+to commit. One with two million references takes 3 s and over 1 GB to commit. Other writes wait during
+a commit.
 
 ## What's proved
 
@@ -110,13 +120,15 @@ For any batch, once its lines have been read as rows:
   would make a record without a required column, or refers to nothing. The fault that's named is one
   that it has. Any other row is held back exactly when its dependencies lead to a faulty one, and they
   do lead to the root that's named.
+- **A row over 64 KiB is rejected as `too_long`,** whatever else is wrong with it.
 - **The other outcomes mean what they say.** A record's first row is inserted if the record is new,
   and updated if one of its values differs. Every other accepted row is unchanged.
 - **A commit stores just the accepted rows.** Each is then in its record, whose other columns are as
   they were, and so is every other record. Only the quota, or more rejections than the client allowed,
   makes `State.commit` refuse a batch. Repeating a commit changes nothing, and no other command changes
   a record.
-- **No accepted row refers to a rejected one,** and no stored reference points at nothing.
+- **No accepted row refers to a rejected one whose key was read,** and no stored reference points at
+  nothing.
 - **A second load changes nothing.** If nothing comes between the two, it rejects the same rows, finds
   the rest unchanged and writes nothing.
 - **Order doesn't matter.** The same rows in any order have the same ones rejected, get the same
@@ -141,7 +153,7 @@ For every command, once it has been parsed:
 - They start after a token is checked, a command is parsed and a row is converted, so they don't say
   that a row which "can't be read" deserved its fault. They end before a reply is written as JSON.
 - A rejected row holds others back by the key that was read from it, and finding that key is only tested.
-  If there's none, as for a `too_long` row, a row that meant to refer to it may use the stored record.
+  If there's none, a row that meant to refer to it may use the stored record.
 - A refusal may come after some writes, as the quota's does. The store then discards the whole change.
 - Accounts share a machine. So `ERR busy`, `ERR failed`, `ERR unsure` and how long a reply takes can
   depend on what others are doing.
@@ -154,16 +166,18 @@ Every change to the store is refused if it removes a record, or leaves a referen
 
 - Two slow models check loading from the rows' text to the records. One has
   [linked tables](src/linked_model.tests), keys of several columns, references inside keys and repairs,
-  and reads the commands' replies. Their generated batches also check that a second load, or another
-  order, reports the same causes.
+  and reads the commands' replies. Both draw rows that are too long. Their generated batches also check
+  that a second load, or another order, reports the same causes.
 - Generated commands check, through the whole server, that an account's replies are the same whatever
   another does.
 - Generated damage checks that a bad row keeps its key, and never takes another's when it's cut off.
+  Generated lengths check, through the whole server, that a bad row of any length holds rows back.
 - Examples and simulations cover signing in, parsing, type conversion, table definitions, which of
-  several faults is blamed, the replies' text and paging, limits and the quota, and that a commit is
-  whole or absent and survives races and crashes.
-- [test/largest.py](test/largest.py) runs the largest batches, and the costliest keys, through the built
-  server.
+  several faults is blamed, the replies' text and paging, limits and the quota, that a refused `SEND`
+  stages nothing and runs none of its rows, and that a commit is whole or absent and survives races and
+  crashes.
+- [test/largest.py](test/largest.py) runs the largest batches, the longest rows and the costliest keys
+  through the built server. The memory that it takes to refuse a long line was only measured by hand.
 
 ## The source
 
