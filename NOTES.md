@@ -15,6 +15,12 @@ None.
 7. A commit happens whole or not at all, never with more rejections than I accepted, and whatever
    the server has confirmed survives a crash.
 8. A refused `SEND` or `REPAIR` stages nothing, and none of its rows is taken for a command.
+9. A batch with cleaning rules has the outcomes, and commits the records, that it would if I had
+   rewritten each value by hand, line lengths aside.
+10. Setting a rule and then removing it leaves every outcome as it was, and no rule affects another
+    batch's rows.
+11. A refused `CLEAN` changes nothing.
+12. The `roots` and `holds` of a summary's groups add up to the batch's rejected rows.
 
 ## Other rules that a user would notice
 - Each account defines its own tables, and has its own records. A table can't be altered once it's
@@ -23,8 +29,8 @@ None.
 - Rows that describe one record differently are both rejected until they agree, since "the last one
   wins" would make their order matter.
 - The rows for one record stand or fall together, so a bad one holds back its good duplicates.
-- Duplicates agree only if they have the same columns, with the same values once converted. The first
-  counts as the insert or the update, and the others as unchanged.
+- Duplicates agree only if they have the same columns, with the same values once cleaned and
+  converted. The first counts as the insert or the update, and the others as unchanged.
 - Caseless text is case-folded, so "Straße" is stored as "strasse". Accents still count.
 - Rows may refer to themselves, or to one another in a cycle.
 - A row that's malformed or over 64 KiB still describes its record, and holds rows back, if its table
@@ -42,7 +48,8 @@ None.
   change its outcomes. The later commit's values win. A committed batch's outcomes never change.
 - A batch belongs to its account, outlives its connection, and counts toward the 20 until it's
   discarded, even if it's committed.
-- A page has 100 items by default and 1,000 at most, and ends early once it passes 1 MiB.
+- A page has 100 items by default and 1,000 at most, and ends early once it passes 1 MiB. `RULES`
+  isn't paged, and gives each rule without the spacing that it was sent with.
 - Records are listed in the order of their keys' JSON text, so 10 comes before 2.
 - There's no rate limit, since it would slow a large import. So every write waits for a commit, which
   can take several seconds, and four accounts that stall their uploads can hold all 32 turns.
@@ -53,3 +60,11 @@ None.
   again.
 - `REPAIR` is a command, so a row that isn't UTF-8 gets `ERR syntax` there, though `SEND` stages it.
   So does a `REPAIR` of over 128 KiB, even if its row would also pass the batch's limit.
+- `CLEAN` is a command too, so one that has no rule or an impossible name, isn't UTF-8 or is over
+  128 KiB gets `ERR syntax`. Otherwise it's checked in this order: batch, table, column, rule, limit.
+- A replacement is read as a quoted value, so it's trimmed, and a blank one is null. It isn't checked
+  against the column's type until a row uses it. An array or an object is never replaced.
+- A reference takes only `replace`. If its key is one column, and that column's rule makes it null,
+  the reference is null. A null part of a longer key is a `bad_value`.
+- A unit's case matters, and its space is one ordinary space, on the side of the digits. So `$-5` and
+  `- $5` are refused. A unit's characters are counted as code points.
