@@ -12,6 +12,7 @@ import ./replies { Page }
 import ./rows
 import ./schema { Schema, Table }
 import ./state { State }
+import ./summary { Cause }
 import ./values { RecordId }
 
 // This edits a draft, which is discarded if the command is refused.
@@ -50,6 +51,7 @@ pub fn answer(state: State, account: Str, query: Query) -> Text {
     :batches => replies.batch_list(state.staging.list(account))
     :status(batch) => replies.counts(plan.count(state.outcomes(account, batch)))
     :rows(batch, filter, paging) => list_rows(state, account, batch, filter, paging)
+    :summary(batch, limit) => summarize(state, account, batch, limit)
     :get(table, key) => get_record(state, account, table, key)
     :records(table, limit, after_key) => list_records(state, account, table, limit, after_key)
   }
@@ -132,6 +134,28 @@ fn is_shown(outcome: Outcome, filter: RowFilter) -> Bool {
     :rejected => outcome.is_rejected()
     :faulty => outcome is :faulty(_)
   }
+}
+
+fn summarize(state: State, account: Str, batch: Str, limit: PageSize) -> Text {
+  outcomes = state.outcomes(account, batch)
+  causes = root_causes(state.staging, account, batch, outcomes)
+  replies.summary_page(summary.groups(outcomes, causes), limit)
+}
+
+// An outcome doesn't say which table its row is for, so that's read from the line.
+fn root_causes(staging: Batches, account: Str, batch: Str, outcomes: [Outcome]) -> List<Cause?> {
+  var causes = List<Cause?>()
+  for index, outcome in outcomes {
+    causes.push(
+      if outcome is :faulty(fault) {
+        Cause.of(fault, staging.line(account, batch, index + 1))
+      } else {
+        none
+      }
+    )
+  }
+
+  causes
 }
 
 fn get_record(state: State, account: Str, table_name: Str, key: Str) -> Text {

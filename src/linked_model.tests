@@ -234,6 +234,39 @@ fn Client.fates(edit self) -> List<Fate> {
   }
 }
 
+// Checks the summary of "b" against its root causes, which are grouped here the slow way.
+fn Client.check_summary(edit self, rejected: Int) {
+  listed = @ask("CAUSES b 1000").lines()[1..].map(line => json.parse(line))
+  causes = listed.map(item => {
+    fault = item.at("cause").at("fault").json()
+    table = if fault == `"too_long"` {
+      "null"
+    } else {
+      json.quote(item.at("line").text().cut(' ').0)
+    }
+
+    "\"table\":{table},\"fault\":{fault},\"column\":{item.at("cause").at("column").json()}"
+  })
+
+  var groups = List<(Int, Text)>()
+  for i, cause in causes {
+    if causes[..i].has(cause) { continue }
+    var roots = 0, holds = 0
+    for j, item in listed {
+      if causes[j] != cause { continue }
+      roots += 1
+      holds += item.at("holds").int()
+    }
+
+    first = listed[i].at("row").int()
+    groups.push((roots + holds, "\{{cause},\"roots\":{roots},\"holds\":{holds},\"first\":{first}}"))
+  }
+
+  expect groups.sum(group => group.0) == rejected
+  expect @ask("SUMMARY b").lines()[1..].join("\n")
+    == groups.sorted_by(group => -group.0).map(group => group.1).join("\n")
+}
+
 // Commits "b" with just as many rejections as it has, checks what's reported, and discards it.
 fn Client.commit(edit self) -> List<Fate> {
   fates = @fates()
@@ -246,6 +279,7 @@ fn Client.commit(edit self) -> List<Fate> {
   expected = "OK " + counts.int("rejected", rejected).finish()
   for request in ["STATUS b", "COMMIT b {rejected}", "STATUS b", "COMMIT b"] {
     expect @ask(request) == expected
+    @check_summary(rejected)
   }
 
   expect @fates() == fates

@@ -147,7 +147,7 @@ test "another account can't see or touch a batch" {
     expect items("z", "TABLES") == []
     expect items("z", "BATCHES") == []
     for request in [
-      "SEND b 2 1\nx", "STATUS b", "ROWS b", "REPAIR b 1 x", "COMMIT b", "DISCARD b",
+      "SEND b 2 1\nx", "STATUS b", "ROWS b", "SUMMARY b", "REPAIR b 1 x", "COMMIT b", "DISCARD b",
     ] {
       expect send("z", request) == "ERR missing there's no batch b"
     }
@@ -542,6 +542,99 @@ test "a row's line ending doesn't count toward the limit" {
   })
 }
 
+// ## Summing up the causes
+
+const define_export_tables = "DEFINE ["
+  + `{"name":"customers","key":["email"],"columns":{"email":"caseless","since":"date"}},`
+  + `{"name":"orders","key":["id"],`
+  + `"columns":{"id":"int","customer":{"ref":"customers"},"total":"decimal"}},`
+  + `{"name":"lines","key":["order","n"],"columns":{"order":{"ref":"orders"},"n":"int"}},`
+  + `{"name":"notes","key":["id"],"columns":{"id":"int","line":{"ref":"lines"}}}]`
+
+const untidy_export: List<Str> = [
+  `orders {"id":1,"customer":"ann","total":"$1,200.50"}`,
+  `customers {"email":"ann","since":"3/4/2021"}`,
+  `customers {"email":"bo","since":" n/a"}`,
+  `orders {"id":2,"customer":"bo"}`,
+  "x",
+]
+
+// Starts the server with the connection "z" signed in to zenith, which has an export's tables.
+fn with_export_tables(scenario: fn()) {
+  with_server(() => {
+    sign_in("z", "zenith")
+    expect send("z", define_export_tables) == "OK"
+    scenario()
+  })
+}
+
+test "a summary groups the root causes, with the most rows first" {
+  with_export_tables(() => {
+    stage("z", "b", untidy_export)
+    groups: List<Str> = [
+      `{"table":"customers","fault":"bad_value","column":"since","roots":2,"holds":1,"first":2}`,
+      `{"table":"orders","fault":"bad_value","column":"total","roots":1,"holds":0,"first":1}`,
+      `{"table":null,"fault":"malformed","column":null,"roots":1,"holds":0,"first":5}`,
+    ]
+    expect send("z", each("SUMMARY b", "SUMMARY b 3")).lines()
+      == [`OK {"count":3,"more":false}`, groups[0], groups[1], groups[2]]
+    expect send("z", "SUMMARY b 1").lines() == [`OK {"count":1,"more":true}`, groups[0]]
+  })
+}
+
+test "every fault is grouped by its table and column, and a commit fixes the summary" {
+  with_export_tables(() => {
+    stage("z", "b", [
+      `plums {"id":1}`,
+      `pears {"id":1}`,
+      ` orders{"id":"x"}`,
+      `notes {"id":"x"}`,
+      `orders {"id":1,"total":1}`,
+      `orders {"id":1,"total":2}`,
+      `orders {"id":2,"customer":"cy"}`,
+      `orders {"id":3,"a \"b\"":1}`,
+      `orders {"total":1}`,
+      `customers {"email":"` + "x".repeat(1_024) + `"}`,
+      lengthened(`customers {"email":"bo","since":"Y"}`),
+      `orders {"id":4,"customer":"bo"}`,
+      `lines {"order":4,"n":1}`,
+      `orders {"id":5,}`,
+    ])
+    expected: List<Text> = [
+      `{"table":null,"fault":"too_long","column":null,"roots":1,"holds":2,"first":11}`,
+      `{"table":null,"fault":"unknown_table","column":null,"roots":2,"holds":0,"first":1}`,
+      `{"table":"orders","fault":"conflict","column":null,"roots":2,"holds":0,"first":5}`,
+      `{"table":"orders","fault":"bad_value","column":"id","roots":1,"holds":0,"first":3}`,
+      `{"table":"notes","fault":"bad_value","column":"id","roots":1,"holds":0,"first":4}`,
+      `{"table":"orders","fault":"missing_reference","column":"customer",`
+        + `"roots":1,"holds":0,"first":7}`,
+      `{"table":"orders","fault":"unknown_column","column":"a \"b\"",`
+        + `"roots":1,"holds":0,"first":8}`,
+      `{"table":"orders","fault":"missing_value","column":"id","roots":1,"holds":0,"first":9}`,
+      `{"table":"customers","fault":"key_too_long","column":null,"roots":1,"holds":0,"first":10}`,
+      `{"table":null,"fault":"malformed","column":null,"roots":1,"holds":0,"first":14}`,
+    ]
+    expect items("z", "SUMMARY b") == expected
+
+    expect send("z", "COMMIT b 14") == counts(rejected: 14)
+    expect send("z", `DEFINE [{"name":"plums","key":["id"],"columns":{"id":"int"}}]`) == "OK"
+    stage("z", "later", [`customers {"email":"cy"}`])
+    expect send("z", "COMMIT later") == counts(inserted: 1)
+    expect items("z", "SUMMARY b") == expected
+    expect send("z", "SUMMARY later") == `OK {"count":0,"more":false}`
+  })
+}
+
+test "a summary's page has the usual limits" {
+  (name_size, count) = each((3, 100), (60_000, 18))
+  with_server(() => {
+    lines = List.filled_by(count + 1, i => "orders \{\"id\":{i},\"{i.zero_pad(name_size)}\":1}")
+    stage("a", "b", lines.map(line => line[..]))
+    expect send("a", "SUMMARY b").lines()[0] == "OK \{\"count\":{count},\"more\":true}"
+    expect send("a", "SUMMARY b 1001") == "ERR syntax a page has 1 to 1000 items"
+  })
+}
+
 // ## Reading records
 
 test "a record can be read once it's committed, and only by its account" {
@@ -620,6 +713,7 @@ fn Step.requests(self) -> Text {
 
 const every_query = "TABLES\nBATCHES\nSTATUS b0\nSTATUS b1\nROWS b0\nREJECTIONS b1\nCAUSES b0\n"
   + "GET customers 0\nGET customers 1\nRECORDS customers 1\nRECORDS customers 1 0\nRECORDS orders"
+  + "\nSUMMARY b0\nSUMMARY b1 1"
 
 // Takes a step, and returns its replies and all that the account can then see.
 fn take_step(account: Str, step: Step) -> Text {

@@ -18,6 +18,7 @@ pub fn query_ignores_others(state: State, other: State, account: Str, query: Que
     :batches => batches_agree(state, other, account)
     :status(name) => status_agrees(state, other, account, name)
     :rows(name, filter, paging) => rows_agree(state, other, account, name, filter, paging)
+    :summary(name, limit) => summaries_agree(state, other, account, name, limit)
     :records(table, limit, after) => records_agree(state, other, account, table, limit, after)
   }
 }
@@ -111,6 +112,14 @@ fn rows_agree(
 
   ask(state, account, :rows(name, filter, paging))
     == ask(other, account, :rows(name, filter, paging))
+}
+
+fn summaries_agree(state: State, other: State, account: Str, name: Name, limit: PageSize) -> Bool {
+  proved require look_alike(state, other, account)
+  claim result
+
+  _ = review_both(state, other, account, name)
+  ask(state, account, :summary(name, limit)) == ask(other, account, :summary(name, limit))
 }
 
 fn records_agree(

@@ -21,6 +21,7 @@ pub type Query =
   | batches
   | status(batch: Name)
   | rows(batch: Name, filter: RowFilter, paging: Paging)
+  | summary(batch: Name, limit: PageSize)
   | get(table: Name, key: Text)
   | records(table: Name, limit: PageSize, after_key: Text?)
 
@@ -50,6 +51,8 @@ pub fn parse(line: [u8]) -> Command {
     ["ROWS", batch, ..] => parse_row_listing(batch, :any_outcome, words[2..])
     ["REJECTIONS", batch, ..] => parse_row_listing(batch, :rejected, words[2..])
     ["CAUSES", batch, ..] => parse_row_listing(batch, :faulty, words[2..])
+    ["SUMMARY", batch] => :query(:summary(parse_name(batch), default_page_size))
+    ["SUMMARY", batch, limit] => :query(:summary(parse_name(batch), parse_limit(limit)))
     ["REPAIR", batch, row, _, ..] =>
       :write(:repair(parse_name(batch), parse_row(row), Line.of(after_words(text, 3))))
     ["COMMIT", batch] => :write(:commit(parse_name(batch), 0))

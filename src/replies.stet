@@ -6,6 +6,7 @@ import ./protocol { PageSize }
 import ./records { Record }
 import ./rows { Fault, Line }
 import ./schema { Schema, Table }
+import ./summary { Group }
 
 const max_page_bytes = 1 << 20
 
@@ -111,18 +112,32 @@ fn with_root(take start: json.Writer, outcomes: [Outcome], root: Size) -> json.W
 }
 
 fn cause(fault: Fault) -> json.Writer {
+  var described = json.object().text("fault", fault.name())
+  if fault.column() is some(column) { described = described.text("column", column) }
   match fault {
-    :malformed => fault_named("malformed")
-    :too_long => fault_named("too_long")
-    :key_too_long => fault_named("key_too_long")
-    :unknown_table => fault_named("unknown_table")
-    :unknown_column(column) => fault_named("unknown_column").text("column", column)
-    :bad_value(column, expected) =>
-      fault_named("bad_value").text("column", column).put("expected", expected)
-    :missing_value(column) => fault_named("missing_value").text("column", column)
-    :missing_reference(column) => fault_named("missing_reference").text("column", column)
-    :conflict(other) => fault_named("conflict").int("with", other + 1)
+    :bad_value(_, expected) => described.put("expected", expected)
+    :conflict(other) => described.int("with", other + 1)
+    else => described
   }
 }
 
-fn fault_named(name: Str) -> json.Writer { json.object().text("fault", name) }
+pub fn summary_page(groups: [Group], limit: PageSize) -> Text {
+  var page = Page(limit)
+  for group in groups {
+    if page.is_full() { return page.finish(has_more: true) }
+    page.add(cause_group(group))
+  }
+
+  page.finish(has_more: false)
+}
+
+fn cause_group(group: Group) -> Text {
+  json.object()
+    .opt_text("table", group.cause.table)
+    .text("fault", group.cause.fault)
+    .opt_text("column", group.cause.column)
+    .int("roots", group.roots)
+    .int("holds", group.holds)
+    .int("first", group.first + 1)
+    .finish()
+}

@@ -26,6 +26,12 @@ pub fn Line.size(self) -> Size {
 
 pub fn Line.is_too_long(self) -> Bool { self is :too_long or @size() > max_line_size }
 
+// The table that the line names, whether or not it has been defined.
+pub fn Line.table_name(self) -> Text? {
+  :whole(bytes) = self else return none
+  (try split_line(bytes)).0
+}
+
 // What's wrong with a row itself, as opposed to a row that it depends on.
 pub type Fault =
   | malformed
@@ -37,6 +43,28 @@ pub type Fault =
   | missing_value(column: Text)
   | missing_reference(column: Text)
   | conflict(other: Size)  // The row at that index describes the same record differently.
+
+pub fn Fault.name(self) -> Str {
+  match self {
+    :malformed => "malformed"
+    :too_long => "too_long"
+    :key_too_long => "key_too_long"
+    :unknown_table => "unknown_table"
+    :unknown_column(_) => "unknown_column"
+    :bad_value(_, _) => "bad_value"
+    :missing_value(_) => "missing_value"
+    :missing_reference(_) => "missing_reference"
+    :conflict(_) => "conflict"
+  }
+}
+
+pub fn Fault.column(self) -> Text? {
+  match self {
+    :unknown_column(column) | :bad_value(column, _) => column
+    :missing_value(column) | :missing_reference(column) => column
+    :malformed | :too_long | :key_too_long | :unknown_table | :conflict(_) => none
+  }
+}
 
 // An invalid row has an id if its key could be read, and then it holds back the rows that need it.
 pub type Row = valid(id: RecordId, cells: Cells) | invalid(id: RecordId?, fault: Fault)

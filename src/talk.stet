@@ -89,7 +89,7 @@ fn respond(edit connection: Connection, account: Str, line: [u8]) -> Text {
 
 fn run(edit connection: Connection, account: Str, command: Command) -> Text {
   match command {
-    :query(query) if query is :status(_) | :rows(_, _, _) =>
+    :query(query) if query is :status(_) | :rows(_, _, _) | :summary(_, _) =>
       turns.run(edit connection, :review, _ => look_up(account, query))
     :query(query) => look_up(account, query)
     :write(write) => save(account, write)
