@@ -7,6 +7,7 @@ pub type Code =
   | syntax      // The line isn't a command.
   | auth        // The client hasn't sent a valid token.
   | schema      // The tables can't be defined as they were given.
+  | rule        // The cleaning rule is malformed, or doesn't fit its column's type.
   | missing     // There's no such batch, row, table or record.
   | key         // The key doesn't fit its table.
   | exists      // A batch already has that name.

@@ -70,6 +70,11 @@ pub fn read_bool(text: Str) -> Value? {
 // The year has to come first, since 03/04/2026 could be in March or in April.
 pub fn read_date(text: Str) -> Value? {
   [year, month, day] = text.split(if text.has('/') { '/' } else { '-' }).list() else return none
+  date_of(year, month, day)
+}
+
+// The year has to have four digits, and the others one or two.
+pub fn date_of(year: Str, month: Str, day: Str) -> Value? {
   :date(try time.Date.parse("{year}-{month.pad_start(2, '0')}-{day.pad_start(2, '0')}"))
 }
 

@@ -1,0 +1,131 @@
+// The rule that a client can give a batch for one column, and how that column's values are read.
+import json
+import unicode
+import ./refusal { Refusal }
+import ./schema { ColumnType }
+import ./values { Value }
+
+const max_replacement_size = 100
+const max_unit_chars = 8
+
+pub type DateOrder = mdy | dmy
+
+pub table Point | mark: Str | group_mark: Str {
+  dot           | "."       | ","
+  comma         | ","       | "."
+}
+
+// With no parts, a rule reads a value just as its type does.
+pub data Rule {
+  // The names are trimmed and case-folded. A null is kept as a blank, which means the same.
+  replacements: Map<Text, Text> = Map(),
+  order: DateOrder? = none,
+  point: Point? = none,
+  unit: Text? = none,
+}
+
+// ## Parsing a rule
+
+pub fn Rule.parse(object: json.Node, column_type: ColumnType) -> Rule {
+  parts = object.as_object() else fail invalid("a rule is a JSON object")
+  is_number = column_type is :int | :decimal
+  var rule = Rule {}
+  for part in parts {
+    match part.name {
+      "replace" => rule.replacements = parse_replacements(part.value)
+      "order" if column_type is :date => rule.order = parse_order(part.value)
+      "point" if is_number => rule.point = parse_point(part.value)
+      "unit" if is_number => rule.unit = parse_unit(part.value)
+      else => fail invalid("a rule has replace, order for a date, or point and unit for a number")
+    }
+  }
+
+  rule
+}
+
+fn parse_replacements(object: json.Node) -> Map<Text, Text> {
+  members = object.as_object() else fail invalid("replace is a JSON object")
+  var replacements = Map<Text, Text>()
+  for member in members {
+    name = unicode.name_key(member.name)
+    if name.is_empty() { fail invalid("a name can't be blank") }
+    if replacements.has(name) { fail invalid("two names match each other") }
+    replacements[name] = match member.value.value() {
+      :null => ""
+      :text(text) if text.size <= max_replacement_size => unicode.trim(text)
+      else => fail invalid("a replacement is null, or a string of up to 100 bytes")
+    }
+  }
+
+  replacements
+}
+
+fn parse_order(node: json.Node) -> DateOrder {
+  if node.as_text() is some(name) and DateOrder.from_name(name) is some(order) { return order }
+  fail invalid("order is mdy or dmy")
+}
+
+fn parse_point(node: json.Node) -> Point {
+  Point.all.first_where(point => node.as_text() == point.mark)
+    else fail invalid("point is a dot or a comma")
+}
+
+fn parse_unit(node: json.Node) -> Text {
+  if node.as_text() is some(unit)
+      and 1 <= unit.char_count() <= max_unit_chars
+      and not unit.chars.any(c => c.is_space() or c is '0'..='9' | '+' | '-' | '.' | ',') {
+    return unit
+  }
+
+  fail invalid("a unit is 1 to 8 characters, with no digit, space, sign, dot or comma")
+}
+
+fn invalid(message: Str) -> Refusal { Refusal { code: :rule, message } }
+
+// ## Reading values
+
+// Returns what's read in place of this text, if it matches a name. No name is blank.
+pub fn Rule.replacement(self, text: Str) -> Text? {
+  if @replacements.is_empty() { return none }
+  @replacements.get(unicode.name_key(text))
+}
+
+pub fn Rule.read_date(self, text: Str) -> Value? {
+  if values.read_date(text) is some(date) { return date }
+  order = try @order
+  separator: u8 = if text.has('/') { '/' } else if text.has('-') { '-' } else { '.' }
+  [first, second, year] = text.split(separator).list() else return none
+  match order {
+    :mdy => values.date_of(year, month: first, day: second)
+    :dmy => values.date_of(year, month: second, day: first)
+  }
+}
+
+// Respells a quoted number without its unit or its groups, and with a dot for its decimal mark.
+// Whatever else is wrong with it is left for `values` to refuse.
+pub fn Rule.plain_number(self, text: Str) -> Text? {
+  sign = if text.starts_with("-") or text.starts_with("+") { text[..1] } else { "" }
+  var number: Str = text[sign.size..]
+  if @unit is some(unit) { number = without_unit(number, unit) }
+
+  // The sign comes before the unit.
+  if number.starts_with("-") or number.starts_with("+") { return none }
+  point = @point else return sign + number
+  (whole, fraction) = number.cut_text(point.mark)
+  "{sign}{try ungrouped(whole, point.group_mark)}.{fraction else ""}"
+}
+
+fn without_unit(number: Str, unit: Str) -> Str {
+  from number
+
+  if number.strip_prefix(unit) is some(rest) { return rest.trim_prefix(" ") }
+  if number.strip_suffix(unit) is some(rest) { return rest.trim_suffix(" ") }
+  number
+}
+
+fn ungrouped(whole: Str, group_mark: Str) -> Text? {
+  if not whole.contains(group_mark) { return whole }
+  groups = whole.split_text(group_mark)
+  is_in_threes = 1 <= groups[0].size <= 3 and groups[1..].all(group => group.size == 3)
+  if is_in_threes and not whole.starts_with("0") { groups.join("") } else { none }
+}
