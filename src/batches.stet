@@ -1,5 +1,6 @@
-// The staging area: each account's batches, and their rows as they were sent.
+// The staging area: each account's batches, with their rows as they were sent and their rules.
 import server/store
+import ./cleaning { ColumnRule, SentRule }
 import ./plan { Outcome }
 import ./refusal { Refusal }
 import ./rows { Line, Reader, Row }
@@ -7,12 +8,13 @@ import ./schema { Schema }
 
 pub const max_rows = 50_000
 pub const max_bytes = 16 << 20
+const max_rule_bytes = 1 << 20
 const max_batches = 20
 
 // Clients number a batch's rows from 1. Everything that's stored uses indexes, from 0.
 pub type RowNumber = Int where 1 <= it
 
-pub data Batch { rows: Size = 0, bytes: Size = 0, is_committed: Bool = false }
+pub data Batch { rows: Size = 0, bytes: Size = 0, is_committed: Bool = false, rule_bytes: Size = 0 }
 
 // What a commit did with each row. It's kept because the records move on.
 data Report { outcomes: List<Outcome> }
@@ -21,6 +23,7 @@ pub type Batches {
   batches: store.Table<(Text, Text), Batch> = store.Table(),    // by account and name
   lines: store.Table<(Text, Text, Int), Line> = store.Table(),  // and then by index
   reports: store.Table<(Text, Text), Report> = store.Table(),
+  rules: store.Table<(Text, Text, Text, Text), SentRule> = store.Table(),  // by table and column
 }
 
 pub Batches is store.Tables
@@ -40,6 +43,16 @@ pub spec fn Batches.stored_report(self, account: Str, name: Str) -> List<Outcome
   @reports.row((account, name))?.outcomes
 }
 
+pub spec fn Batches.stored_rule(
+  self,
+  account: Str,
+  name: Str,
+  table: Str,
+  column: Str,
+) -> SentRule? {
+  @rules.row((account, name, table, column))
+}
+
 // How many rows have been sent to a batch.
 pub spec fn Batches.sent(self, account: Str, name: Str) -> Int {
   @stored(account, name)?.rows else 0
@@ -53,10 +66,22 @@ pub spec fn Batches.has_same_lines(self, other: Batches, account: Str, name: Str
   }
 }
 
+pub spec fn Batches.has_same_rules(self, other: Batches, account: Str, name: Str) -> Bool {
+  every table: Text {
+    every column: Text {
+      identical(
+        @stored_rule(account, name, table, column),
+        other.stored_rule(account, name, table, column),
+      )
+    }
+  }
+}
+
 pub spec fn Batches.has_same_batch(self, other: Batches, account: Str, name: Str) -> Bool {
   identical(@stored(account, name), other.stored(account, name))
     and identical(@stored_report(account, name), other.stored_report(account, name))
     and @has_same_lines(other, account, name)
+    and @has_same_rules(other, account, name)
 }
 
 // Every batch but this one is as it was.
@@ -69,11 +94,14 @@ pub spec fn Batches.differs_only_in(self, before: Batches, account: Str, name: S
 }
 
 // A batch has a line for each row that was sent, and once it's committed, an outcome too. There are
-// no other lines or outcomes.
+// no other lines or outcomes, and no rule without its batch.
 pub spec fn Batches.is_valid(self) -> Bool {
   (every key: (Text, Text, Int) {
     (@lines.row(key) is not none) == (0 <= key.2 < @sent(key.0, key.1))
   })
+    and (every key: (Text, Text, Text, Text) {
+      @rules.row(key) is none or @stored(key.0, key.1) is not none
+    })
     and every key: (Text, Text) {
       match @reports.row(key) {
         some(report) => @batches.row(key) is some(batch)
@@ -89,7 +117,7 @@ pub fn Batches.get(self, account: Str, name: Str) -> Batch {
     else fail Refusal { code: :missing, message: "there's no batch {name}" }
 }
 
-fn Batches.get_open(self, account: Str, name: Str) -> Batch {
+pub fn Batches.get_open(self, account: Str, name: Str) -> Batch {
   batch = @get(account, name)
   if batch.is_committed {
     fail Refusal { code: :committed, message: "{name} has been committed" }
@@ -121,6 +149,18 @@ pub fn Batches.list(self, account: Str) -> List<(Text, Batch)> {
 pub fn Batches.line(self, account: Str, name: Str, row: RowNumber) -> Line {
   @lines.get((account, name, row - 1))
     else fail Refusal { code: :missing, message: "there's no row {row}" }
+}
+
+// Returns a batch's rules, by table and then column.
+pub fn Batches.list_rules(self, account: Str, name: Str) -> List<ColumnRule> {
+  _ = @get(account, name)
+  @rules.keys_in(:under((account, name))).map(key => {
+    ColumnRule {
+      table: key.2,
+      column: key.3,
+      sent: @rules.get(key) else panic("it was just listed"),
+    }
+  })
 }
 
 pub fn Batches.parse_rows(self, account: Str, name: Str, schema: Schema) -> List<Row> {
@@ -242,6 +282,32 @@ pub fn Batches.repair(edit self, account: Str, name: Str, row: RowNumber, line: 
   @lines.put((account, name, row - 1), line)
 }
 
+// Replaces a column's rule, or removes it if `sent` is none.
+pub fn Batches.set_rule(
+  edit self,
+  account: Str,
+  name: Str,
+  table: Str,
+  column: Str,
+  sent: SentRule?,
+) {
+  claim @differs_only_in(old self, account, name)
+  claim if succeeds and (old self).is_valid() { @is_valid() }
+
+  batch = @get_open(account, name)
+  key: (Text, Text, Text, Text) = (account, name, table, column)
+  replaced = @rules.get(key)
+  if replaced == sent { return }
+
+  rule_bytes = batch.rule_bytes - (replaced?.size else 0) + (sent?.size else 0)
+  if rule_bytes > max_rule_bytes {
+    fail Refusal { code: :limit, message: "a batch's rules may take {max_rule_bytes} bytes" }
+  }
+
+  @batches.put((account, name), Batch { ..batch, rule_bytes })
+  if sent is some(rule) { @rules.put(key, rule) } else { @rules.remove(key) }
+}
+
 pub fn Batches.mark_committed(edit self, account: Str, name: Str, take outcomes: List<Outcome>) {
   claim if succeeds { identical(@stored_report(account, name), some(old outcomes)) }
   claim @sent(account, name) == (old self).sent(account, name)
@@ -264,11 +330,12 @@ pub fn Batches.discard(edit self, account: Str, name: Str) {
   @batches.remove((account, name))
   @reports.remove((account, name))
   _ = @lines.remove_range(:under((account, name)))
+  _ = @rules.remove_range(:under((account, name)))
 }
 
 fn Batches.resize(edit self, account: Str, name: Str, row_count: Size, bytes: Size) {
   if row_count > max_rows or bytes > max_bytes { fail too_large() }
-  @batches.put((account, name), Batch { rows: row_count, bytes })
+  @batches.put((account, name), Batch { ..@get(account, name), rows: row_count, bytes })
 }
 
 pub fn too_large() -> Refusal {

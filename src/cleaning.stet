@@ -24,9 +24,26 @@ pub data Rule {
   unit: Text? = none,
 }
 
+// `json` is how the rule is listed, and `size` is how many bytes it took to send.
+pub data SentRule { rule: Rule, json: Text, size: Size }
+
+pub data ColumnRule { table: Text, column: Text, sent: SentRule }
+
 // ## Parsing a rule
 
-pub fn Rule.parse(object: json.Node, column_type: ColumnType) -> Rule {
+// Returns none for `{}`, which is no rule.
+pub fn parse(text: Str, column_type: ColumnType) -> SentRule? {
+  document = json.parse_object(text) else fail invalid("a rule is a JSON object with no repeats")
+  sent = SentRule {
+    rule: Rule.parse(document.root(), column_type),
+    json: document.root().json(),
+    size: text.size,
+  }
+
+  if sent.json == "\{}" { none } else { sent }
+}
+
+fn Rule.parse(object: json.Node, column_type: ColumnType) -> Rule {
   parts = object.as_object() else fail invalid("a rule is a JSON object")
   is_number = column_type is :int | :decimal
   var rule = Rule {}

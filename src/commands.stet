@@ -3,6 +3,7 @@ part privacy
 
 import json
 import ./batches { Batch, Batches }
+import ./cleaning
 import ./names { Name }
 import ./plan { Outcome }
 import ./protocol { PageSize, Paging, Query, RowFilter, Write }
@@ -38,11 +39,19 @@ pub fn write(edit state: State, account: Str, command: Write) -> Text {
     :open(batch) => state.staging.open(account, batch)
     :append(batch, first, lines) => state.staging.append(account, batch, first, lines)
     :repair(batch, row, line) => state.staging.repair(account, batch, row, line)
+    :clean(batch, table, column, rule) => clean(edit state, account, batch, table, column, rule)
     :commit(batch, allowed) => return replies.counts(state.commit(account, batch, allowed))
     :discard(batch) => state.staging.discard(account, batch)
   }
 
   "OK"
+}
+
+fn clean(edit state: State, account: Str, batch: Str, table: Str, column: Str, rule: Str) {
+  _ = state.staging.get_open(account, batch)
+  column_type = find_table(state.schema(account), table).columns.get(column)
+    else fail Refusal { code: :missing, message: "{table} has no column {column}" }
+  state.staging.set_rule(account, batch, table, column, cleaning.parse(rule, column_type))
 }
 
 pub fn answer(state: State, account: Str, query: Query) -> Text {
@@ -52,6 +61,7 @@ pub fn answer(state: State, account: Str, query: Query) -> Text {
     :status(batch) => replies.counts(plan.count(state.outcomes(account, batch)))
     :rows(batch, filter, paging) => list_rows(state, account, batch, filter, paging)
     :summary(batch, limit) => summarize(state, account, batch, limit)
+    :rules(batch) => replies.rule_list(state.staging.list_rules(account, batch))
     :get(table, key) => get_record(state, account, table, key)
     :records(table, limit, after_key) => list_records(state, account, table, limit, after_key)
   }

@@ -147,7 +147,15 @@ test "another account can't see or touch a batch" {
     expect items("z", "TABLES") == []
     expect items("z", "BATCHES") == []
     for request in [
-      "SEND b 2 1\nx", "STATUS b", "ROWS b", "SUMMARY b", "REPAIR b 1 x", "COMMIT b", "DISCARD b",
+      "SEND b 2 1\nx",
+      "STATUS b",
+      "ROWS b",
+      "SUMMARY b",
+      "RULES b",
+      `CLEAN b orders id {}`,
+      "REPAIR b 1 x",
+      "COMMIT b",
+      "DISCARD b",
     ] {
       expect send("z", request) == "ERR missing there's no batch b"
     }
@@ -635,6 +643,104 @@ test "a summary's page has the usual limits" {
   })
 }
 
+// ## Setting rules
+
+const day_first = `{"table":"customers","column":"since","rule":{"order":"dmy"}}`
+
+// Gives a rule to a column of zenith's batch "b".
+fn clean(table_and_column: Str, rule: Str) {
+  expect send("z", "CLEAN b {table_and_column} {rule}") == "OK"
+}
+
+test "a refused rule changes nothing, and rules go with their batch" {
+  with_export_tables(() => {
+    expect send("z", "OPEN b") == "OK"
+    clean("customers since", `{"order":"dmy"}`)
+    for rule in [
+      `{"point":"."}`,
+      `{"order":"ymd"}`,
+      `{"colour":1}`,
+      `{"replace":{"a":"1","A":"2"}}`,
+      `{"replace":{"a":1}}`,
+      `{"order":`,
+      `{"order":"mdy","\u006frder":"mdy"}`,
+      `{"replace":{"a":"1","a":"1"}}`,
+      `{"replace":{"a":"\ud800"}}`,
+      `{"a\nb":1}`,
+      `{} {}`,
+      "null",
+    ] {
+      reply = send("z", "CLEAN b customers since {rule}")
+      expect reply.starts_with("ERR rule ") and reply.lines().size == 1
+    }
+
+    expect send("z", `CLEAN b customers zip {}`) == "ERR missing customers has no column zip"
+    expect send("z", "CLEAN b plums id ?") == "ERR missing there's no table plums"
+    expect send("z", "CLEAN c customers since ?") == "ERR missing there's no batch c"
+    expect items("z", "RULES b") == [day_first]
+    expect send("a", "RULES b") == "ERR missing there's no batch b"
+
+    expect send("z", "DISCARD b") == "OK"
+    expect send("z", "OPEN b") == "OK"
+    expect items("z", "RULES b") == []
+  })
+}
+
+test "rules are listed by table and column, and each replaces the one before" {
+  with_export_tables(() => {
+    expect send("z", "OPEN b") == "OK"
+    clean("orders total", `{"point":"."}`)
+    clean("orders id", `{"point":"."}`)
+    clean("orders customer", `{"replace":{}}`)
+    clean("customers since", `{ "order" : "dmy" }`)
+    clean("orders total", `{"unit":"€","replace":{" N/A":null}}`)
+    clean("orders id", `{ }`)
+    clean("lines n", `{}`)
+    expect send("z", "COMMIT b") == counts()
+    expect items("z", "RULES b") == [
+      day_first,
+      `{"table":"orders","column":"customer","rule":{"replace":{}}}`,
+      `{"table":"orders","column":"total","rule":{"unit":"€","replace":{" N/A":null}}}`,
+    ]
+  })
+}
+
+test "a batch's rules may total 1 MiB as they were sent" {
+  with_server(() => {
+    columns = List.filled_by(17, i => "\"c{i}\":\"int\"").join(",")
+    expect send("a", `DEFINE [{"name":"t","key":["c0"],"columns":{` + columns + "}}]") == "OK"
+    rule = `{"point":"."`.pad_end(65_535) + "}"
+    expect send("a", "OPEN b") == "OK"
+    for i in 0..16 { expect send("a", "CLEAN b t c{i} {rule}") == "OK" }
+    expect send("a", "SEND b 1 1\nx\nREPAIR b 1 y") == "OK\nOK"
+
+    before = send("a", "RULES b")
+    for request in [`CLEAN b t c16 {"point":"."}`, "CLEAN b t c0 {rule.replace("}", " }")}"] {
+      expect send("a", request) == "ERR limit a batch's rules may take 1048576 bytes"
+    }
+
+    expect send("a", "RULES b") == before
+    expect send("a", "CLEAN b t c0 {rule.replace(".", ",")}") == "OK"
+    expect send("a", "CLEAN b t c1 \{" + " ".repeat(70_000) + "}") == "OK"
+    expect send("a", "CLEAN b t c16 {rule}") == "OK"
+    expect send("a", "OPEN other\nCLEAN other t c0 {rule}") == "OK\nOK"
+  })
+}
+
+test "whatever fails, a rule is whole or absent, and a confirmed one is kept" {
+  with_export_tables(() => {
+    expect send("z", "OPEN b") == "OK"
+    reply = simulate(() => send("z", `CLEAN b customers since {"order":"dmy"}`))
+    power_loss()
+    start([])
+    sign_in("after", "zenith")
+    rules = items("after", "RULES b")
+    was_saved = rules == [day_first] and not reply.starts_with("ERR failed")
+    was_dropped = rules == [] and reply != "OK"
+    expect was_saved or was_dropped
+  })
+}
+
 // ## Reading records
 
 test "a record can be read once it's committed, and only by its account" {
@@ -690,6 +796,7 @@ type Step =
   | load(batch: Small, customer: Small, name: Small)
   | order(batch: Small, customer: Small)
   | repair(batch: Small, customer: Small)
+  | clean(batch: Small, customer: Small?)
   | commit(batch: Small, allowed: Small)
   | discard(batch: Small)
 
@@ -706,6 +813,8 @@ fn Step.requests(self) -> Text {
       "OPEN b{batch}\nSEND b{batch} 1 1\ncustomers \{\"id\":{customer},\"name\":{name}}"
     :order(batch, customer) => "SEND b{batch} 2 1\norders \{\"id\":7,\"customer\":{customer}}"
     :repair(batch, customer) => "REPAIR b{batch} 1 customers \{\"id\":{customer}}"
+    :clean(batch, none) => "CLEAN b{batch} customers id \{}"
+    :clean(batch, some(id)) => "CLEAN b{batch} customers id \{\"replace\":\{\"{id}\":\"{1 - id}\"}}"
     :commit(batch, allowed) => "COMMIT b{batch} {allowed}"
     :discard(batch) => "DISCARD b{batch}"
   }
@@ -713,7 +822,7 @@ fn Step.requests(self) -> Text {
 
 const every_query = "TABLES\nBATCHES\nSTATUS b0\nSTATUS b1\nROWS b0\nREJECTIONS b1\nCAUSES b0\n"
   + "GET customers 0\nGET customers 1\nRECORDS customers 1\nRECORDS customers 1 0\nRECORDS orders"
-  + "\nSUMMARY b0\nSUMMARY b1 1"
+  + "\nSUMMARY b0\nSUMMARY b1 1\nRULES b0\nRULES b1"
 
 // Takes a step, and returns its replies and all that the account can then see.
 fn take_step(account: Str, step: Step) -> Text {

@@ -14,7 +14,7 @@ pub fn query_ignores_others(state: State, other: State, account: Str, query: Que
   claim result
 
   match query {
-    :tables | :get(_, _) => ask(state, account, query) == ask(other, account, query)
+    :tables | :rules(_) | :get(_, _) => ask(state, account, query) == ask(other, account, query)
     :batches => batches_agree(state, other, account)
     :status(name) => status_agrees(state, other, account, name)
     :rows(name, filter, paging) => rows_agree(state, other, account, name, filter, paging)
@@ -44,6 +44,8 @@ pub fn write_ignores_others(
     :append(name, first, lines) =>
       tell_both(edit state, edit other, account, :append(name, first, lines))
     :repair(name, row, line) => tell_both(edit state, edit other, account, :repair(name, row, line))
+    :clean(name, table, column, rule) =>
+      tell_both(edit state, edit other, account, :clean(name, table, column, rule))
     :discard(name) => tell_both(edit state, edit other, account, :discard(name))
   }
 }

@@ -65,7 +65,7 @@ spec fn is_about(command: Write, name: Text) -> Bool {
   match command {
     :define(_) => false
     :open(batch) | :append(batch, _, _) | :repair(batch, _, _) => batch == name
-    :commit(batch, _) | :discard(batch) => batch == name
+    :clean(batch, _, _, _) | :commit(batch, _) | :discard(batch) => batch == name
   }
 }
 

@@ -22,6 +22,7 @@ pub type Query =
   | status(batch: Name)
   | rows(batch: Name, filter: RowFilter, paging: Paging)
   | summary(batch: Name, limit: PageSize)
+  | rules(batch: Name)
   | get(table: Name, key: Text)
   | records(table: Name, limit: PageSize, after_key: Text?)
 
@@ -35,6 +36,7 @@ pub type Write =
   | open(batch: Name)
   | append(batch: Name, first: RowNumber, lines: List<Line>)
   | repair(batch: Name, row: RowNumber, line: Line)
+  | clean(batch: Name, table: Name, column: Name, rule: Text)
   | commit(batch: Name, max_rejected: Size)
   | discard(batch: Name)
 
@@ -55,6 +57,9 @@ pub fn parse(line: [u8]) -> Command {
     ["SUMMARY", batch, limit] => :query(:summary(parse_name(batch), parse_limit(limit)))
     ["REPAIR", batch, row, _, ..] =>
       :write(:repair(parse_name(batch), parse_row(row), Line.of(after_words(text, 3))))
+    ["CLEAN", batch, table, column, _, ..] =>
+      :write(:clean(parse_name(batch), parse_name(table), parse_name(column), after_words(text, 4)))
+    ["RULES", batch] => :query(:rules(parse_name(batch)))
     ["COMMIT", batch] => :write(:commit(parse_name(batch), 0))
     ["COMMIT", batch, allowed] => :write(:commit(parse_name(batch), parse_size(allowed)))
     ["DISCARD", batch] => :write(:discard(parse_name(batch)))

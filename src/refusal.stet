@@ -8,7 +8,7 @@ pub type Code =
   | auth        // The client hasn't sent a valid token.
   | schema      // The tables can't be defined as they were given.
   | rule        // The cleaning rule is malformed, or doesn't fit its column's type.
-  | missing     // There's no such batch, row, table or record.
+  | missing     // There's no such batch, row, table, column or record.
   | key         // The key doesn't fit its table.
   | exists      // A batch already has that name.
   | position    // The rows don't start where the batch ends.

@@ -1,6 +1,7 @@
 // The text of the replies that hold data.
 import json
 import ./batches { Batch }
+import ./cleaning { ColumnRule }
 import ./plan { Counts, Outcome }
 import ./protocol { PageSize }
 import ./records { Record }
@@ -75,6 +76,16 @@ pub fn batch_list(named: [(Text, Batch)]) -> Text {
   listing(
     named.map(((name, batch)) => json.object().text("name", name).int("sent", batch.rows).finish())
   )
+}
+
+pub fn rule_list(rules: [ColumnRule]) -> Text {
+  listing(rules.map(item => {
+    json.object()
+      .text("table", item.table)
+      .text("column", item.column)
+      .raw("rule", item.sent.json)
+      .finish()
+  }))
 }
 
 pub fn counts(totals: Counts) -> Text { "OK {json.encode(totals)}" }
