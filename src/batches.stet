@@ -169,12 +169,13 @@ pub fn Batches.parse_rows(self, account: Str, name: Str, schema: Schema) -> List
   claim if succeeds and @is_valid() {
     every i in 0..result.size {
       @stored_line(account, name, i) is some(line)
-        and identical(result[i], Reader(schema).parse(line))
+        and identical(result[i], Reader(schema, @list_rules(account, name)).parse(line))
     }
   }
 
   batch = @get(account, name)
-  reader = Reader(schema)
+  rules = @list_rules(account, name)
+  reader = Reader(schema, rules)
   var parsed = List<Row>()
   for stored in @lines.all().under((account, name)) {
     invariant if @is_valid() {

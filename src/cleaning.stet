@@ -29,6 +29,27 @@ pub data SentRule { rule: Rule, json: Text, size: Size }
 
 pub data ColumnRule { table: Text, column: Text, sent: SentRule }
 
+pub const no_rule = Rule {}
+
+// A batch's rules, by table and then column.
+pub type Rules { by_table: Map<Text, Map<Text, read Rule>> }
+
+pub fn Rules.new(listed: [ColumnRule]) -> Rules {
+  var by_table = Map<Text, Map<Text, read Rule>>()
+  for item in listed {
+    by_table.get_or_insert(item.table, Map()).put(item.column, item.sent.rule)
+  }
+
+  Rules { by_table }
+}
+
+pub fn Rules.get(self, table: Str, column: Str) -> read Rule {
+  from self
+
+  columns = @by_table.get(table) else return no_rule
+  columns.get(column) else no_rule
+}
+
 // ## Parsing a rule
 
 // Returns none for `{}`, which is no rule.
@@ -107,7 +128,24 @@ pub fn Rule.replacement(self, text: Str) -> Text? {
   @replacements.get(unicode.name_key(text))
 }
 
-pub fn Rule.read_date(self, text: Str) -> Value? {
+// Reads trimmed text that has had its replacement, if any. Returns none if it isn't of that type.
+pub fn Rule.read(self, column_type: ColumnType, text: Str, is_quoted: Bool) -> Value? {
+  if text.is_empty() { return :null }
+  is_respelled = is_quoted and (@point is not none or @unit is not none)
+  match column_type {
+    :text => :text(text)
+    :caseless => values.read_caseless(text)
+    :int if is_respelled => values.read_int(try @plain_number(text))
+    :int => values.read_int(text)
+    :decimal if is_respelled => values.read_decimal(try @plain_number(text))
+    :decimal => values.read_decimal(text)
+    :bool => values.read_bool(text)
+    :date => @read_date(text)
+    :ref(_) => panic("a reference is read by the parts of its key")
+  }
+}
+
+fn Rule.read_date(self, text: Str) -> Value? {
   if values.read_date(text) is some(date) { return date }
   order = try @order
   separator: u8 = if text.has('/') { '/' } else if text.has('-') { '-' } else { '.' }
@@ -120,7 +158,7 @@ pub fn Rule.read_date(self, text: Str) -> Value? {
 
 // Respells a quoted number without its unit or its groups, and with a dot for its decimal mark.
 // Whatever else is wrong with it is left for `values` to refuse.
-pub fn Rule.plain_number(self, text: Str) -> Text? {
+fn Rule.plain_number(self, text: Str) -> Text? {
   sign = if text.starts_with("-") or text.starts_with("+") { text[..1] } else { "" }
   var number: Str = text[sign.size..]
   if @unit is some(unit) { number = without_unit(number, unit) }

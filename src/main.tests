@@ -741,6 +741,127 @@ test "whatever fails, a rule is whole or absent, and a confirmed one is kept" {
   })
 }
 
+// ## Cleaning
+
+fn clean_untidy_export() {
+  clean("orders total", `{"point":".","unit":"$"}`)
+  clean("customers since", `{"order":"mdy","replace":{"N/A":null}}`)
+}
+
+// What became of each row of zenith's batch: its own fault, the root that holds it, or what it
+// does.
+fn fates(batch: Str = "b") -> List<Text> {
+  items("z", "ROWS {batch}").map(line => {
+    item = json.parse(line)
+    if item.at("via").has_value() { return "held by {item.at("root").int()}" }
+    item.at("cause").at("fault").opt_text() else item.at("outcome").text()
+  })
+}
+
+// The JSON of one value of zenith's record.
+fn stored_value(table_and_key: Str, column: Str) -> Text {
+  json.parse(send("z", "GET {table_and_key}").trim_prefix("OK ")).at("values").at(column).json()
+}
+
+test "rules clean rows that were already sent, and survive a restart" {
+  with_export_tables(() => {
+    stage("z", "b", untidy_export)
+    clean_untidy_export()
+    close("z")
+    power_loss()
+    start([])
+    sign_in("z", "zenith")
+    expect items("z", "RULES b") == [
+      `{"table":"customers","column":"since","rule":{"order":"mdy","replace":{"N/A":null}}}`,
+      `{"table":"orders","column":"total","rule":{"point":".","unit":"$"}}`,
+    ]
+    expect send("z", "STATUS b") == counts(inserted: 4, rejected: 1)
+    for i, item in items("z", "ROWS b") {
+      expect json.parse(item).at("line").text() == untidy_export[i]
+    }
+
+    expect send("z", "COMMIT b 1") == counts(inserted: 4, rejected: 1)
+    expect stored_value(`customers "ann"`, "since") == `"2021-03-04"`
+    expect stored_value(`customers "bo"`, "since") == "null"
+    expect stored_value("orders 1", "total") == "1200.5"
+    expect items("z", "SUMMARY b")
+      == [`{"table":null,"fault":"malformed","column":null,"roots":1,"holds":0,"first":5}`]
+    expect send("z", `CLEAN b orders total {}`) == "ERR committed b has been committed"
+
+    expect send("z", "DISCARD b") == "OK"
+    stage("z", "b", untidy_export)
+    expect send("z", "STATUS b") == counts(rejected: 5)
+    clean_untidy_export()
+    expect send("z", "COMMIT b 1") == counts(unchanged: 4, rejected: 1)
+  })
+}
+
+test "a rule cleans rows that are sent or repaired later, but only their quoted numbers" {
+  with_export_tables(() => {
+    expect send("z", "OPEN b") == "OK"
+    clean("orders total", `{"point":",","unit":"€"}`)
+    totals: List<Str> = [
+      `"1.234,50 €"`,
+      `"-€5"`,
+      `"1.234"`,
+      "1.234",
+      `"1.5"`,
+      `"0.123"`,
+      `"12.34,5"`,
+      `"€5€"`,
+      `"€"`,
+    ]
+    for i, total in totals {
+      expect send("z", "SEND b {i + 1} 1\norders \{\"id\":{i},\"total\":{total}}") == "OK"
+    }
+
+    expect fates() == List<Text>.filled(4, "inserted") + List<Text>.filled(5, "bad_value")
+    expect send("z", `REPAIR b 5 orders {"id":4,"total":"1,5"}`) == "OK"
+    expect send("z", "COMMIT b 4") == counts(inserted: 5, rejected: 4)
+    expect List.filled_by(5, i => stored_value("orders {i}", "total"))
+      == ["1234.5", "-5", "1234", "1.234", "1.5"]
+  })
+}
+
+test "duplicates are judged on their cleaned values" {
+  with_export_tables(() => {
+    stage("z", "b", [
+      `customers {"email":"cy","since":"3.4.2021"}`,
+      `customers {"email":"CY","since":"2021-04-03"}`,
+    ])
+    clean("customers since", `{"order":"dmy"}`)
+    expect fates() == ["inserted", "unchanged"]
+    clean("customers since", `{"order":"mdy"}`)
+    expect fates() == ["conflict", "conflict"]
+    clean("customers since", `{}`)
+    expect fates() == ["bad_value", "held by 1"]
+    expect items("z", "RULES b") == []
+
+    clean("customers since", `{"order":"dmy"}`)
+    since = each("4/13/2021", "3/4/21", "3/4-2021")
+    expect send("z", `REPAIR b 1 customers {"email":"cy","since":"` + since + `"}`) == "OK"
+    expect fates() == ["bad_value", "held by 1"]
+  })
+}
+
+test "a rule that races with a commit either applies to all of it or comes too late" {
+  with_export_tables(() => {
+    sign_in("other", "zenith")
+    stage("z", "b", [`orders {"id":1,"total":"1.234"}`])
+    (committed, cleaned) = simulate(only: [], () => {
+      tasks.all(
+        () => send("z", "COMMIT b"),
+        () => send("other", `CLEAN b orders total {"point":","}`),
+      )
+    })
+
+    expect committed == counts(inserted: 1)
+    total = stored_value("orders 1", "total")
+    expect (cleaned == "OK" and total == "1234")
+      or (cleaned == "ERR committed b has been committed" and total == "1.234")
+  })
+}
+
 // ## Reading records
 
 test "a record can be read once it's committed, and only by its account" {

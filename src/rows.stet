@@ -1,6 +1,8 @@
 // Reads one staged line, such as `orders {"id": " 7", "customer": 12}`, as a typed row.
 import json
 import unicode
+import ./cleaning { ColumnRule, Rule, Rules, no_rule }
+import ./names { Name }
 import ./salvage
 import ./schema { ColumnType, Schema, Table }
 import ./values { Cells, RecordId, Value }
@@ -79,12 +81,12 @@ pub fn Row.id(self) -> RecordId? {
   }
 }
 
-// Reads the rows of one schema. It follows each chain of keys once, and not for every reference.
-pub type Reader { schema: read Schema, key_types: Map<Text, List<ColumnType>> }
+// Reads the rows of one batch. It follows each chain of keys once, and not for every reference.
+pub type Reader { schema: read Schema, rules: Rules, key_types: Map<Text, List<ColumnType>> }
 
-pub fn Reader.new(schema: Schema) -> Reader {
+pub fn Reader.new(schema: Schema, rules: [ColumnRule] = []) -> Reader {
   key_types = schema.tables.map((name, table) => (name, schema.key_types(table)))
-  Reader { schema, key_types: Map.of_pairs(key_types) }
+  Reader { schema, rules: Rules(rules), key_types: Map.of_pairs(key_types) }
 }
 
 pub fn Reader.parse(self, line: Line) -> Row {
@@ -134,50 +136,67 @@ fn Reader.read_cells(self, table: Table, object: json.Node) -> Cells {
 
 fn Reader.read_cell(self, table: Table, column: Str, node: json.Node) -> Value {
   column_type = table.columns.get(column) else fail Fault.unknown_column(column)
-  value = @convert(column_type, node) else fail Fault.bad_value(column, column_type)
+  value = @convert(column_type, node, @rules.get(table.name, column))
+    else fail Fault.bad_value(column, column_type)
   if value is :null and table.needs_value(column) { fail Fault.missing_value(column) }
   value
 }
 
 // Returns none if `node` can't be read as that type. A blank is null in every type.
-fn Reader.convert(self, column_type: ColumnType, node: json.Node) -> Value? {
-  text = scalar_text(node)
-  if text == "" { return :null }
-  match column_type {
-    :text => :text(try text)
-    :caseless => values.read_caseless(try text)
-    :int => values.read_int(try text)
-    :decimal => values.read_decimal(try text)
-    :bool => values.read_bool(try text)
-    :date => values.read_date(try text)
-    // allow(may-not-terminate): Each call goes one array deeper, or reads a value that isn't a key.
-    :ref(table) => :ref(try @read_key(table, node))
+fn Reader.convert(self, column_type: ColumnType, node: json.Node, rule: Rule = no_rule) -> Value? {
+  var scalar = Scalar.of(node) else {
+    :ref(table) = column_type else return none
+    return @convert_array(table, node)
   }
+
+  scalar.replace(rule.replacement(scalar.text))
+  :ref(table) = column_type else return rule.read(column_type, scalar.text, scalar.is_quoted)
+
+  if scalar.text.is_empty() { return :null }
+  [only] = @parts_of(table) else return none
+  :ref(RecordId(table, [try no_rule.read(only, scalar.text, scalar.is_quoted)]))
 }
 
-// Reads a key as a reference spells it: one value, or an array if the key has several columns.
-pub fn Reader.read_key(self, table: Str, node: json.Node) -> RecordId? {
-  types = @key_types.get(table) else panic("a schema has every table that it refers to")
-  is_single = types.size == 1
-  if not is_single and (try node.as_list()).count() != types.size { return none }
+// Reads a reference to a table whose key has several columns.
+fn Reader.convert_array(self, table: Str, node: json.Node) -> Value? {
+  types = @parts_of(table)
+  if types.size == 1 or (try node.as_list()).count() != types.size { return none }
 
   var parts = List<Value>()
   for i, part_type in types {
-    part = try @convert(part_type, if is_single { node } else { node.item(i) })
+    // allow(may-not-terminate): Each call goes one array deeper.
+    part = try @convert(part_type, node.item(i))
     if part is :null { return none }
     parts.push(part)
   }
 
-  RecordId(table, parts)
+  :ref(RecordId(table, parts))
+}
+
+fn Reader.parts_of(self, table: Str) -> [ColumnType] {
+  @key_types.get(table) else panic("a schema has every table that it refers to")
+}
+
+// Reads a key as a reference spells it: one value, or an array if the key has several columns.
+pub fn Reader.read_key(self, table: Name, node: json.Node) -> RecordId? {
+  :ref(id) = try @convert(:ref(table), node) else return none
+  id
 }
 
 // Sources disagree on whether to quote numbers, so every scalar is read by its text.
-fn scalar_text(node: json.Node) -> Text? {
+data Scalar { text: Text, is_quoted: Bool = false }
+
+fn Scalar.of(node: json.Node) -> Scalar? {
   match node.value() {
-    :missing | :null => ""
-    :bool(is_true) => "{is_true}"
-    :number(digits) => digits
-    :text(text) => unicode.trim(text)
+    :missing | :null => Scalar { text: "" }
+    :bool(is_true) => Scalar { text: "{is_true}" }
+    :number(digits) => Scalar { text: digits }
+    :text(text) => Scalar { text: unicode.trim(text), is_quoted: true }
     :list(_) | :object(_) | :raw => none
   }
+}
+
+// A replacement is a string, whatever it stands in for.
+fn Scalar.replace(edit self, take replacement: Text?) {
+  if take replacement is some(text) { self = Scalar { text, is_quoted: true } }
 }

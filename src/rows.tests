@@ -152,3 +152,42 @@ test "a value that's shown can be sent back, and means the same" (sample: json.S
     }
   }
 }
+
+// ## Cleaning
+
+test "a value is replaced once, whether or not it's quoted, and then read as a string" {
+  rules: List<(Str, Str, Str)> = [
+    ("orders", "total", `{"point":",","replace":{"7":"1.000","1.000":"2","TRUE":" ","null":"3"}}`),
+  ]
+  (sent, by_hand) = each(
+    ("7", "1000"),
+    (`" 7"`, "1000"),
+    (`"007"`, "7"),
+    ("7.0", "7"),
+    ("1.000", "2"),
+    ("true", "null"),
+    ("null", "null"),
+    (`" "`, "null"),
+    (`"Null"`, "3"),
+    ("[7]", "[]"),
+  )
+  expect shop.row(`orders {"id":7,"total":` + sent + "}", rules)
+    == shop.row(`orders {"id":7,"total":` + by_hand + "}")
+}
+
+test "required columns and keys are judged on their cleaned values" {
+  long_key = `{"replace":{"n/a":null,"` + "a".repeat(2_000) + `":"Ann"}}`
+  rules: List<(Str, Str, Str)> = [
+    ("customers", "name", `{"replace":{"n/a":null}}`),
+    ("customers", "email", long_key),
+  ]
+  ann = RecordId("customers", [:text("ann")])
+  expect shop.row(`customers {"email":"ann","name":"N/A"}`, rules)
+    == :invalid(ann, :missing_value("name"))
+  expect shop.row(`customers {"email":"N/A"}`, rules) == :invalid(none, :missing_value("email"))
+
+  start = `customers {"email":"` + "a".repeat(2_000) + `"`
+  expect shop.row(start + "}", rules) == shop.row(`customers {"email":"ann"}`)
+  expect shop.row(start + ",}", rules) == :invalid(ann, :malformed)
+  expect shop.row(start.pad_end(65_536) + "}", rules) == :invalid(ann, :too_long)
+}

@@ -1,5 +1,6 @@
 // A small shop's tables, for the other tests.
 import json
+import ./cleaning { ColumnRule }
 import ./rows { Line, Row }
 import ./schema { Schema, Table }
 
@@ -20,7 +21,14 @@ pub fn new_schema() -> Schema {
   Schema.new().with_tables(tables()) catch _ { panic("the tables are valid") }
 }
 
-pub fn row(line: [u8]) -> Row {
+// Each rule is given with its table and column.
+pub fn row(line: [u8], rules: [(Str, Str, Str)] = []) -> Row {
   schema = new_schema()
-  rows.Reader(schema).parse(Line.of(line))
+  listed = rules.map(((table, column, text)) => {
+    column_type = (schema.tables.get(table) else panic("it's a table")).columns.get(column)
+    sent = cleaning.parse(text, column_type else panic("it's a column")) catch _ { none }
+    ColumnRule { table, column, sent: sent else panic("it's a rule") }
+  })
+
+  rows.Reader(schema, listed).parse(Line.of(line))
 }
