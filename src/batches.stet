@@ -1,6 +1,6 @@
 // The staging area: each account's batches, with their rows as they were sent and their rules.
 import server/store
-import ./cleaning { ColumnRule, SentRule }
+import ./cleaning { ColumnRule, Rules, SentRule }
 import ./plan { Outcome }
 import ./refusal { Refusal }
 import ./rows { Line, Reader, Row }
@@ -169,12 +169,12 @@ pub fn Batches.parse_rows(self, account: Str, name: Str, schema: Schema) -> List
   claim if succeeds and @is_valid() {
     every i in 0..result.size {
       @stored_line(account, name, i) is some(line)
-        and identical(result[i], Reader(schema, @list_rules(account, name)).parse(line))
+        and identical(result[i], Reader(schema, Rules(@list_rules(account, name))).parse(line))
     }
   }
 
   batch = @get(account, name)
-  rules = @list_rules(account, name)
+  rules = Rules(@list_rules(account, name))
   reader = Reader(schema, rules)
   var parsed = List<Row>()
   for stored in @lines.all().under((account, name)) {

@@ -32,10 +32,12 @@ pub data ColumnRule { table: Text, column: Text, sent: SentRule }
 pub const no_rule = Rule {}
 
 // A batch's rules, by table and then column.
-pub type Rules { by_table: Map<Text, Map<Text, read Rule>> }
+pub type Rules { by_table: Map<Text, Map<Text, Rule>> = Map() }
+
+pub const no_rules = Rules {}
 
 pub fn Rules.new(listed: [ColumnRule]) -> Rules {
-  var by_table = Map<Text, Map<Text, read Rule>>()
+  var by_table = Map<Text, Map<Text, Rule>>()
   for item in listed {
     by_table.get_or_insert(item.table, Map()).put(item.column, item.sent.rule)
   }

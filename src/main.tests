@@ -844,6 +844,59 @@ test "duplicates are judged on their cleaned values" {
   })
 }
 
+test "a key's rule applies to references, however deep, but not to GET or RECORDS" {
+  with_export_tables(() => {
+    stage("z", "b", [
+      `notes {"id":1,"line":["1,000",1]}`,
+      `lines {"order":"OLD","n":1}`,
+      `orders {"id":"1,000"}`,
+    ])
+    clean("orders id", `{"point":".","replace":{"old":"1,000"}}`)
+    expect send("z", "COMMIT b") == counts(inserted: 3)
+    expect stored_value("notes 1", "line") == "[1000,1]"
+    for request in [`GET orders "1,000"`, `GET orders "old"`, `RECORDS orders 1 "1,000"`] {
+      expect send("z", request) == "ERR key that isn't a key of orders in JSON"
+    }
+  })
+}
+
+test "a reference's own replacement comes before its key's, and other batches use neither" {
+  with_export_tables(() => {
+    stage("z", "first", [`customers {"email":"ann"}`])
+    expect send("z", "COMMIT first") == counts(inserted: 1)
+    stage("z", "b", [
+      `customers {"email":"anne","since":}`,
+      `orders {"id":1,"customer":"ANNE"}`,
+      `orders {"id":2,"customer":"a"}`,
+      `orders {"id":3,"customer":"ann"}`,
+    ])
+    clean("customers email", `{"replace":{"anne":"ann","ann":"cy"}}`)
+    clean("orders customer", `{"replace":{"a":"anne"}}`)
+    expect fates() == ["malformed", "held by 1", "held by 1", "missing_reference"]
+
+    stage("z", "b2", [`orders {"id":3,"customer":"ann"}`])
+    expect fates("b2") == ["inserted"]
+  })
+}
+
+test "a chain of keys is followed in the order that its tables were defined, even after a restart" {
+  with_export_tables(() => {
+    tables = `DEFINE [{"name":"b","key":["k"],"columns":{"k":{"ref":"orders"}}},`
+      + `{"name":"a","key":["k"],"columns":{"k":{"ref":"b"}}}]`
+    expect send("z", tables) == "OK"
+    stage("z", "b", [`a {"k":"x"}`, `b {"k":"y"}`, `orders {"id":7}`])
+    clean("a k", `{"replace":{"x":"y"}}`)
+    clean("b k", `{"replace":{"y":"z"}}`)
+    clean("orders id", `{"replace":{"z":"#7"},"unit":"#"}`)
+    close("z")
+    send_sigterm()
+    start([])
+    sign_in("z", "zenith")
+    expect send("z", "COMMIT b") == counts(inserted: 3)
+    expect stored_value("a 7", "k") == "7"
+  })
+}
+
 test "a rule that races with a commit either applies to all of it or comes too late" {
   with_export_tables(() => {
     sign_in("other", "zenith")

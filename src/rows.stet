@@ -1,7 +1,8 @@
 // Reads one staged line, such as `orders {"id": " 7", "customer": 12}`, as a typed row.
 import json
 import unicode
-import ./cleaning { ColumnRule, Rule, Rules, no_rule }
+import ./cleaning { Rule, Rules, no_rule, no_rules }
+import ./keys { Keys }
 import ./names { Name }
 import ./salvage
 import ./schema { ColumnType, Schema, Table }
@@ -81,12 +82,11 @@ pub fn Row.id(self) -> RecordId? {
   }
 }
 
-// Reads the rows of one batch. It follows each chain of keys once, and not for every reference.
-pub type Reader { schema: read Schema, rules: Rules, key_types: Map<Text, List<ColumnType>> }
+// Reads the rows of one batch, by its rules.
+pub type Reader { schema: read Schema, rules: read Rules, keys: Keys }
 
-pub fn Reader.new(schema: Schema, rules: [ColumnRule] = []) -> Reader {
-  key_types = schema.tables.map((name, table) => (name, schema.key_types(table)))
-  Reader { schema, rules: Rules(rules), key_types: Map.of_pairs(key_types) }
+pub fn Reader.new(schema: Schema, rules: Rules = no_rules) -> Reader {
+  Reader { schema, rules, keys: Keys(schema, rules) }
 }
 
 pub fn Reader.parse(self, line: Line) -> Row {
@@ -152,29 +152,27 @@ fn Reader.convert(self, column_type: ColumnType, node: json.Node, rule: Rule = n
   scalar.replace(rule.replacement(scalar.text))
   :ref(table) = column_type else return rule.read(column_type, scalar.text, scalar.is_quoted)
 
+  // The reference's own rule came first, and now its key's rules apply.
+  scalar.replace(@keys.replacement(table, scalar.text))
   if scalar.text.is_empty() { return :null }
-  [only] = @parts_of(table) else return none
-  :ref(RecordId(table, [try no_rule.read(only, scalar.text, scalar.is_quoted)]))
+  [only] = @keys.parts(table) else return none
+  :ref(RecordId(table, [try only.rule.read(only.column_type, scalar.text, scalar.is_quoted)]))
 }
 
 // Reads a reference to a table whose key has several columns.
 fn Reader.convert_array(self, table: Str, node: json.Node) -> Value? {
-  types = @parts_of(table)
-  if types.size == 1 or (try node.as_list()).count() != types.size { return none }
+  key = @keys.parts(table)
+  if key.size == 1 or (try node.as_list()).count() != key.size { return none }
 
   var parts = List<Value>()
-  for i, part_type in types {
+  for i, expected in key {
     // allow(may-not-terminate): Each call goes one array deeper.
-    part = try @convert(part_type, node.item(i))
+    part = try @convert(expected.column_type, node.item(i), expected.rule)
     if part is :null { return none }
     parts.push(part)
   }
 
   :ref(RecordId(table, parts))
-}
-
-fn Reader.parts_of(self, table: Str) -> [ColumnType] {
-  @key_types.get(table) else panic("a schema has every table that it refers to")
 }
 
 // Reads a key as a reference spells it: one value, or an array if the key has several columns.

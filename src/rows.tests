@@ -191,3 +191,22 @@ test "required columns and keys are judged on their cleaned values" {
   expect shop.row(start + ",}", rules) == :invalid(ann, :malformed)
   expect shop.row(start.pad_end(65_536) + "}", rules) == :invalid(ann, :too_long)
 }
+
+test "a reference that's cleaned to null is null, but a part of a longer key can't be" {
+  rules: List<(Str, Str, Str)> = [
+    ("orders", "id", `{"replace":{"n/a":null}}`),
+    ("refunds", "item", `{"replace":{"none":null,"pen":"[7,\"pen\"]"}}`),
+    ("items", "sku", `{"replace":{"-":null}}`),
+    ("customers", "email", `{"replace":{"n/a":null}}`),
+  ]
+  (sent, by_hand) = each(
+    (`orders {"id":1,"customer":"N/A"}`, `orders {"id":1,"customer":null}`),
+    (`items {"order":"N/A","sku":"pen"}`, `items {"order":null,"sku":"pen"}`),
+    (`refunds {"id":1,"item":"none"}`, `refunds {"id":1,"item":null}`),
+    (`refunds {"id":1,"item":["n/a","pen"]}`, `refunds {"id":1,"item":[null,"pen"]}`),
+    (`refunds {"id":1,"item":[7,"none"]}`, `refunds {"id":1,"item":[7,"none"]}`),
+    (`refunds {"id":1,"item":"pen"}`, `refunds {"id":1,"item":"[7,\"pen\"]"}`),
+    (`refunds {"id":1,"item":"-"}`, `refunds {"id":1,"item":"-"}`),
+  )
+  expect shop.row(sent, rules) == shop.row(by_hand)
+}

@@ -22,22 +22,12 @@ pub fn Table.needs_value(self, column: Str) -> Bool {
   @key.any(name => name == column) or @required.any(name => name == column)
 }
 
-// Every `ref` names a table that's here, and no table's key leads back to that table.
+// Every `ref` names a table that's here, and one in a key names a table that's earlier in the Map.
 pub type Schema { pub readonly tables: Map<Text, Table> = Map() }
 
 pub Schema is store.Row
 
 pub fn Schema.new() -> Schema { Schema {} }
-
-// The types of the parts that spell a table's key. A key that's just one reference is spelled as
-// its target's is.
-pub fn Schema.key_types(self, table: Table) -> List<ColumnType> {
-  types = table.key.map(column => table.columns.get(column) else panic("it's the table's own"))
-  [:ref(name)] = types else return types
-
-  // allow(may-not-terminate): A key only refers to earlier tables.
-  @key_types(@tables.get(name) else panic("a schema has every table that it refers to"))
-}
 
 // Every table of `earlier` is here, as it was.
 pub spec fn Schema.extends(self, earlier: Schema) -> Bool {

@@ -1,6 +1,6 @@
 // A small shop's tables, for the other tests.
 import json
-import ./cleaning { ColumnRule }
+import ./cleaning { ColumnRule, Rules }
 import ./rows { Line, Row }
 import ./schema { Schema, Table }
 
@@ -30,5 +30,5 @@ pub fn row(line: [u8], rules: [(Str, Str, Str)] = []) -> Row {
     ColumnRule { table, column, sent: sent else panic("it's a rule") }
   })
 
-  rows.Reader(schema, listed).parse(Line.of(line))
+  rows.Reader(schema, Rules(listed)).parse(Line.of(line))
 }
