@@ -13,9 +13,10 @@ import time
 from concurrent.futures import ThreadPoolExecutor
 
 PORT = int(os.environ["PORT"])
-ACCOUNTS = ["acme", *(f"shape{i}" for i in range(20))]
+ACCOUNTS = ["acme", *(f"shape{i}" for i in range(23))]
 MAX_ROWS = 50_000
 MAX_BYTES = 16 << 20
+MAX_RULE_BYTES = 1 << 20
 LONG_NAME = "w" * 64
 
 TABLES = [
@@ -65,18 +66,29 @@ class Client:
         self.ask(f"OPEN {batch}")
         self.ask("\n".join([f"SEND {batch} 1 {len(lines)}", *lines]))
 
+    def clean(self, batch, table, column, rule):
+        self.ask(f"CLEAN {batch} {table} {column} {compact(rule)}")
+
+    def listing(self, request):
+        header = self.ask(request)
+        return [json.loads(self.stream.readline()) for _ in range(header["count"])], header["more"]
+
     def all_pages(self, request, cursor):
         items = []
         while True:
             after = json.dumps(items[-1][cursor]) if items else ""
-            header = self.ask(f"{request} 1000 {after}")
-            items += [json.loads(self.stream.readline()) for _ in range(header["count"])]
-            if not header["more"]:
+            page, has_more = self.listing(f"{request} 1000 {after}")
+            items += page
+            if not has_more:
                 return items
 
 
+def compact(value):
+    return json.dumps(value, separators=(",", ":"))
+
+
 def row(table, **cells):
-    return table + " " + json.dumps(cells, separators=(",", ":"))
+    return table + " " + compact(cells)
 
 
 def counts(**given):
@@ -167,6 +179,49 @@ def many_clients_load_the_same_rows():
     assert results == [counts(inserted=5_000)] + [counts(unchanged=5_000)] * 11
 
 
+def rules_cure_a_full_batch():
+    client = Client()
+    ids = [f"#{10**6 + i:,}" for i in range(MAX_ROWS)]
+    born = ["12/31/1999", *["N/A"] * (MAX_ROWS - 1)]
+    lines = [
+        row("people", id=ids[i], boss=ids[i - 1], born=born[i], note="x" * 260)
+        for i in range(MAX_ROWS)
+    ]
+    client.stage("untidy", lines)
+    client.clean("untidy", "people", "id", {"point": ".", "unit": "#"})
+    client.clean("untidy", "people", "born", {"replace": {"n/a": None}})
+    [group], _ = client.listing("SUMMARY untidy")
+    assert (group["column"], group["roots"], group["holds"]) == ("born", 1, MAX_ROWS - 1)
+
+    client.clean("untidy", "people", "born", {"replace": {"n/a": None}, "order": "mdy"})
+    assert client.ask("COMMIT untidy") == counts(inserted=MAX_ROWS)
+    assert client.ask("GET people 1000000")["values"]["born"] == "1999-12-31"
+
+
+def every_row_has_a_cause_of_its_own():
+    client = Client()
+    client.stage("odd", [row("people", id=i, **{f"{i:0300}": 0}) for i in range(MAX_ROWS)])
+    groups, has_more = client.listing("SUMMARY odd 1000")
+    assert has_more and [it["first"] for it in groups] == list(range(1, 1001))
+
+
+def every_column_has_a_rule():
+    client = Client("shape20")
+    names = [f"{i:02}" for i in range(100)]
+    tables = [{"name": it, "key": names, "columns": dict.fromkeys(names, "int")} for it in names]
+    for table in tables:
+        client.ask("DEFINE " + compact([table]))
+    client.ask("OPEN b")
+
+    rule = {"replace": {"x": "1" * 84}}
+    rules = [{"table": table, "column": it, "rule": rule} for table in names for it in names]
+    assert 0.99 < len(rules) * len(compact(rule)) / MAX_RULE_BYTES <= 1
+    with ThreadPoolExecutor(8) as pool:
+        shares = [(Client("shape20"), rules[i::8]) for i in range(8)]
+        list(pool.map(lambda share: [share[0].clean("b", **it) for it in share[1]], shares))
+    assert client.listing("RULES b") == (rules, False)
+
+
 def nested_tables(widths):
     """Each table's key is that many references to the one before, and `top` refers to the last.
 
@@ -183,12 +238,14 @@ def nested_tables(widths):
     return tables, row("top", id=0, **dict.fromkeys(string.ascii_letters, key))
 
 
-def review_time(account, tables, line):
+def review_time(account, tables, line, rules=()):
     """The best of three times for reviewing a MiB of this line."""
     client = Client(account)
     client.ask("DEFINE " + json.dumps(tables))
     size = (1 << 20) // len(line)
     client.stage("b", [line] * size)
+    for rule in rules:
+        client.clean("b", *rule)
     times = []
     for _ in range(3):
         started = time.monotonic()
@@ -224,6 +281,18 @@ def no_shape_costs_much_more_for_its_size():
         assert ratio < 8, (i, ratio)
 
 
+def a_chain_of_rules_does_not_cost_much_more():
+    """Each of 98 tables in a chain replaces every part of a wide key, and many other names too."""
+    plain = review_time("shape21", *nested_tables([1]))
+    tables, line = nested_tables([1] * 98 + [100])
+    rules = [
+        (table["name"], "k0", {"replace": {"0": "0", **{f"{i}x{j}": "" for j in range(800)}}})
+        for i, table in enumerate(tables[:98])
+    ]
+    ratio = review_time("shape22", tables, line, rules) / plain
+    assert ratio < 8, ratio
+
+
 def run(check):
     started = time.monotonic()
     check()
@@ -246,6 +315,10 @@ def main():
         run(every_row_disputes_one_record)
         run(many_clients_load_the_same_rows)
         run(no_shape_costs_much_more_for_its_size)
+        run(a_chain_of_rules_does_not_cost_much_more)
+        run(rules_cure_a_full_batch)
+        run(every_row_has_a_cause_of_its_own)
+        run(every_column_has_a_rule)
         run(a_batch_of_nothing_but_references)
 
         server.terminate()
