@@ -153,6 +153,29 @@ pub fn Batches.line(self, account: Str, name: Str, row: RowNumber) -> Line {
 
 // Returns a batch's rules, by table and then column.
 pub fn Batches.list_rules(self, account: Str, name: Str) -> List<ColumnRule> {
+  claim succeeds == (@stored(account, name) is not none)
+  claim if succeeds {
+    every i in 0..result.size {
+      every j in 0..i {
+        (result[j].table, result[j].column) < (result[i].table, result[i].column)
+      }
+    }
+  }
+
+  claim if succeeds {
+    every item in result {
+      identical(@stored_rule(account, name, item.table, item.column), some(item.sent))
+    }
+  }
+
+  claim every table: Text {
+    every column: Text {
+      if succeeds and @stored_rule(account, name, table, column) is not none {
+        any item in result { item.table == table and item.column == column }
+      }
+    }
+  }
+
   _ = @get(account, name)
   @rules.keys_in(:under((account, name))).map(key => {
     ColumnRule {

@@ -3,7 +3,7 @@ part privacy
 
 import json
 import ./batches { Batch, Batches }
-import ./cleaning
+import ./cleaning { ColumnRule }
 import ./names { Name }
 import ./plan { Outcome }
 import ./protocol { PageSize, Paging, Query, RowFilter, Write }
@@ -154,6 +154,18 @@ fn summarize(state: State, account: Str, batch: Str, limit: PageSize) -> Text {
 
 // An outcome doesn't say which table its row is for, so that's read from the line.
 fn root_causes(staging: Batches, account: Str, batch: Str, outcomes: [Outcome]) -> List<Cause?> {
+  claim if staging.is_valid() and outcomes.size == staging.sent(account, batch) { succeeds }
+  claim if succeeds { result.size == outcomes.size }
+  claim if succeeds {
+    every i, cause in result {
+      if outcomes[i] is :faulty(fault) {
+        staging.stored_line(account, batch, i) is some(line) and cause == Cause.of(fault, line)
+      } else {
+        cause is none
+      }
+    }
+  }
+
   var causes = List<Cause?>()
   for index, outcome in outcomes {
     causes.push(

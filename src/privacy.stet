@@ -14,11 +14,12 @@ pub fn query_ignores_others(state: State, other: State, account: Str, query: Que
   claim result
 
   match query {
-    :tables | :rules(_) | :get(_, _) => ask(state, account, query) == ask(other, account, query)
+    :tables | :get(_, _) => ask(state, account, query) == ask(other, account, query)
     :batches => batches_agree(state, other, account)
     :status(name) => status_agrees(state, other, account, name)
     :rows(name, filter, paging) => rows_agree(state, other, account, name, filter, paging)
     :summary(name, limit) => summaries_agree(state, other, account, name, limit)
+    :rules(name) => rules_agree(state, other, account, name)
     :records(table, limit, after) => records_agree(state, other, account, table, limit, after)
   }
 }
@@ -120,8 +121,21 @@ fn summaries_agree(state: State, other: State, account: Str, name: Name, limit: 
   proved require look_alike(state, other, account)
   claim result
 
-  _ = review_both(state, other, account, name)
+  if review_both(state, other, account, name).0 is :decided(outcomes) {
+    _ = root_causes_both(state.staging, other.staging, account, name, outcomes) catch _ {
+      return false
+    }
+  }
+
   ask(state, account, :summary(name, limit)) == ask(other, account, :summary(name, limit))
+}
+
+fn rules_agree(state: State, other: State, account: Str, name: Name) -> Bool {
+  proved require look_alike(state, other, account)
+  claim result
+
+  _ = list_rules_both(state.staging, other.staging, account, name) catch _ {}
+  ask(state, account, :rules(name)) == ask(other, account, :rules(name))
 }
 
 fn records_agree(
@@ -165,6 +179,10 @@ fn commits_agree(
   claim result
 
   tables = state.schema(account)
+  _ = list_rules_both(state.staging, other.staging, account, name) catch _ {
+    return proof_only(false)
+  }
+
   batch = state.staging.parse_rows(account, name, tables) catch _ { return proof_only(false) }
   other_batch = other.staging.parse_rows(account, name, tables) catch _ { return proof_only(false) }
   prove identical(batch, other_batch)
@@ -235,6 +253,28 @@ fn list_both(
   (listed, other_listed)
 }
 
+fn list_rules_both(
+  staging: Batches,
+  other: Batches,
+  account: Str,
+  name: Str,
+) -> (List<ColumnRule>, List<ColumnRule>) {
+  proved require staging.has_same_batch(other, account, name)
+  claim succeeds == (staging.stored(account, name) is not none)
+  claim if succeeds { identical(result.0, staging.list_rules(account, name)) }
+  claim if succeeds { identical(result.1, other.list_rules(account, name)) }
+  claim if succeeds { identical(result.0, result.1) }
+
+  listed = staging.list_rules(account, name)
+  other_listed = other.list_rules(account, name)
+  proof same_members_sorted(
+    listed,
+    other_listed,
+    (a, b) => (a.table, a.column) < (b.table, b.column),
+  )
+  (listed, other_listed)
+}
+
 type Review = decided(List<Outcome>) | refused(Refusal)
 
 fn review(state: State, account: Str, name: Str) -> Review {
@@ -249,6 +289,7 @@ fn review_both(state: State, other: State, account: Str, name: Str) -> (Review, 
 
   reviews = (review(state, account, name), review(other, account, name))
   tables = state.schema(account)
+  _ = list_rules_both(state.staging, other.staging, account, name) catch _ {}
   batch = state.staging.parse_rows(account, name, tables) catch _ { return reviews }
   other_batch = other.staging.parse_rows(account, name, tables) catch _ { return reviews }
   prove identical(batch, other_batch)
@@ -281,6 +322,24 @@ fn row_page_both(
   spec total = listed_rows(outcomes, filter, paging.after, outcomes.size).size
   proof replies.pages_agree(page, has_more, other_page, other_has_more, total)
   ((page, has_more), (other_page, other_has_more))
+}
+
+fn root_causes_both(
+  staging: Batches,
+  other: Batches,
+  account: Str,
+  name: Str,
+  outcomes: [Outcome],
+) -> (List<Cause?>, List<Cause?>) {
+  proved require staging.is_valid(),
+    other.is_valid(),
+    staging.has_same_batch(other, account, name),
+    outcomes.size == staging.sent(account, name)
+  claim succeeds and identical(result.0, root_causes(staging, account, name, outcomes))
+  claim succeeds and identical(result.1, root_causes(other, account, name, outcomes))
+  claim succeeds and identical(result.0, result.1)
+
+  (root_causes(staging, account, name, outcomes), root_causes(other, account, name, outcomes))
 }
 
 fn record_page_both(
