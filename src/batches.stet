@@ -315,6 +315,18 @@ pub fn Batches.set_rule(
   column: Str,
   sent: SentRule?,
 ) {
+  claim if succeeds { @stored_rule(account, name, table, column) == sent }
+  claim every other_table: Text {
+    every other_column: Text {
+      (other_table == table and other_column == column)
+        or identical(
+          @stored_rule(account, name, other_table, other_column),
+          (old self).stored_rule(account, name, other_table, other_column),
+        )
+    }
+  }
+
+  claim if fails { identical(self, old self) }
   claim @differs_only_in(old self, account, name)
   claim if succeeds and (old self).is_valid() { @is_valid() }
 
@@ -335,7 +347,7 @@ pub fn Batches.set_rule(
 pub fn Batches.mark_committed(edit self, account: Str, name: Str, take outcomes: List<Outcome>) {
   claim if succeeds { identical(@stored_report(account, name), some(old outcomes)) }
   claim @sent(account, name) == (old self).sent(account, name)
-  claim @has_same_lines(old self, account, name)
+  claim @has_same_lines(old self, account, name) and @has_same_rules(old self, account, name)
   claim @differs_only_in(old self, account, name)
   claim if succeeds and (old self).is_valid() and (old outcomes).size == @sent(account, name) {
     @is_valid()

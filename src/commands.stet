@@ -29,9 +29,20 @@ pub fn write(edit state: State, account: Str, command: Write) -> Text {
   claim before Batches.repair(_, _, batch, row, line) { command == :repair(batch, row, line) }
   claim before State.commit(_, _, batch, allowed, _) { command == :commit(batch, allowed) }
 
+  // CLEAN sets the rule of the column that it names, and changes nothing if it's refused.
+  claim before Batches.set_rule(_, _, batch, table, column, _) {
+    command is :clean(named_batch, named_table, named_column, _)
+      and named_batch == batch
+      and named_table == table
+      and named_column == column
+  }
+
+  claim if fails and command is :clean(_, _, _, _) { identical(state, old state) }
+
   // OK means that it was done.
   claim if succeeds and command is :append(_, _, _) { Batches.append returned _ }
   claim if succeeds and command is :repair(_, _, _) { Batches.repair returned _ }
+  claim if succeeds and command is :clean(_, _, _, _) { Batches.set_rule returned _ }
   claim if succeeds and command is :commit(_, _) { State.commit returned _ }
 
   match command {

@@ -275,18 +275,28 @@ fn list_rules_both(
   (listed, other_listed)
 }
 
-type Review = decided(List<Outcome>) | refused(Refusal)
+pub type Review = decided(List<Outcome>) | refused(Refusal)
 
-fn review(state: State, account: Str, name: Str) -> Review {
+pub fn review(state: State, account: Str, name: Str) -> Review {
   :decided(state.outcomes(account, name) catch refusal { return :refused(refusal) })
 }
 
-fn review_both(state: State, other: State, account: Str, name: Str) -> (Review, Review) {
-  proved require look_alike(state, other, account)
+// A batch's outcomes don't depend on the account's other batches either.
+pub fn review_both(state: State, other: State, account: Str, name: Str) -> (Review, Review) {
+  proved require state.staging.is_valid(),
+    other.staging.is_valid(),
+    identical(state.schema(account), other.schema(account)),
+    state.staging.has_same_batch(other.staging, account, name),
+    state.records.has_same_account(other.records, account)
   claim identical(result.0, review(state, account, name))
   claim identical(result.1, review(other, account, name))
   claim identical(result.0, result.1)
 
+  prove identical(
+    state.staging.stored_report(account, name),
+    other.staging.stored_report(account, name),
+  )
+  prove identical(state.staging.report(account, name), other.staging.report(account, name))
   reviews = (review(state, account, name), review(other, account, name))
   tables = state.schema(account)
   _ = list_rules_both(state.staging, other.staging, account, name) catch _ {}

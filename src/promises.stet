@@ -1,5 +1,6 @@
 // Proves the promises that compare two loads, replies or states. Nothing calls this code, and main
 // imports it so that `stet prove` covers it.
+import ./cleaning { SentRule }
 import ./commands
 import ./load_rules {
   dangles, depends_on, describes, has_fault, is_first, is_loaded, is_merged, is_plan, is_stored,
@@ -7,7 +8,7 @@ import ./load_rules {
 }
 import ./plan { Outcome }
 import ./names { Name }
-import ./protocol { Write }
+import ./protocol { Query, Write }
 import ./records { Records }
 import ./replies
 import ./rows { Row }
@@ -52,8 +53,24 @@ pub fn write_keeps_the_rest(edit state: State, account: Str, command: Write) {
   }
 
   // Only SEND, REPAIR and DISCARD change a batch's lines.
-  claim if command is :open(batch) | :commit(batch, _) {
+  claim if command is :open(batch) | :clean(batch, _, _, _) | :commit(batch, _) {
     state.staging.has_same_lines((old state).staging, account, batch)
+  }
+
+  // Only CLEAN and DISCARD change its rules, and a new batch has none.
+  claim if command is :open(batch)
+      | :append(batch, _, _)
+      | :repair(batch, _, _)
+      | :commit(batch, _) {
+    state.staging.has_same_rules((old state).staging, account, batch)
+  }
+
+  claim if succeeds and (old state).staging.is_valid() and command is :open(batch) {
+    every table: Text {
+      every column: Text {
+        state.staging.stored_rule(account, batch, table, column) is none
+      }
+    }
   }
 
   claim if succeeds and command is :discard(batch) { state.staging.stored(account, batch) is none }
@@ -67,6 +84,48 @@ spec fn is_about(command: Write, name: Text) -> Bool {
     :open(batch) | :append(batch, _, _) | :repair(batch, _, _) => batch == name
     :clean(batch, _, _, _) | :commit(batch, _) | :discard(batch) => batch == name
   }
+}
+
+// Giving a column a rule and then removing it leaves every reply as it was.
+pub fn a_removed_rule_leaves_no_trace(
+  edit state: State,
+  account: Str,
+  name: Str,
+  table: Str,
+  column: Str,
+  rule: SentRule,
+  query: Query,
+) -> Bool fails nothing {
+  proved require state.staging.is_valid(),
+    state.staging.stored_rule(account, name, table, column) is none
+  claim result
+
+  before = copy state
+  state.staging.set_rule(account, name, table, column, rule) catch _ { return true }
+  state.staging.set_rule(account, name, table, column, none) catch _ { return false }
+  commands.query_ignores_others(before, state, account, query)
+}
+
+// No CLEAN changes the outcomes of another batch.
+pub fn a_rule_affects_no_other_batch(
+  edit state: State,
+  account: Str,
+  name: Name,
+  table: Name,
+  column: Name,
+  rule: Text,
+  other_name: Str,
+) -> ProofOnly<Bool> fails nothing {
+  proved require state.staging.is_valid(), other_name != name
+  claim result
+
+  before = copy state
+  _ = commands.write(edit state, account, :clean(name, table, column, rule)) catch _ {
+    return proof_only(identical(state, before))
+  }
+
+  (review, later_review) = commands.review_both(before, state, account, other_name)
+  proof_only(identical(review, later_review))
 }
 
 // A second load rejects the same rows, finds all the others unchanged, and writes nothing.

@@ -120,8 +120,9 @@ pub fn State.commit(
 
   claim every other: Text { other == account or @has_same_account(old self, other) }
 
-  // No line changes, and nor does any other batch.
+  // No line or rule changes, and nor does any other batch.
   claim @staging.has_same_lines((old self).staging, account, name)
+  claim @staging.has_same_rules((old self).staging, account, name)
   claim @staging.differs_only_in((old self).staging, account, name)
 
   // A retry changes nothing.

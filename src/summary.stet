@@ -17,8 +17,16 @@ pub data Group { cause: Cause, first: Size, roots: Int = 0, holds: Int = 0 }
 pub fn groups(outcomes: [Outcome], causes: [Cause?]) -> List<Group> {
   require causes.size == outcomes.size
 
+  // Every rejected row is counted once.
+  claim result.sum(group => group.roots) == outcomes.count(outcome => outcome is :faulty(_))
+  claim result.sum(group => group.roots + group.holds)
+    == outcomes.count(outcome => outcome.is_rejected())
+
   var found = List<Group>(), places = Map<Cause, Size>(), root_places = Map<Size, Size>()
   for i, outcome in outcomes {
+    invariant found.sum(group => group.roots) == outcomes[..i].count(done => done is :faulty(_))
+    invariant found.sum(group => group.holds) == 0
+
     if outcome is not :faulty(_) { continue }
     cause = causes[i] else panic("a faulty row has a cause")
     place = places.get_or_insert(cause, found.size)
@@ -27,7 +35,10 @@ pub fn groups(outcomes: [Outcome], causes: [Cause?]) -> List<Group> {
     root_places[i] = place
   }
 
-  for outcome in outcomes {
+  for i, outcome in outcomes {
+    invariant found.sum(group => group.roots) == outcomes.count(each => each is :faulty(_))
+    invariant found.sum(group => group.holds) == outcomes[..i].count(done => done is :held(_, _))
+
     if outcome is :held(_, root) {
       found[root_places.get(root) else panic("a root cause is a faulty row")].holds += 1
     }
