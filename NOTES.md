@@ -1,7 +1,9 @@
 # Notes
 
 ## Open questions
-None.
+- Should a batch's size be limited once it's cleaned? Only its bytes as sent are, so replacements can
+  make one account's batch take gigabytes, and its commit hold up everyone's writes (README.md has the
+  figures). I added no limit, since one would refuse a batch that the ticket allows.
 
 ## Rules that must always hold
 1. Every row that I sent is counted once: inserted, updated, unchanged or rejected.

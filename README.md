@@ -60,7 +60,10 @@ n lines of JSON. For the next page, pass the last item's `row` or `key` as `afte
 | `SEND batch first count` | Stages the next `count` lines, all or none. `first` has to be the batch's next row number, counting from 1, so a retry can't stage them twice |
 | `STATUS batch` | Counts what a commit would do, or did |
 | `REJECTIONS batch [limit [after]]` | Lists the rejected rows. `CAUSES` lists just the root causes, and `ROWS` lists every row |
+| `SUMMARY batch [limit]` | Lists the root causes in groups. There's only a first page |
 | `REPAIR batch number row` | Replaces a row |
+| `CLEAN batch table column rule` | Sets how the batch reads a column, in place of any earlier rule. `{}` removes the rule |
+| `RULES batch` | Lists all of the batch's rules, by table and then column |
 | `COMMIT batch [allowed]` | Writes the accepted rows, unless more than `allowed` are rejected (0 by default). It's safe to repeat |
 | `DISCARD batch` | Removes a batch. Any records that it committed stay |
 | `GET table key` | Reads a record |
@@ -100,6 +103,30 @@ or gets `missing_reference` if there's none.
 | `missing_reference` | No record has that key, and nor does any row of this batch whose key could be read |
 | `conflict` | The row `with` describes the same record differently |
 
+**A summary** groups the root causes by table, fault and column:
+
+    {"table":"customers","fault":"bad_value","column":"since","roots":598,"holds":4907,"first":12}
+
+`roots` counts the group's rows, `holds` the rows that are traced to them, and `first` is its lowest
+row. `column` is null if the fault has none, and `table` is null for `malformed`, `too_long` and
+`unknown_table`. The greatest `roots` plus `holds` comes first, and ties go to the lowest `first`.
+
+**A rule** cleans a whole column, as in `CLEAN jan customers since {"order":"mdy","replace":{"N/A":null}}`.
+It's a JSON object with any of these parts. Anything else gets `ERR rule`, and changes nothing.
+
+| Part | For | What it does |
+|-|-|-|
+| `"replace":{"N/A":null,"tbc":"0"}` | Any column | Reads a value that matches a name as that null or string, of up to 100 bytes. It compares trimmed text, quoted or not, as `caseless` does, so `7` doesn't match `007`. No name may be blank or match another. This happens once, before the other parts |
+| `"order":"mdy"` or `"dmy"` | A date | Also accepts month and day in that order, and then a four-digit year, with two slashes, dashes or dots |
+| `"point":"."` or `","` | An int or decimal | Sets the decimal mark of quoted numbers. The other mark may group the whole part in threes, unless that starts with 0 |
+| `"unit":"$"` | An int or decimal | May stand once, after the number or between any sign and the digits, with or without one space. It's 1 to 8 characters, with no digit, space, sign, dot or comma |
+
+Rules apply to a batch's rows whenever those were sent or repaired, and go when it's discarded. Rows are
+judged on their cleaned values, but are listed and their bytes counted as they were sent. An identifying
+column's rule applies wherever the batch spells that key: in a malformed or long row, and in every
+reference, after the reference's own `replace`. `GET` and `RECORDS` use no rules. A batch's rules may
+total 1 MiB as they were sent, and a `CLEAN` that would pass that gets `ERR limit`.
+
 A batch may have 50,000 rows and 16 MiB. Every row's whole length counts, apart from its line ending,
 even if it's `too_long`. A `SEND` or `REPAIR` that would pass those limits gets `ERR limit` and changes
 nothing, and the connection stays open. A command's own line may have 128 KiB.
@@ -107,7 +134,10 @@ nothing, and the connection stays open. A command's own line may have 128 KiB.
 An account may have 20 batches, 100 tables of 100 columns, and about 512 MiB of records, which are
 kept in memory as well as on disk. A full batch of ordinary rows takes about 0.1 s to review and 0.3 s
 to commit. One with two million references takes 3 s and over 1 GB to commit. Other writes wait during
-a commit.
+a commit. Replacements can make a batch much larger than it was sent. The worst that was tried turns
+eight million key parts into 100 control characters each, and takes 18 s and 10 GB to review or commit.
+
+Once this version has written to a data folder, a version without `CLEAN` may refuse to open it.
 
 ## What's proved
 
@@ -116,6 +146,9 @@ For any batch, once its lines have been read as rows:
 - **Every row is counted.** A batch holds exactly the lines that were sent and repaired, and the four
   counts of `STATUS` and `COMMIT` add up to their number. If nothing comes between them, `COMMIT`
   reports what `STATUS` foretold, and `STATUS` then repeats it.
+- **A summary counts every rejected row.** The `roots` of all its groups add up to the faulty rows, and
+  their `roots` and `holds` to the rejected ones. Which group a row is in, and the groups' order and
+  page, are only tested.
 - **Rejections are real.** A row is faulty exactly when it can't be read, conflicts with another,
   would make a record without a required column, or refers to nothing. The fault that's named is one
   that it has. Any other row is held back exactly when its dependencies lead to a faulty one, and they
@@ -141,7 +174,12 @@ For every command, once it has been parsed:
   batches or records, and no command changes them. A connection's commands run as the account that
   signing in returned.
 - **A command changes only what it names.** The account's other batches stay as they were, only `SEND`,
-  `REPAIR` and `DISCARD` change a batch's lines, and a table never changes once it's defined.
+  `REPAIR` and `DISCARD` change a batch's lines, only `CLEAN` and `DISCARD` change its rules, and a table
+  never changes once it's defined.
+- **A rule stays in its place.** A new batch has none. `CLEAN` changes no other column's rule and no other
+  batch's outcomes, and changes nothing if it's refused. Giving a rule to a column that had none, and then
+  removing it, leaves every query's reply as it was. That `{}` means removal, and what a rule does to a
+  value, are only tested.
 
 [load_rules.stet](src/load_rules.stet) states the rules, and [promises.stet](src/promises.stet) and
 [privacy.stet](src/privacy.stet) have the proofs that compare two runs.
@@ -150,8 +188,9 @@ For every command, once it has been parsed:
 
 - They're about calls that return, so they don't rule out a panic. They take the store's word for what
   its tables do, and suppose that the data was written by these commands, starting from an empty store.
-- They start after a token is checked, a command is parsed and a row is converted, so they don't say
-  that a row which "can't be read" deserved its fault. They end before a reply is written as JSON.
+- They start after a token is checked, a command is parsed and a row is cleaned and converted, so they
+  don't say that a row which "can't be read" deserved its fault. They end before a reply is written as
+  JSON.
 - A rejected row holds others back by the key that was read from it, and finding that key is only tested.
   If there's none, a row that meant to refer to it may use the stored record.
 - A refusal may come after some writes, as the quota's does. The store then discards the whole change.
@@ -168,20 +207,23 @@ Every change to the store is refused if it removes a record, or leaves a referen
   [linked tables](src/linked_model.tests), keys of several columns, references inside keys and repairs,
   and reads the commands' replies. Both draw rows that are too long. Their generated batches also check
   that a second load, or another order, reports the same causes.
+- [Drawn rules and rows](src/by_hand.tests) check that a batch with rules loads as it would if each value
+  had been rewritten by hand, through chains of keys and in malformed and long rows.
 - Generated commands check, through the whole server, that an account's replies are the same whatever
   another does.
 - Generated damage checks that a bad row keeps its key, and never takes another's when it's cut off.
   Generated lengths check, through the whole server, that a bad row of any length holds rows back.
-- Examples and simulations cover signing in, parsing, type conversion, table definitions, which of
-  several faults is blamed, the replies' text and paging, limits and the quota, that a refused `SEND`
-  stages nothing and runs none of its rows, and that a commit is whole or absent and survives races and
-  crashes.
-- [test/largest.py](test/largest.py) runs the largest batches, the longest rows and the costliest keys
-  through the built server. The memory that it takes to refuse a long line was only measured by hand.
+- Examples and simulations cover signing in, parsing, type conversion, table definitions, which rules
+  are refused, which of several faults is blamed, the replies' text and paging, limits and the quota,
+  that a refused `SEND` stages nothing and runs none of its rows, and that a commit or a rule is whole or
+  absent and survives races and crashes.
+- [test/largest.py](test/largest.py) runs the largest batches, the longest rows, the costliest keys and
+  the most rules through the built server. The memory that it takes to refuse a long line, or to expand
+  replacements, was only measured by hand.
 
 ## The source
 
-A line goes through `rows` (with `values`, `schema` and `salvage`), then `plan` (with `holds`), and
-into `records`. `batches` is the staging area, and `state` ties those together in a commit. `talk` handles a
-connection, using `protocol`, `commands`, `replies` and `turns`. `load_rules`, `promises`, `privacy` and
-`plan_privacy` are only for proofs, and never run.
+A line goes through `rows` (with `values`, `cleaning`, `keys`, `schema` and `salvage`), then `plan` (with
+`holds`), and into `records`. `batches` is the staging area, and `state` ties those together in a commit.
+`talk` handles a connection, using `protocol`, `commands`, `summary`, `replies` and `turns`. `load_rules`,
+`promises`, `privacy` and `plan_privacy` are only for proofs, and never run.
