@@ -505,6 +505,7 @@ proof fn as_many_rejected(
   claim outcomes.count(outcome => outcome.is_rejected())
     == other_outcomes.count(outcome => outcome.is_rejected())
 
+  // Whether a row is rejected can be told from the row, without its position.
   prove every i in 0..batch.size {
     outcomes[i].is_rejected() == rejects(batch[i], outcomes, batch)
   }
