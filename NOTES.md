@@ -1,9 +1,12 @@
 # Notes
 
 ## Open questions
-- Should a batch's size be limited once it's cleaned? Only its bytes as sent are, so replacements can
-  make one account's batch take gigabytes, and its commit hold up everyone's writes (README.md has the
-  figures). I added no limit, since one would refuse a batch that the ticket allows.
+- What should a blank do to a stored record, in a column that has a default? Defaults are only for new
+  records, but then a second load's blank would clear what the first load filled in, against rule 4.
+  I kept rule 4, on just those rows: if a stored record is exactly what a row would make with its
+  defaults, the row leaves it unchanged, whichever batch made it. Any other row's blank still clears
+  the column, or is a `missing_value` if it's required. So a later export that changes one value of a
+  record, and still has the gap, loses the default or is rejected. Should it keep the stored value?
 
 ## Rules that must always hold
 1. Every row that I sent is counted once: inserted, updated, unchanged or rejected.
@@ -23,6 +26,8 @@
     batch's rows.
 11. A refused `CLEAN` changes nothing.
 12. The `roots` and `holds` of a summary's groups add up to the batch's rejected rows.
+13. A new record has the values that it would if I had typed the default into its row.
+14. A default never changes a stored record.
 
 ## Other rules that a user would notice
 - Each account defines its own tables, and has its own records. A table can't be altered once it's
@@ -70,3 +75,11 @@
   the reference is null. A null part of a longer key is a `bad_value`.
 - A unit's case matters, and its space is one ordinary space, on the side of the digits. So `$-5` and
   `- $5` are refused. A unit's characters are counted as code points.
+- A batch's size isn't limited once it's cleaned, however much its replacements and defaults add.
+- A reference that only its key's rule makes null doesn't get its column's default. A default that the
+  key's rule makes null is null, so in a required column it's a `missing_value`.
+- A default's 100 bytes are counted before it's trimmed. It's one value, so it's a `bad_value` in a
+  reference to a key of several columns.
+- In choosing which fault to report, a default stands where its blank does. Those for columns that are
+  left out come after the row's own values, in the table's order.
+- A new record's duplicates are compared with their defaults filled in.
