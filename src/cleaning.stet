@@ -6,6 +6,7 @@ import ./schema { ColumnType }
 import ./values { Value }
 
 const max_replacement_size = 100
+const max_default_size = 100
 const max_unit_chars = 8
 
 pub type DateOrder = mdy | dmy
@@ -22,6 +23,7 @@ pub data Rule {
   order: DateOrder? = none,
   point: Point? = none,
   unit: Text? = none,
+  default: Text? = none,  // It's trimmed, and isn't blank.
 }
 
 // `json` is how the rule is listed, and `size` is how many bytes it took to send.
@@ -55,12 +57,16 @@ pub fn Rules.get(self, table: Str, column: Str) -> read Rule {
 // ## Parsing a rule
 
 // Returns none for `{}`, which is no rule.
-pub fn parse(text: Str, column_type: ColumnType) -> SentRule? {
+pub fn parse(text: Str, column_type: ColumnType, is_key: Bool) -> SentRule? {
   document = json.parse_object(text) else fail invalid("a rule is a JSON object with no repeats")
   sent = SentRule {
     rule: Rule.parse(document.root(), column_type),
     json: document.root().json(),
     size: text.size,
+  }
+
+  if is_key and sent.rule.default is not none {
+    fail invalid("an identifying column can't have a default")
   }
 
   if sent.json == "\{}" { none } else { sent }
@@ -76,7 +82,10 @@ fn Rule.parse(object: json.Node, column_type: ColumnType) -> Rule {
       "order" if column_type is :date => rule.order = parse_order(part.value)
       "point" if is_number => rule.point = parse_point(part.value)
       "unit" if is_number => rule.unit = parse_unit(part.value)
-      else => fail invalid("a rule has replace, order for a date, or point and unit for a number")
+      "default" => rule.default = parse_default(part.value)
+      else => fail invalid(
+        "a rule has replace, default, order for a date, or point and unit for a number"
+      )
     }
   }
 
@@ -118,6 +127,15 @@ fn parse_unit(node: json.Node) -> Text {
   }
 
   fail invalid("a unit is 1 to 8 characters, with no digit, space, sign, dot or comma")
+}
+
+fn parse_default(node: json.Node) -> Text {
+  if node.as_text() is some(text) and text.size <= max_default_size {
+    trimmed = unicode.trim(text)
+    if not trimmed.is_empty() { return trimmed }
+  }
+
+  fail invalid("a default is a string of up to 100 bytes that isn't blank")
 }
 
 fn invalid(message: Str) -> Refusal { Refusal { code: :rule, message } }

@@ -132,6 +132,10 @@ test "a rule has to be as described" {
     `{"unit":"-"}`,
     `{"unit":"Fr."}`,
     `{"unit":","}`,
+    `{"default":""}`,
+    `{"default":"\t\u00a0"}`,
+    `{"default":true}`,
+    `{"default":["1"]}`,
     `{"replace":null}`,
     `{"replace":[]}`,
     `{"replace":{"a":1}}`,
@@ -154,10 +158,18 @@ test "a unit is limited by its characters, and a replacement by its bytes" {
   expect rule_for(:text, `{"replace":{"a":"` + longest + ` "}}`) fails Refusal { code: :rule, .. }
 }
 
+test "a default is limited by its bytes, and then trimmed" {
+  longest = "é".repeat(50)
+  expect rule_for(:text, `{"default":"` + longest + `"}`).default == longest
+  expect rule_for(:text, `{"default":"` + longest + ` "}`) fails Refusal { code: :rule, .. }
+  expect rule_for(:text, `{"default":" GB\u00a0"}`).default == "GB"
+}
+
 test "each part fits only its own types" {
   column_type = each(ColumnType.text, :caseless, :int, :decimal, :bool, :date, :ref("orders"))
   (text, fits) = each(
     (`{"replace":{"a":null}}`, true),
+    (`{"default":"a"}`, true),
     (`{"order":"mdy"}`, column_type == :date),
     (`{"point":"."}`, column_type == :int or column_type == :decimal),
     (`{"unit":"$"}`, column_type == :int or column_type == :decimal),

@@ -60,9 +60,11 @@ pub fn write(edit state: State, account: Str, command: Write) -> Text {
 
 fn clean(edit state: State, account: Str, batch: Str, table: Str, column: Str, rule: Str) {
   _ = state.staging.get_open(account, batch)
-  column_type = find_table(state.schema(account), table).columns.get(column)
+  definition = find_table(state.schema(account), table)
+  column_type = definition.columns.get(column)
     else fail Refusal { code: :missing, message: "{table} has no column {column}" }
-  state.staging.set_rule(account, batch, table, column, cleaning.parse(rule, column_type))
+  sent = cleaning.parse(rule, column_type, definition.is_key(column))
+  state.staging.set_rule(account, batch, table, column, sent)
 }
 
 pub fn answer(state: State, account: Str, query: Query) -> Text {

@@ -915,6 +915,41 @@ test "a rule that races with a commit either applies to all of it or comes too l
   })
 }
 
+// ## Defaults
+
+const define_country_tables = "DEFINE ["
+  + `{"name":"customers","key":["email"],"required":["country"],`
+  + `"columns":{"email":"caseless","country":"text","since":"date"}},`
+  + `{"name":"orders","key":["id"],`
+  + `"columns":{"id":"int","customer":{"ref":"customers"},"total":"decimal"}}]`
+
+const default_country = `{"table":"customers","column":"country","rule":{"default":"GB"}}`
+
+// Signs "z" in to zenith, whose customers need a country, and opens its batch "b".
+fn with_country_tables(scenario: fn()) {
+  with_server(() => {
+    sign_in("z", "zenith")
+    expect send("z", define_country_tables) == "OK"
+    expect send("z", "OPEN b") == "OK"
+    scenario()
+  })
+}
+
+test "a default is a short string that isn't blank, and isn't for an identifying column" {
+  with_country_tables(() => {
+    clean("customers country", `{"default":"GB"}`)
+    for value in ["null", `" "`, "7", json.quote("x".repeat(101))] {
+      expect send("z", `CLEAN b customers country {"default":` + value + "}")
+        == "ERR rule a default is a string of up to 100 bytes that isn't blank"
+    }
+
+    expect send("z", `CLEAN b customers email {"default":"x"}`)
+      == "ERR rule an identifying column can't have a default"
+    expect items("z", "RULES b") == [default_country]
+    clean("customers country", `{"default":"` + "x".repeat(100) + `"}`)
+  })
+}
+
 // ## Reading records
 
 test "a record can be read once it's committed, and only by its account" {

@@ -18,8 +18,10 @@ pub data Table is Json {
   required: List<Name> = [],  // The other columns that every record has a value for.
 }
 
+pub fn Table.is_key(self, column: Str) -> Bool { @key.any(name => name == column) }
+
 pub fn Table.needs_value(self, column: Str) -> Bool {
-  @key.any(name => name == column) or @required.any(name => name == column)
+  @is_key(column) or @required.any(name => name == column)
 }
 
 // Every `ref` names a table that's here, and one in a key names a table that's earlier in the Map.

@@ -25,8 +25,9 @@ pub fn new_schema() -> Schema {
 pub fn row(line: [u8], rules: [(Str, Str, Str)] = []) -> Row {
   schema = new_schema()
   listed = rules.map(((table, column, text)) => {
-    column_type = (schema.tables.get(table) else panic("it's a table")).columns.get(column)
-    sent = cleaning.parse(text, column_type else panic("it's a column")) catch _ { none }
+    definition = schema.tables.get(table) else panic("it's a table")
+    column_type = definition.columns.get(column) else panic("it's a column")
+    sent = cleaning.parse(text, column_type, definition.is_key(column)) catch _ { none }
     ColumnRule { table, column, sent: sent else panic("it's a rule") }
   })
 
