@@ -3,7 +3,7 @@ import server/store
 import ./cleaning { ColumnRule, Rules, SentRule }
 import ./plan { Outcome }
 import ./refusal { Refusal }
-import ./rows { Line, Reader, Row }
+import ./rows { Line, Reader, Reading }
 import ./schema { Schema }
 
 pub const max_rows = 50_000
@@ -186,7 +186,7 @@ pub fn Batches.list_rules(self, account: Str, name: Str) -> List<ColumnRule> {
   })
 }
 
-pub fn Batches.parse_rows(self, account: Str, name: Str, schema: Schema) -> List<Row> {
+pub fn Batches.parse_rows(self, account: Str, name: Str, schema: Schema) -> List<Reading> {
   claim succeeds == (@stored(account, name) is not none)
   claim if succeeds { result.size == @sent(account, name) }
   claim if succeeds and @is_valid() {
@@ -199,7 +199,7 @@ pub fn Batches.parse_rows(self, account: Str, name: Str, schema: Schema) -> List
   batch = @get(account, name)
   rules = Rules(@list_rules(account, name))
   reader = Reader(schema, rules)
-  var parsed = List<Row>()
+  var parsed = List<Reading>()
   for stored in @lines.all().under((account, name)) {
     invariant if @is_valid() {
       every key: (Text, Text, Int) {

@@ -47,6 +47,8 @@ pub fn Rules.new(listed: [ColumnRule]) -> Rules {
   Rules { by_table }
 }
 
+pub fn Rules.has_table(self, table: Str) -> Bool { @by_table.has(table) }
+
 pub fn Rules.get(self, table: Str, column: Str) -> read Rule {
   from self
 

@@ -935,6 +935,10 @@ fn with_country_tables(scenario: fn()) {
   })
 }
 
+fn send_rows(lines: [Str]) {
+  expect send("z", "SEND b 1 {lines.size}\n{lines.join("\n")}") == "OK"
+}
+
 test "a default is a short string that isn't blank, and isn't for an identifying column" {
   with_country_tables(() => {
     clean("customers country", `{"default":"GB"}`)
@@ -947,6 +951,117 @@ test "a default is a short string that isn't blank, and isn't for an identifying
       == "ERR rule an identifying column can't have a default"
     expect items("z", "RULES b") == [default_country]
     clean("customers country", `{"default":"` + "x".repeat(100) + `"}`)
+  })
+}
+
+test "a default fills a new record's gap, goes with its rule, and survives a restart" {
+  with_country_tables(() => {
+    lines: List<Str> = [
+      `orders {"id":1,"customer":"ann"}`,
+      `customers {"email":"ann"}`,
+      `customers {"email":"bo","country":" "}`,
+      `customers {"email":"cy","country":"FR"}`,
+    ]
+    send_rows(lines)
+    expect send("z", "STATUS b") == counts(inserted: 1, rejected: 3)
+    at_first = send("z", "ROWS b")
+    clean("customers country", `{"default":"GB"}`)
+    expect send("z", "STATUS b") == counts(inserted: 4)
+    clean("customers country", `{}`)
+    expect send("z", "ROWS b") == at_first
+
+    clean("customers country", `{"default":"GB"}`)
+    close("z")
+    power_loss()
+    start([])
+    sign_in("z", "zenith")
+    expect items("z", "RULES b") == [default_country]
+    expect items("z", "ROWS b").map(item => json.parse(item).at("line").text()).join("\n")
+      == lines.join("\n")
+    expect send("z", "COMMIT b") == counts(inserted: 4)
+    expect ["ann", "bo", "cy"].map(email => stored_value("customers \"{email}\"", "country"))
+      == [`"GB"`, `"GB"`, `"FR"`]
+  })
+}
+
+test "a default fills a null or a value that's replaced by one, but not a bad value" {
+  with_country_tables(() => {
+    clean("customers since", `{"order":"dmy","replace":{"N/A":null},"default":"1/2/2020"}`)
+    send_rows([
+      `customers {"email":"ann","country":"GB","since":"n/a"}`,
+      `customers {"email":"bo","country":"GB","since":null}`,
+      `customers {"email":"cy","country":"GB","since":"soon"}`,
+    ])
+    expect fates() == ["inserted", "inserted", "bad_value"]
+    expect send("z", "COMMIT b 1") == counts(inserted: 2, rejected: 1)
+    expect stored_value(`customers "ann"`, "since") == `"2020-02-01"`
+    expect stored_value(`customers "bo"`, "since") == `"2020-02-01"`
+  })
+}
+
+test "a default neither changes a stored record nor fills its empty column" {
+  with_country_tables(() => {
+    stage("z", "first", [`customers {"email":"ann","country":"FR"}`])
+    expect send("z", "COMMIT first") == counts(inserted: 1)
+    clean("customers country", `{"default":"GB"}`)
+    clean("customers since", `{"default":"2020-01-01"}`)
+    send_rows([`customers {"email":"ANN"}`, `customers {"email":"bo"}`])
+    expect fates() == ["unchanged", "inserted"]
+    expect send("z", "COMMIT b") == counts(inserted: 1, unchanged: 1)
+    expect items("z", "RECORDS customers") == [
+      `{"key":"ann","values":{"email":"ann","country":"FR","since":null}}`,
+      `{"key":"bo","values":{"email":"bo","country":"GB","since":"2020-01-01"}}`,
+    ]
+  })
+}
+
+test "a default that can't be read is a bad value in each row that gets it" {
+  with_country_tables(() => {
+    clean("customers since", `{"default":"soon"}`)
+    send_rows([
+      `customers {"email":"ann","country":"GB"}`,
+      `orders {"id":1,"customer":"ann"}`,
+      `customers {"email":"bo","country":"GB","since":"2021-03-04"}`,
+    ])
+    expect fates() == ["bad_value", "held by 1", "inserted"]
+    expect items("z", "SUMMARY b") == [
+      `{"table":"customers","fault":"bad_value","column":"since","roots":1,"holds":1,"first":1}`,
+    ]
+  })
+}
+
+test "a default is read by its key's rules and its own unit, but isn't replaced by its own rule" {
+  with_country_tables(() => {
+    clean("customers email", `{"replace":{"counter":"walk-in"}}`)
+    clean("orders customer", `{"default":"Counter"}`)
+    clean("orders total", `{"unit":"$","replace":{"$5":"9"},"default":"$5"}`)
+    send_rows([
+      `orders {"id":1}`,
+      `orders {"id":2,"total":"$5"}`,
+      `customers {"email":"Walk-In","country":"GB"}`,
+    ])
+    expect send("z", "COMMIT b") == counts(inserted: 3)
+    expect items("z", "RECORDS orders") == [
+      `{"key":1,"values":{"id":1,"customer":"walk-in","total":5}}`,
+      `{"key":2,"values":{"id":2,"customer":"walk-in","total":9}}`,
+    ]
+  })
+}
+
+test "when two batches bring a record at once, only the one that inserts it gives it defaults" {
+  with_country_tables(() => {
+    sign_in("other", "zenith")
+    stage("other", "c", [`customers {"email":"ann"}`])
+    expect send("other", `CLEAN c customers country {"default":"FR"}`) == "OK"
+    send_rows([`customers {"email":"ann"}`])
+    clean("customers country", `{"default":"GB"}`)
+    (reply, other_reply) = simulate(only: [], () => {
+      tasks.all(() => send("z", "COMMIT b"), () => send("other", "COMMIT c"))
+    })
+
+    expect [reply, other_reply].sorted() == [counts(unchanged: 1), counts(inserted: 1)]
+    country = if reply == counts(inserted: 1) { `"GB"` } else { `"FR"` }
+    expect stored_value(`customers "ann"`, "country") == country
   })
 }
 

@@ -113,7 +113,7 @@ fn Sent.line(self) -> Line {
 
 fn load(edit stored: Records, batch: [Sent]) -> List<Outcome> {
   tables = Schema.new().with_tables([json.decode<Table>(people_table)])
-  parsed = batch.map(row => rows.Reader(tables).parse(row.line()))
+  parsed = batch.map(row => rows.Reader(tables).parse(row.line()).plain)
   outcomes = plan.decide(parsed, tables, stored, "acme")
   plan.apply(parsed, outcomes, edit stored, "acme")
   outcomes

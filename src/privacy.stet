@@ -183,8 +183,8 @@ fn commits_agree(
     return proof_only(false)
   }
 
-  batch = state.staging.parse_rows(account, name, tables) catch _ { return proof_only(false) }
-  other_batch = other.staging.parse_rows(account, name, tables) catch _ { return proof_only(false) }
+  batch = state.read_batch(account, name, tables) catch _ { return proof_only(false) }
+  other_batch = other.read_batch(account, name, tables) catch _ { return proof_only(false) }
   prove identical(batch, other_batch)
   (outcomes, _) = plan.decide_ignores_others(batch, tables, state.records, other.records, account)
   (loaded, other_loaded) =
@@ -300,8 +300,8 @@ pub fn review_both(state: State, other: State, account: Str, name: Str) -> (Revi
   reviews = (review(state, account, name), review(other, account, name))
   tables = state.schema(account)
   _ = list_rules_both(state.staging, other.staging, account, name) catch _ {}
-  batch = state.staging.parse_rows(account, name, tables) catch _ { return reviews }
-  other_batch = other.staging.parse_rows(account, name, tables) catch _ { return reviews }
+  batch = state.read_batch(account, name, tables) catch _ { return reviews }
+  other_batch = other.read_batch(account, name, tables) catch _ { return reviews }
   prove identical(batch, other_batch)
   _ = plan.decide_ignores_others(batch, tables, state.records, other.records, account)
   reviews

@@ -82,25 +82,55 @@ pub fn Row.id(self) -> RecordId? {
   }
 }
 
-// Reads the rows of one batch, by its rules.
-pub type Reader { schema: read Schema, rules: read Rules, keys: Keys }
+// A line as it's read without any defaults, and as it's read with them. `filled` is none if its
+// table has none, or if it's rejected before its cells are read.
+pub data Reading { plain: Row, filled: Row? = none }
 
-pub fn Reader.new(schema: Schema, rules: Rules = no_rules) -> Reader {
-  Reader { schema, rules, keys: Keys(schema, rules) }
+// A table's defaults, in its columns' order. One that can't be read as its column's type is none.
+type Defaults = Map<Text, Value?>
+
+// Reads the rows of one batch, by its rules.
+pub type Reader {
+  schema: read Schema,
+  rules: read Rules,
+  keys: Keys,
+  defaults: Map<Text, Defaults> = Map(),  // for the tables that have any
 }
 
-pub fn Reader.parse(self, line: Line) -> Row {
-  claim if line.size() > 65_536 { result is :invalid(_, :too_long) }
+pub fn Reader.new(schema: Schema, rules: Rules = no_rules) -> Reader {
+  var reader = Reader { schema, rules, keys: Keys(schema, rules) }
+  for name, table in schema.tables {
+    if not rules.has_table(name) { continue }
+    for column, column_type in table.columns {
+      rule = rules.get(name, column)
+      scalar = Scalar { text: rule.default else continue, is_quoted: true }
+      value = reader.convert_scalar(column_type, scalar, rule)
+      reader.defaults.get_or_insert(name, Map()).put(column, value)
+    }
+  }
 
-  :whole(bytes) = line else return :invalid(none, :too_long)
-  if line.is_too_long() { return :invalid(@salvage_id(bytes), :too_long) }
-  (table_name, object) = split_line(bytes) else return :invalid(none, :malformed)
-  document = json.parse_object(object) else return :invalid(@salvage_id(bytes), :malformed)
-  table = @schema.tables.get(table_name) else return :invalid(none, :unknown_table)
-  id = @read_id(table, document.root()) catch fault { return :invalid(none, fault) }
-  if id.key.size > max_key_size { return :invalid(id, :key_too_long) }
-  cells = @read_cells(table, document.root()) catch fault { return :invalid(id, fault) }
-  :valid(id, cells)
+  reader
+}
+
+pub fn Reader.parse(self, line: Line) -> Reading {
+  claim if line.size() > 65_536 {
+    result.plain is :invalid(_, :too_long) and result.filled is none
+  }
+
+  :whole(bytes) = line else return unreadable(none, :too_long)
+  if line.is_too_long() { return unreadable(@salvage_id(bytes), :too_long) }
+  (table_name, object) = split_line(bytes) else return unreadable(none, :malformed)
+  document = json.parse_object(object) else return unreadable(@salvage_id(bytes), :malformed)
+  table = @schema.tables.get(table_name) else return unreadable(none, :unknown_table)
+  id = @read_id(table, document.root()) catch fault { return unreadable(none, fault) }
+  if id.key.size > max_key_size { return unreadable(id, :key_too_long) }
+  filled =
+    @defaults.get(table_name).map(defaults => @read_row(id, table, document.root(), defaults))
+  Reading { plain: @read_row(id, table, document.root(), Map()), filled }
+}
+
+fn unreadable(take id: RecordId?, take fault: Fault) -> Reading {
+  Reading { plain: :invalid(id, fault) }
 }
 
 // Returns the table's name, and the rest of the line from its first brace.
@@ -124,20 +154,55 @@ fn Reader.salvage_id(self, bytes: [u8]) -> RecordId? {
   @read_id(table, document.root()) catch _ { return none }
 }
 
-fn Reader.read_cells(self, table: Table, object: json.Node) -> Cells {
+fn Reader.read_row(
+  self,
+  take id: RecordId,
+  table: Table,
+  object: json.Node,
+  defaults: Defaults,
+) -> Row {
+  cells = @read_cells(table, object, defaults) catch fault { return :invalid(id, fault) }
+  :valid(id, cells)
+}
+
+fn Reader.read_cells(self, table: Table, object: json.Node, defaults: Defaults) -> Cells {
   members = object.as_object() else panic("it was parsed as an object")
   var cells: Cells = Map()
   for member in members {
-    cells[member.name] = @read_cell(table, member.name, member.value)
+    cells[member.name] = if defaults.get(member.name) is some(default)
+        and is_blank(member.value, @rules.get(table.name, member.name)) {
+      check_cell(table, member.name, _ => default)
+    } else {
+      @read_cell(table, member.name, member.value)
+    }
+  }
+
+  for column, default in defaults {
+    if not cells.has(column) { cells[column] = check_cell(table, column, _ => default) }
   }
 
   cells
 }
 
+// Whether a value is blank or null, once its own column's `replace` has been applied.
+fn is_blank(node: json.Node, rule: Rule) -> Bool {
+  var scalar = Scalar.of(node) else return false
+  scalar.replace(rule.replacement(scalar.text))
+  scalar.text.is_empty()
+}
+
 fn Reader.read_cell(self, table: Table, column: Str, node: json.Node) -> Value {
+  check_cell(
+    table,
+    column,
+    column_type => @convert(column_type, node, @rules.get(table.name, column)),
+  )
+}
+
+// Returns what `read_as` gives for the column's type, or fails if the column can't have that.
+fn check_cell(table: Table, column: Str, read_as: fn(ColumnType) -> Value?) -> Value {
   column_type = table.columns.get(column) else fail Fault.unknown_column(column)
-  value = @convert(column_type, node, @rules.get(table.name, column))
-    else fail Fault.bad_value(column, column_type)
+  value = read_as(column_type) else fail Fault.bad_value(column, column_type)
   if value is :null and table.needs_value(column) { fail Fault.missing_value(column) }
   value
 }
@@ -150,6 +215,11 @@ fn Reader.convert(self, column_type: ColumnType, node: json.Node, rule: Rule = n
   }
 
   scalar.replace(rule.replacement(scalar.text))
+  @convert_scalar(column_type, scalar, rule)
+}
+
+// Reads a value by all of its column's rule except `replace`.
+fn Reader.convert_scalar(self, column_type: ColumnType, take scalar: Scalar, rule: Rule) -> Value? {
   :ref(table) = column_type else return rule.read(column_type, scalar.text, scalar.is_quoted)
 
   // The reference's own rule came first, and now its key's rules apply.

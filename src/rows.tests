@@ -210,3 +210,42 @@ test "a reference that's cleaned to null is null, but a part of a longer key can
   )
   expect shop.row(sent, rules) == shop.row(by_hand)
 }
+
+// ## Defaults
+
+test "a default stands in for no value, and never for a bad one" {
+  rules: List<(Str, Str, Str)> = [
+    ("orders", "customer", `{"default":"Anne","replace":{"n/a":null,"-":" ","anne":"bo"}}`),
+    ("orders", "total", `{"default":"1.000","point":","}`),
+    ("customers", "email", `{"replace":{"anne":"ann","nobody":null}}`),
+  ]
+  (sent, by_hand) = each(
+    ("", `"customer":"ann","total":1000`),
+    (`,"customer":null,"total":"\u00a0"`, `"customer":"ann","total":1000`),
+    (`,"customer":"N/A","total":0`, `"customer":"ann","total":0`),
+    (`,"customer":"-"`, `"customer":"ann","total":1000`),
+    (`,"customer":"anne"`, `"customer":"bo","total":1000`),
+    (`,"customer":"nobody"`, `"customer":null,"total":1000`),
+    (`,"customer":[]`, `"customer":[]`),
+    (`,"total":"n/a"`, `"total":"n/a"`),
+  )
+  reading = shop.reading(`orders {"id":7` + sent + "}", rules)
+  expect reading.filled == shop.row(`orders {"id":7,` + by_hand + "}")
+}
+
+test "a default is checked as a row's own value is, but after those that come before it" {
+  rules: List<(Str, Str, Str)> = [
+    ("customers", "active", `{"default":"maybe"}`),
+    ("customers", "since", `{"default":"soon"}`),
+    ("refunds", "item", `{"default":"[7,\"pen\"]"}`),
+  ]
+  (line, column) = each(
+    (`customers {"email":"ann"}`, "since"),
+    (`customers {"email":"ann","active":null}`, "active"),
+    (`customers {"email":"ann","referrer":{}}`, "referrer"),
+    (`refunds {"id":1}`, "item"),
+  )
+  expect shop.reading(line, rules).filled is some(:invalid(some(_), :bad_value(found, _)))
+    and found == column
+  expect shop.row(line, rules) == shop.row(line)
+}

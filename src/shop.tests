@@ -1,7 +1,7 @@
 // A small shop's tables, for the other tests.
 import json
 import ./cleaning { ColumnRule, Rules }
-import ./rows { Line, Row }
+import ./rows { Line, Reading, Row }
 import ./schema { Schema, Table }
 
 pub fn tables() -> List<Table> {
@@ -21,8 +21,10 @@ pub fn new_schema() -> Schema {
   Schema.new().with_tables(tables()) catch _ { panic("the tables are valid") }
 }
 
+pub fn row(line: [u8], rules: [(Str, Str, Str)] = []) -> Row { reading(line, rules).plain }
+
 // Each rule is given with its table and column.
-pub fn row(line: [u8], rules: [(Str, Str, Str)] = []) -> Row {
+pub fn reading(line: [u8], rules: [(Str, Str, Str)]) -> Reading {
   schema = new_schema()
   listed = rules.map(((table, column, text)) => {
     definition = schema.tables.get(table) else panic("it's a table")

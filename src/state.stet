@@ -2,10 +2,12 @@
 import server/saved_state
 import server/store
 import ./batches { Batches }
+import ./defaults
 import ./load_rules { is_loaded, is_plan }
 import ./plan { Counts, Outcome }
 import ./records { Records }
 import ./refusal { Refusal }
+import ./rows { Row }
 import ./schema { Schema, Table }
 
 pub type State {
@@ -54,19 +56,25 @@ pub fn State.define(edit self, account: Str, tables: [Table]) {
   if after.tables.size > before.tables.size { @schemas.put(account, after) }
 }
 
+// Returns a batch's rows as they would be loaded now, since what's stored decides which get
+// defaults.
+pub fn State.read_batch(self, account: Str, name: Str, tables: Schema) -> List<Row> {
+  defaults.choose(@staging.parse_rows(account, name, tables), @records, account)
+}
+
 // Returns what a batch's commit did with each row, or what committing it now would do.
 pub fn State.outcomes(self, account: Str, name: Str) -> List<Outcome> {
   claim if @staging.is_valid() { succeeds == (@staging.stored(account, name) is not none) }
   claim if succeeds and @staging.is_valid() { result.size == @staging.sent(account, name) }
   claim if @staging.stored_report(account, name) is some(report) { succeeds and result == report }
   claim if @staging.stored_report(account, name) is none
-      and @staging.parse_rows(account, name, @schema(account)) returns batch {
+      and @read_batch(account, name, @schema(account)) returns batch {
     succeeds and is_plan(result, batch, @schema(account), @records, account)
   }
 
   if @staging.report(account, name) is some(outcomes) { return outcomes }
   tables = @schema(account)
-  plan.decide(@staging.parse_rows(account, name, tables), tables, @records, account)
+  plan.decide(@read_batch(account, name, tables), tables, @records, account)
 }
 
 // Writes a batch's accepted rows. A retry gets the first commit's counts, and writes nothing.
@@ -100,7 +108,7 @@ pub fn State.commit(
   // Those outcomes are right for the staged lines, and the records are what they say.
   claim if succeeds
       and (old self).staging.stored_report(account, name) is none
-      and (old self).staging.parse_rows(account, name, @schema(account)) returns batch {
+      and (old self).read_batch(account, name, @schema(account)) returns batch {
     @staging.stored_report(account, name) is some(report)
       and is_plan(report, batch, @schema(account), (old self).records, account)
       and is_loaded(report, batch, (old self).records, @records, account)
@@ -134,7 +142,7 @@ pub fn State.commit(
 
   // Other batches may have been committed since the client looked, so this decides afresh.
   tables = @schema(account)
-  batch = @staging.parse_rows(account, name, tables)
+  batch = @read_batch(account, name, tables)
   outcomes = plan.decide(batch, tables, @records, account)
   counts = plan.count(outcomes)
   if counts.rejected > max_rejected {
