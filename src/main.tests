@@ -1065,6 +1065,67 @@ test "when two batches bring a record at once, only the one that inserts it give
   })
 }
 
+test "a second load doesn't clear the defaults that the first gave, or reject their rows" {
+  with_country_tables(() => {
+    for expected in [counts(inserted: 4, unchanged: 1), counts(unchanged: 5)] {
+      clean("customers country", `{"default":"GB"}`)
+      clean("customers since", `{"default":"2020-01-01","replace":{"N/A":null}}`)
+      send_rows([
+        `customers {"email":"ann","since":"n/a"}`,
+        `customers {"email":"bo","country":" "}`,
+        `customers {"email":"cy"}`,
+        `customers {"email":"cy","country":"GB"}`,
+        `orders {"id":1,"customer":"bo"}`,
+      ])
+      expect send("z", "COMMIT b") == expected
+      expect stored_value(`customers "ann"`, "since") == `"2020-01-01"`
+      expect send("z", "DISCARD b\nOPEN b") == "OK\nOK"
+    }
+  })
+}
+
+test "a blank clears a stored column as ever, if its row couldn't have made that record" {
+  (line, fate, since) = each(
+    (`customers {"email":"ann","country":"DE","since":null}`, "updated", "null"),
+    (`customers {"email":"ann","since":null}`, "updated", "null"),
+    (`customers {"email":"ann","country":" "}`, "missing_value", `"2020-01-01"`),
+    (`customers {"email":"ann","country":"FR","since":null}`, "unchanged", `"2020-01-01"`),
+  )
+  with_country_tables(() => {
+    stage("z", "first", [`customers {"email":"ann","country":"FR","since":"2020-01-01"}`])
+    expect send("z", "COMMIT first") == counts(inserted: 1)
+    clean("customers country", each(`{"default":"GB"}`, `{}`))
+    clean("customers since", `{"default":"2020-01-01"}`)
+    send_rows([line])
+    expect fates() == [fate]
+    expect send("z", "COMMIT b 1").starts_with("OK")
+    expect stored_value(`customers "ann"`, "since") == since
+  })
+}
+
+test "a default reference holds back a new record, but not a stored one that leaves it out" {
+  with_country_tables(() => {
+    stage("z", "first", [
+      `customers {"email":"ann","country":"FR"}`,
+      `orders {"id":1,"customer":"ann"}`,
+      `orders {"id":2,"customer":"ann"}`,
+    ])
+    expect send("z", "COMMIT first") == counts(inserted: 3)
+    send_rows([
+      `customers {"email":"ann","since":"soon"}`,
+      `orders {"id":1}`,
+      `orders {"id":2,"total":5}`,
+      `orders {"id":3}`,
+    ])
+    clean("orders customer", `{"default":"ann"}`)
+    expect fates() == ["bad_value", "unchanged", "updated", "held by 1"]
+    clean("orders customer", `{"default":"nobody"}`)
+    expect fates() == ["bad_value", "unchanged", "updated", "missing_reference"]
+    clean("orders total", `{"default":"lots"}`)
+    expect fates() == ["bad_value", "unchanged", "updated", "bad_value"]
+  })
+}
+
 // ## Reading records
 
 test "a record can be read once it's committed, and only by its account" {

@@ -116,6 +116,14 @@ pub fn Records.would_change(self, account: Str, id: RecordId, cells: Cells) -> B
   @records.read((account, id.table, id.key), record => record.is_changed_by(cells))
 }
 
+// Whether the record exists, and has these values and no others.
+pub fn Records.has_exactly(self, account: Str, id: RecordId, cells: Cells) -> Bool {
+  @records.read((account, id.table, id.key), record => {
+    not record.is_changed_by(cells)
+      and record.cells.all((column, value) => value is :null or cells.has(column))
+  }) == true
+}
+
 // Inserts a record or updates it.
 pub fn Records.write(edit self, account: Str, id: RecordId, cells: Cells) {
   claim @stored(account, id) is not none
