@@ -59,14 +59,25 @@ fn Spelled.json(self) -> Text {
 }
 
 // A part that's blank is left out.
-data Rule { replace: Map<Text, Text?> = Map(), order: Text = "", point: Text = "", unit: Text = "" }
+data Rule {
+  replace: Map<Text, Text?> = Map(),
+  order: Text = "",
+  point: Text = "",
+  unit: Text = "",
+  default: Text = "",
+}
 
 type Rules = Map<Column, Rule>
 
 fn Rule.json(self) -> Text {
   var rule = json.object()
   if not @replace.is_empty() { rule = rule.put("replace", @replace) }
-  for (part, text) in [("order", @order), ("point", @point), ("unit", @unit)] {
+  for (part, text) in [
+    ("order", @order),
+    ("point", @point),
+    ("unit", @unit),
+    ("default", @default),
+  ] {
     if text != "" { rule = rule.text(part, text) }
   }
 
@@ -110,6 +121,18 @@ fn rewrite(rules: Rules, column: Column, value: Spelled) -> Spelled {
     :quoted(text) => :quoted(rule.respell(text.trim()))
     else => replaced
   }
+}
+
+// What's typed in for a column of a new record. `value` is none if it was left out.
+fn rewrite_or_fill(rules: Rules, column: Column, value: Spelled?) -> Spelled? {
+  rule = rules.get(column) else Rule {}
+  if rule.default == "" or rule.replaced(value else :null) is not :null {
+    return rewrite(rules, column, try value)
+  }
+
+  var without_replace = copy rules
+  without_replace[column] = Rule { ..rule, replace: Map() }
+  rewrite(without_replace, column, :quoted(rule.default))
 }
 
 // ## Drawing rules and rows
@@ -165,11 +188,14 @@ fn draw_row(edit rng: random.Rng, rules: Rules) -> (Text, Text) {
   table = pick(edit rng, tables)
   var sent = "{table} \{", rewritten = "{table} \{"
   for column in columns {
-    if column.table != table or (not column.is_key and rng.below(3) != 0) { continue }
-    value = draw_value(edit rng, column.kind)
+    if column.table != table { continue }
+    is_left_out = not column.is_key and rng.below(3) != 0
+    drawn: Spelled? = if is_left_out { none } else { draw_value(edit rng, column.kind) }
     comma = if column.name == "k" { "" } else { "," }
-    sent += "{comma}\"{column.name}\":{value.json()}"
-    rewritten += "{comma}\"{column.name}\":{rewrite(rules, column, value).json()}"
+    if drawn is some(value) { sent += "{comma}\"{column.name}\":{value.json()}" }
+    if rewrite_or_fill(rules, column, drawn) is some(value) {
+      rewritten += "{comma}\"{column.name}\":{value.json()}"
+    }
   }
 
   ending = match rng.below(60) {
@@ -210,7 +236,7 @@ fn outcomes(edit state: State, batch: Str) -> List<Text> {
 }
 
 // Loads some batches with rules and by hand, and returns the outcomes that the rules changed.
-fn load_both_ways(seed: u64) -> List<Text> {
+fn load_both_ways(seed: u64, has_defaults: Bool = false) -> List<Text> {
   var rng = random.new(seed), cleaned = State.new(), by_hand = State.new(), changed = List<Text>()
   define = "DEFINE " + json.raw_list(tables.map(table => definition(table)))
   expect ask(edit cleaned, define) == "OK"
@@ -221,6 +247,12 @@ fn load_both_ways(seed: u64) -> List<Text> {
     for column in columns {
       rules[column] = draw_rule(edit rng, column.kind)
       removals[column] = Rule {}
+
+      // Every record is new while its table is empty. defaults.tests has the stored ones.
+      if not has_defaults or column.is_key or rng.below(2) == 0 { continue }
+      if ask(edit by_hand, "RECORDS {column.table}").lines().size == 1 {
+        rules[column].default = draw_text(edit rng, column.kind)
+      }
     }
 
     for _ in 0..rng.below(16) { lines.push(draw_row(edit rng, rules)) }
@@ -252,6 +284,12 @@ test "rules do what rewriting by hand does, in their own batch and until they're
   seed: u64,
 ) {
   _ = load_both_ways(seed)
+}
+
+test "a default is read as it would be if it were typed in, apart from its own column's replace" (
+  seed: u64,
+) {
+  _ = load_both_ways(seed, has_defaults: true)
 }
 
 test "the drawn rules lead to every outcome that they can" {

@@ -1182,6 +1182,7 @@ type Step =
   | order(batch: Small, customer: Small)
   | repair(batch: Small, customer: Small)
   | clean(batch: Small, customer: Small?)
+  | fill(batch: Small, name: Small)
   | commit(batch: Small, allowed: Small)
   | discard(batch: Small)
 
@@ -1200,6 +1201,7 @@ fn Step.requests(self) -> Text {
     :repair(batch, customer) => "REPAIR b{batch} 1 customers \{\"id\":{customer}}"
     :clean(batch, none) => "CLEAN b{batch} customers id \{}"
     :clean(batch, some(id)) => "CLEAN b{batch} customers id \{\"replace\":\{\"{id}\":\"{1 - id}\"}}"
+    :fill(batch, name) => "CLEAN b{batch} customers name \{\"default\":\"{name}\"}"
     :commit(batch, allowed) => "COMMIT b{batch} {allowed}"
     :discard(batch) => "DISCARD b{batch}"
   }
