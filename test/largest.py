@@ -198,6 +198,19 @@ def rules_cure_a_full_batch():
     assert client.ask("GET people 1000000")["values"]["born"] == "1999-12-31"
 
 
+def defaults_fill_a_full_batch_and_a_second_load_keeps_them():
+    client = Client()
+    lines = [row("people", id=2 * 10**6 + i, born=" ", note="x" * 290) for i in range(MAX_ROWS)]
+    for expected in [counts(inserted=MAX_ROWS), counts(unchanged=MAX_ROWS)]:
+        client.stage("gaps", lines)
+        client.clean("gaps", "people", "born", {"default": "1999/12/31"})
+        client.clean("gaps", "people", "boss", {"default": "2000000"})
+        assert client.ask("COMMIT gaps") == expected
+        client.ask("DISCARD gaps")
+    values = client.ask("GET people 2049999")["values"]
+    assert (values["born"], values["boss"]) == ("1999-12-31", 2 * 10**6)
+
+
 def every_row_has_a_cause_of_its_own():
     client = Client()
     client.stage("odd", [row("people", id=i, **{f"{i:0300}": 0}) for i in range(MAX_ROWS)])
@@ -317,6 +330,7 @@ def main():
         run(no_shape_costs_much_more_for_its_size)
         run(a_chain_of_rules_does_not_cost_much_more)
         run(rules_cure_a_full_batch)
+        run(defaults_fill_a_full_batch_and_a_second_load_keeps_them)
         run(every_row_has_a_cause_of_its_own)
         run(every_column_has_a_rule)
         run(a_batch_of_nothing_but_references)
