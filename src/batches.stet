@@ -1,9 +1,10 @@
 // The staging area: each account's batches, with their rows as they were sent and their rules.
 import server/store
 import ./cleaning { ColumnRule, Rules, SentRule }
+import ./defaults { Readings }
 import ./plan { Outcome }
 import ./refusal { Refusal }
-import ./rows { Line, Reader, Reading }
+import ./rows { Line, Reader }
 import ./schema { Schema }
 
 pub const max_rows = 50_000
@@ -186,40 +187,40 @@ pub fn Batches.list_rules(self, account: Str, name: Str) -> List<ColumnRule> {
   })
 }
 
-pub fn Batches.parse_rows(self, account: Str, name: Str, schema: Schema) -> List<Reading> {
+pub fn Batches.parse_rows(self, account: Str, name: Str, schema: Schema) -> Readings {
   claim succeeds == (@stored(account, name) is not none)
-  claim if succeeds { result.size == @sent(account, name) }
+  claim if succeeds { result.plain.size == @sent(account, name) }
   claim if succeeds and @is_valid() {
-    every i in 0..result.size {
+    every i in 0..result.plain.size {
       @stored_line(account, name, i) is some(line)
-        and identical(result[i], Reader(schema, Rules(@list_rules(account, name))).parse(line))
+        and identical(result.at(i), Reader(schema, Rules(@list_rules(account, name))).parse(line))
     }
   }
 
   batch = @get(account, name)
   rules = Rules(@list_rules(account, name))
   reader = Reader(schema, rules)
-  var parsed = List<Reading>()
+  var parsed = Readings.new()
   for stored in @lines.all().under((account, name)) {
     invariant if @is_valid() {
       every key: (Text, Text, Int) {
         (_rest.rows_left().get(key) is not none)
-          == (key.0 == account and key.1 == name and parsed.size <= key.2 < batch.rows)
+          == (key.0 == account and key.1 == name and parsed.plain.size <= key.2 < batch.rows)
       }
     }
 
     // So the walk gives the lines in the order of their indexes, and skips none.
     invariant if @is_valid() {
-      every i in 0..parsed.size {
-        @stored_line(account, name, i) is some(line) and identical(parsed[i], reader.parse(line))
+      every i in 0..parsed.plain.size {
+        @stored_line(account, name, i) is some(line) and identical(parsed.at(i), reader.parse(line))
       }
     }
 
-    spec next: (Text, Text, Int) = (account, name, parsed.size)
+    spec next: (Text, Text, Int) = (account, name, parsed.plain.size)
     prove if @is_valid() {
       stored.key().0 == account
         and stored.key().1 == name
-        and parsed.size <= stored.key().2 < batch.rows
+        and parsed.plain.size <= stored.key().2 < batch.rows
     }
 
     prove if @is_valid() { @lines.row(next) is not none }
@@ -227,7 +228,7 @@ pub fn Batches.parse_rows(self, account: Str, name: Str, schema: Schema) -> List
     parsed.push(reader.parse(stored.value()))
   }
 
-  if parsed.size != batch.rows { panic("every row that was sent is staged") }
+  if parsed.plain.size != batch.rows { panic("every row that was sent is staged") }
   parsed
 }
 

@@ -3,26 +3,45 @@ import ./records { Records }
 import ./rows { Reading, Row }
 import ./values { RecordId }
 
-pub fn choose(take readings: List<Reading>, records: Records, account: Str) -> List<Row> {
-  has_defaults = readings.any(reading => reading.filled is not none)
-  disputed = if has_defaults { find_disputed(readings) } else { Set<RecordId>() }
-  var batch = List<Row>()
-  for reading in take readings {
-    is_filled = gets_defaults(reading, disputed, records, account)
-    Reading { plain, filled } = take reading
-    batch.push(if is_filled and take filled is some(row) { row } else { plain })
+// The reading of each of a batch's lines. The filled rows are kept apart, by index, so that a batch
+// without defaults pays nothing for them.
+pub type Readings { pub readonly plain: List<Row> = [], filled: Map<Int, Row> = Map() }
+
+pub fn Readings.new() -> Readings { Readings {} }
+
+pub spec fn Readings.at(self, i: Int) -> Reading {
+  require 0 <= i < @plain.size
+
+  Reading { plain: @plain[i], filled: @filled.get(i) }
+}
+
+pub fn Readings.push(edit self, take reading: Reading) {
+  Reading { plain, filled } = take reading
+  if take filled is some(row) { @filled.put(@plain.size, row) }
+  @plain.push(plain)
+}
+
+// Returns the rows to load.
+pub fn choose(take readings: Readings, records: Records, account: Str) -> List<Row> {
+  var batch = take readings.plain, left = take readings.filled
+  if left.is_empty() { return batch }
+
+  disputed = find_disputed(batch)
+  for i in 0..batch.size {
+    filled = left.swap_remove(i) else continue
+    if gets_defaults(batch[i], filled, disputed, records, account) { batch[i] = filled }
   }
 
   batch
 }
 
 fn gets_defaults(
-  reading: Reading,
+  plain: Row,
+  filled: Row,
   disputed: Set<RecordId>,
   records: Records,
   account: Str,
 ) -> Bool {
-  filled = reading.filled else return false
   id = filled.id() else panic("a row's cells are only read after its key")
   if not records.has(account, id) { return true }
 
@@ -30,17 +49,17 @@ fn gets_defaults(
   // would clear them, and it would conflict with a duplicate that spells them out.
   :valid(_, cells) = filled else return false
   if not records.has_exactly(account, id, cells) { return false }
-  :valid(_, plain_cells) = reading.plain else return true
+  :valid(_, plain_cells) = plain else return true
   disputed.has(id) or records.would_change(account, id, plain_cells) == true
 }
 
-// The records whose rows don't all read the same without defaults.
-fn find_disputed(readings: [Reading]) -> Set<RecordId> {
+// Returns the records whose rows aren't all the same.
+fn find_disputed(batch: [Row]) -> Set<RecordId> {
   var firsts = Map<RecordId, Size>(), disputed = Set<RecordId>()
-  for i, reading in readings {
-    id = reading.plain.id() else continue
+  for i, row in batch {
+    id = row.id() else continue
     first = firsts.get_or_insert(id, i)
-    if readings[first].plain != reading.plain { disputed.add(id) }
+    if batch[first] != row { disputed.add(id) }
   }
 
   disputed
