@@ -1,7 +1,7 @@
 // The rules for loading a batch, written slowly and plainly for claims to use. None of this runs.
 import ./plan { Outcome }
 import ./records { Records }
-import ./rows { Fault, Row }
+import ./rows { Fault, Reading, Row }
 import ./schema { Schema }
 import ./values { RecordId }
 
@@ -14,6 +14,33 @@ pub spec fn refers_to(row: Row, target: RecordId) -> Bool {
 // The rows for one record stand or fall together, so a row also depends on its duplicates.
 pub spec fn depends_on(row: Row, other: Row) -> Bool {
   other.id() is some(id) and (refers_to(row, id) or row.id() == id)
+}
+
+// ## Defaults
+
+// The row's record exists, and has the row's values and no others.
+pub spec fn is_whole_record(row: Row, records: Records, account: Str) -> Bool {
+  row is :valid(id, cells) and records.stored(account, id) is not none and every column: Text {
+    records.value(account, id, column) == (cells.get(column) else :null)
+  }
+}
+
+pub spec fn is_disputed(id: RecordId, batch: [Row]) -> Bool {
+  any row in batch {
+    any other in batch { row.id() == id and other.id() == id and row != other }
+  }
+}
+
+// The row that's loaded for a line. `plain_rows` is its whole batch, as read without defaults.
+pub spec fn chosen(reading: Reading, plain_rows: [Row], records: Records, account: Str) -> Row {
+  filled = reading.filled else return reading.plain
+  id = filled.id() else return reading.plain
+  if records.stored(account, id) is none { return filled }
+  if is_stored(reading.plain, records, account) and not is_disputed(id, plain_rows) {
+    return reading.plain
+  }
+
+  if is_whole_record(filled, records, account) { filled } else { reading.plain }
 }
 
 // ## Faults

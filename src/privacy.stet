@@ -179,13 +179,7 @@ fn commits_agree(
   claim result
 
   tables = state.schema(account)
-  _ = list_rules_both(state.staging, other.staging, account, name) catch _ {
-    return proof_only(false)
-  }
-
-  batch = state.read_batch(account, name, tables) catch _ { return proof_only(false) }
-  other_batch = other.read_batch(account, name, tables) catch _ { return proof_only(false) }
-  prove identical(batch, other_batch)
+  (batch, _) = read_both(state, other, account, name, tables) catch _ { return proof_only(false) }
   (outcomes, _) = plan.decide_ignores_others(batch, tables, state.records, other.records, account)
   (loaded, other_loaded) =
     plan.apply_ignores_others(batch, outcomes, state.records, other.records, account)
@@ -275,6 +269,30 @@ fn list_rules_both(
   (listed, other_listed)
 }
 
+fn read_both(
+  state: State,
+  other: State,
+  account: Str,
+  name: Str,
+  tables: Schema,
+) -> (List<rows.Row>, List<rows.Row>) {
+  proved require state.staging.is_valid(),
+    other.staging.is_valid(),
+    state.staging.has_same_batch(other.staging, account, name),
+    state.records.has_same_account(other.records, account)
+  claim succeeds == (state.staging.stored(account, name) is not none)
+  claim if succeeds { identical(result.0, state.read_batch(account, name, tables)) }
+  claim if succeeds { identical(result.1, other.read_batch(account, name, tables)) }
+  claim if succeeds { identical(result.0, result.1) }
+
+  _ = list_rules_both(state.staging, other.staging, account, name)
+  readings = state.staging.parse_rows(account, name, tables)
+  other_readings = other.staging.parse_rows(account, name, tables)
+  prove every i in 0..readings.plain.size { identical(readings.at(i), other_readings.at(i)) }
+  prove identical(readings.plain, other_readings.plain)
+  (state.read_batch(account, name, tables), other.read_batch(account, name, tables))
+}
+
 pub type Review = decided(List<Outcome>) | refused(Refusal)
 
 pub fn review(state: State, account: Str, name: Str) -> Review {
@@ -299,10 +317,7 @@ pub fn review_both(state: State, other: State, account: Str, name: Str) -> (Revi
   prove identical(state.staging.report(account, name), other.staging.report(account, name))
   reviews = (review(state, account, name), review(other, account, name))
   tables = state.schema(account)
-  _ = list_rules_both(state.staging, other.staging, account, name) catch _ {}
-  batch = state.read_batch(account, name, tables) catch _ { return reviews }
-  other_batch = other.read_batch(account, name, tables) catch _ { return reviews }
-  prove identical(batch, other_batch)
+  (batch, _) = read_both(state, other, account, name, tables) catch _ { return reviews }
   _ = plan.decide_ignores_others(batch, tables, state.records, other.records, account)
   reviews
 }

@@ -118,6 +118,11 @@ pub fn Records.would_change(self, account: Str, id: RecordId, cells: Cells) -> B
 
 // Whether the record exists, and has these values and no others.
 pub fn Records.has_exactly(self, account: Str, id: RecordId, cells: Cells) -> Bool {
+  claim result
+    == (@stored(account, id) is not none and every column: Text {
+      @value(account, id, column) == (cells.get(column) else :null)
+    })
+
   @records.read((account, id.table, id.key), record => {
     not record.is_changed_by(cells)
       and record.cells.all((column, value) => value is :null or cells.has(column))

@@ -117,6 +117,9 @@ pub fn Reader.parse(self, line: Line) -> Reading {
     result.plain is :invalid(_, :too_long) and result.filled is none
   }
 
+  // No default changes which record a row describes.
+  claim if result.filled is some(row) { row.id() == result.plain.id() }
+
   :whole(bytes) = line else return unreadable(none, :too_long)
   if line.is_too_long() { return unreadable(@salvage_id(bytes), :too_long) }
   (table_name, object) = split_line(bytes) else return unreadable(none, :malformed)
