@@ -17,6 +17,8 @@ pub spec fn Readings.at(self, i: Int) -> Reading {
   Reading { plain: @plain[i], filled: @filled.get(i) }
 }
 
+pub spec fn Readings.list(self) -> [Reading] { range_list(0, @plain.size).map(i => @at(i)) }
+
 pub fn Readings.push(edit self, take reading: Reading) {
   proved require if reading.filled is some(row) { row.id() == reading.plain.id() }
   claim @plain.size == (old @plain).size + 1 and identical(@at(@plain.size - 1), old reading)

@@ -1,17 +1,20 @@
 // Proves the promises that compare two loads, replies or states. Nothing calls this code, and main
 // imports it so that `stet prove` covers it.
+part default_promises
+
 import ./cleaning { SentRule }
 import ./commands
+import ./defaults { Readings, are_chosen }
 import ./load_rules {
-  dangles, depends_on, describes, has_fault, is_first, is_loaded, is_merged, is_plan, is_stored,
-  is_written, lacks, leads_to,
+  chosen, conflicts, dangles, depends_on, describes, has_fault, is_disputed, is_first, is_loaded,
+  is_merged, is_plan, is_stored, is_whole_record, is_written, lacks, leads_to, refers_to,
 }
 import ./plan { Outcome }
 import ./names { Name }
 import ./protocol { Query, Write }
 import ./records { Records }
 import ./replies
-import ./rows { Row }
+import ./rows { Reading, Row }
 import ./schema { Schema }
 import ./state { State }
 import ./values { RecordId }
@@ -227,6 +230,9 @@ fn load(
   claim is_plan(result.0, batch, schema, old records, account)
   claim plan.is_writable(result.0, batch, old records, account)
   claim is_loaded(result.0, batch, old records, result.1, account)
+  claim if every outcome in result.0 { outcome is not :inserted | :updated } {
+    identical(result.1, old records)
+  }
 
   outcomes = plan.decide(batch, schema, records, account)
   plan.apply(batch, outcomes, edit records, account)

@@ -1,0 +1,349 @@
+// The promises that have to allow for defaults, since what's stored decides which rows get those.
+// Nothing calls this code.
+part of promises
+
+// A new record has just the values of its row with the defaults filled in. A stored one changes
+// only to values that a row has without them.
+spec fn is_loaded_rightly(
+  reading: Reading,
+  outcome: Outcome,
+  before: Records,
+  after: Records,
+  account: Str,
+) -> Bool {
+  id = reading.plain.id() else return outcome.is_rejected()
+  is_untouched = identical(after.stored(account, id), before.stored(account, id))
+  if outcome.is_rejected() { return is_untouched }
+  if before.stored(account, id) is none {
+    return is_whole_record(reading.filled else reading.plain, after, account)
+  }
+
+  is_untouched or is_merged(reading.plain, before, after, account)
+}
+
+pub fn defaults_reach_only_new_records(
+  readings: Readings,
+  schema: Schema,
+  records: Records,
+  account: Str,
+) -> ProofOnly<Bool> fails nothing {
+  claim result
+
+  batch = defaults.choose(copy readings, records, account)
+  (outcomes, loaded) = load(batch, schema, copy records, account)
+  prove every i in 0..batch.size {
+    is_loaded_rightly(readings.at(i), outcomes[i], records, loaded, account)
+  } by {
+    row_is_loaded_rightly(i, readings, batch, outcomes, records, loaded, account)
+  }
+
+  proof_only(
+    every i in 0..batch.size {
+      is_loaded_rightly(readings.at(i), outcomes[i], records, loaded, account)
+    }
+  )
+}
+
+// `second_load_changes_nothing` holds even though the records that were new are now stored.
+pub fn second_load_keeps_defaults(
+  readings: Readings,
+  schema: Schema,
+  records: Records,
+  account: Str,
+) -> ProofOnly<Bool> fails nothing {
+  claim result
+
+  batch = defaults.choose(copy readings, records, account)
+  (first, between) = load(batch, schema, copy records, account)
+  again = defaults.choose(copy readings, between, account)
+  (second, after) = load(again, schema, copy between, account)
+
+  proof rows_are_reread(readings, batch, first, again, records, between, account)
+  proof reread_rows_keep_faults(batch, first, again, schema, records, between, account)
+  proof reread_rows_keep_verdicts(batch, first, again, second, schema, records, between, account)
+  proof_only(
+    identical(after, between) and every i in 0..batch.size {
+      if first[i].is_rejected() { second[i].is_rejected() } else { second[i] is :unchanged }
+    }
+  )
+}
+
+// The same lines in any order get the same defaults, so `order_does_not_matter` applies to them.
+pub fn order_does_not_decide_defaults(
+  readings: Readings,
+  shuffled: Readings,
+  records: Records,
+  account: Str,
+) -> ProofOnly<Bool> fails nothing {
+  proved require is_permutation(readings.list(), shuffled.list())
+  claim result
+
+  batch = defaults.choose(copy readings, records, account)
+  other = defaults.choose(copy shuffled, records, account)
+  prove identical(readings.plain, readings.list().map(reading => reading.plain))
+  prove identical(shuffled.plain, shuffled.list().map(reading => reading.plain))
+  proof permutation_map(readings.list(), shuffled.list(), reading => reading.plain)
+  prove has_rows_of(shuffled.plain, readings.plain) and has_rows_of(readings.plain, shuffled.plain)
+  prove every id: RecordId {
+    is_disputed(id, readings.plain) == is_disputed(id, shuffled.plain)
+  }
+
+  prove identical(
+    batch,
+    readings.list().map(reading => chosen(reading, readings.plain, records, account)),
+  )
+  prove identical(
+    other,
+    shuffled.list().map(reading => chosen(reading, readings.plain, records, account)),
+  )
+  proof permutation_map(
+    readings.list(),
+    shuffled.list(),
+    reading => chosen(reading, readings.plain, records, account),
+  )
+  proof_only(is_permutation(batch, other))
+}
+
+// ## Lemmas
+
+// The rows of a record that's written are all accepted, and all differ from what was stored.
+proof fn duplicates_are_written(
+  i: Int,
+  batch: [Row],
+  outcomes: [Outcome],
+  records: Records,
+  account: Str,
+) {
+  require 0 <= i < batch.size, plan.is_writable(outcomes, batch, records, account)
+  require holds_dependents(outcomes, batch)
+  claim if batch[i].id() is some(id) and is_written(id, outcomes, batch) {
+    not outcomes[i].is_rejected() and not is_stored(batch[i], records, account)
+  }
+}
+
+proof fn row_is_loaded_rightly(
+  i: Int,
+  readings: Readings,
+  batch: [Row],
+  outcomes: [Outcome],
+  before: Records,
+  after: Records,
+  account: Str,
+) {
+  require 0 <= i < batch.size, are_chosen(batch, readings, before, account)
+  require plan.is_writable(outcomes, batch, before, account), holds_dependents(outcomes, batch)
+  require is_loaded(outcomes, batch, before, after, account)
+  claim is_loaded_rightly(readings.at(i), outcomes[i], before, after, account)
+
+  prove batch[i].id() == readings.plain[i].id()
+
+  duplicates_are_written(i, batch, outcomes, before, account)
+}
+
+// A rejected row is read as it was. An accepted one is stored, and has no new reference or
+// conflict.
+spec fn is_reread(
+  batch: [Row],
+  first: [Outcome],
+  again: [Row],
+  between: Records,
+  account: Str,
+) -> Bool {
+  first.size == batch.size and again.size == batch.size and every i in 0..batch.size {
+    if first[i].is_rejected() {
+      identical(again[i], batch[i])
+    } else {
+      again[i].id() == batch[i].id()
+        and is_stored(again[i], between, account)
+        and (every target: RecordId {
+          if refers_to(again[i], target) { refers_to(batch[i], target) }
+        })
+        and every j in 0..batch.size { not conflicts(again[i], again[j]) }
+    }
+  }
+}
+
+proof fn rows_are_reread(
+  readings: Readings,
+  batch: [Row],
+  first: [Outcome],
+  again: [Row],
+  before: Records,
+  between: Records,
+  account: Str,
+) {
+  require are_chosen(batch, readings, before, account),
+    are_chosen(again, readings, between, account)
+  require plan.is_writable(first, batch, before, account), holds_dependents(first, batch)
+  require is_loaded(first, batch, before, between, account)
+  claim is_reread(batch, first, again, between, account)
+
+  prove every i in 0..batch.size {
+    batch[i].id() == readings.plain[i].id() and again[i].id() == batch[i].id()
+  }
+
+  // The rows of a record that wasn't written are read as they were.
+  prove every i in 0..batch.size {
+    identical(again[i], batch[i]) or (batch[i].id() is some(id) and is_written(id, first, batch))
+  }
+
+  prove every i in 0..batch.size {
+    if batch[i].id() is some(id) and is_written(id, first, batch) {
+      not first[i].is_rejected() and not is_stored(batch[i], before, account)
+    }
+  } by {
+    duplicates_are_written(i, batch, first, before, account)
+  }
+
+  prove every i in 0..batch.size {
+    first[i].is_rejected() or is_stored(batch[i], between, account)
+  }
+
+  // Those of a record that was updated had no defaults, and so they agree without any.
+  prove every i in 0..batch.size {
+    if batch[i].id() is some(id)
+        and is_written(id, first, batch)
+        and before.stored(account, id) is not none {
+      identical(batch[i], readings.plain[i])
+    }
+  }
+
+  prove every id: RecordId {
+    if is_written(id, first, batch) and before.stored(account, id) is not none {
+      not is_disputed(id, readings.plain)
+    }
+  }
+
+  // So a row can only have lost its defaults, and only if it made its record.
+  prove every i in 0..batch.size {
+    identical(again[i], batch[i])
+      or (batch[i].id() is some(id)
+        and not first[i].is_rejected()
+        and is_whole_record(batch[i], between, account)
+        and identical(again[i], readings.plain[i])
+        and is_stored(again[i], between, account)
+        and not is_disputed(id, readings.plain))
+  }
+
+  prove every i in 0..batch.size {
+    every j in 0..batch.size {
+      if batch[i].id() == batch[j].id() and not identical(again[i], batch[i]) {
+        again[j] == again[i]
+      }
+    }
+  }
+}
+
+proof fn reread_rows_keep_faults(
+  batch: [Row],
+  first: [Outcome],
+  again: [Row],
+  schema: Schema,
+  before: Records,
+  between: Records,
+  account: Str,
+) {
+  require is_plan(first, batch, schema, before, account)
+  require is_loaded(first, batch, before, between, account)
+  require is_reread(batch, first, again, between, account)
+  claim every i in 0..batch.size {
+    has_fault(again[i], again, schema, between, account) == (first[i] is :faulty(_))
+  }
+
+  prove every i in 0..batch.size { again[i].id() == batch[i].id() }
+  prove every i in 0..batch.size {
+    every j in 0..batch.size {
+      conflicts(again[i], again[j]) == conflicts(batch[i], batch[j])
+    }
+  }
+
+  prove every i in 0..batch.size {
+    every column: Text {
+      dangles(again[i], column, again, between, account)
+        == dangles(batch[i], column, batch, before, account)
+    }
+  }
+
+  prove every i in 0..batch.size {
+    every column: Text {
+      lacks(again[i], column, schema, between, account)
+        == lacks(batch[i], column, schema, before, account)
+    }
+  }
+}
+
+proof fn reread_rows_keep_verdicts(
+  batch: [Row],
+  first: [Outcome],
+  again: [Row],
+  second: [Outcome],
+  schema: Schema,
+  before: Records,
+  between: Records,
+  account: Str,
+) {
+  require is_plan(first, batch, schema, before, account),
+    is_plan(second, again, schema, between, account)
+  require is_reread(batch, first, again, between, account)
+  require every i in 0..batch.size { (second[i] is :faulty(_)) == (first[i] is :faulty(_)) }
+  claim every i in 0..batch.size { second[i].is_rejected() == first[i].is_rejected() }
+
+  plan_rejects_fewest(second, first, again, schema, between, account)
+  plan_rejects_fewest(first, second, batch, schema, before, account)
+}
+
+// Every row that depends on a rejected one is rejected.
+spec fn holds_dependents(outcomes: [Outcome], batch: [Row]) -> Bool {
+  outcomes.size == batch.size and every i in 0..batch.size {
+    every j in 0..batch.size {
+      if depends_on(batch[i], batch[j]) and outcomes[j].is_rejected() { outcomes[i].is_rejected() }
+    }
+  }
+}
+
+// Any outcomes that reject a plan's faulty rows, and their dependents, reject all that it does.
+proof fn plan_rejects_fewest(
+  outcomes: [Outcome],
+  other: [Outcome],
+  batch: [Row],
+  schema: Schema,
+  records: Records,
+  account: Str,
+) {
+  require is_plan(outcomes, batch, schema, records, account), holds_dependents(other, batch)
+  require every i in 0..batch.size {
+    if outcomes[i] is :faulty(_) { other[i].is_rejected() }
+  }
+
+  claim every i in 0..batch.size {
+    if outcomes[i].is_rejected() { other[i].is_rejected() }
+  }
+
+  prove every i in 0..batch.size {
+    every steps: Int {
+      if outcomes[i] is :held(_, root) and leads_to(batch[i], batch[root], batch, steps) {
+        other[i].is_rejected()
+      }
+    }
+  } by {
+    if outcomes[i] is :held(_, root) { chain_is_held(i, batch[root], steps, other, batch) }
+  }
+}
+
+proof fn chain_is_held(i: Int, root: Row, steps: Int, outcomes: [Outcome], batch: [Row]) {
+  require holds_dependents(outcomes, batch),
+    0 <= i < batch.size,
+    leads_to(batch[i], root, batch, steps)
+  require every j in 0..batch.size {
+    if identical(batch[j], root) { outcomes[j].is_rejected() }
+  }
+
+  claim outcomes[i].is_rejected()
+  decreases steps
+
+  prove every next in 0..batch.size {
+    if steps > 0 and leads_to(batch[next], root, batch, steps - 1) { outcomes[next].is_rejected() }
+  } by {
+    chain_is_held(next, root, steps - 1, outcomes, batch)
+  }
+}
