@@ -82,4 +82,5 @@
   reference to a key of several columns.
 - In choosing which fault to report, a default stands where its blank does. Those for columns that are
   left out come after the row's own values, in the table's order.
-- A new record's duplicates are compared with their defaults filled in.
+- A new record's duplicates are compared with their defaults filled in. So are a stored record's, if
+  each would make exactly that record.

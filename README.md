@@ -120,6 +120,11 @@ It's a JSON object with any of these parts. Anything else gets `ERR rule`, and c
 | `"order":"mdy"` or `"dmy"` | A date | Also accepts month and day in that order, and then a four-digit year, with two slashes, dashes or dots |
 | `"point":"."` or `","` | An int or decimal | Sets the decimal mark of quoted numbers. The other mark may group the whole part in threes, unless that starts with 0 |
 | `"unit":"$"` | An int or decimal | May stand once, after the number or between any sign and the digits, with or without one space. It's 1 to 8 characters, with no digit, space, sign, dot or comma |
+| `"default":"GB"` | Any column but an identifying one | Stands in for a new record's value that's left out, blank, null or made null by this `replace`. It's a string of up to 100 bytes that isn't blank. It's read as a replacement is, so the other parts and a referenced key's rules apply to it, but this `replace` doesn't. If it can't be read, each row that gets it is a `bad_value` |
+
+A default never fills or changes a stored record, where a blank still clears its column. There's one
+exception, so that a second load changes nothing: if a stored record is exactly what a row would make
+with its defaults, that row leaves it unchanged.
 
 Rules apply to a batch's rows whenever those were sent or repaired, and go when it's discarded. Rows are
 judged on their cleaned values, but are listed and their bytes counted as they were sent. An identifying
@@ -134,14 +139,19 @@ nothing, and the connection stays open. A command's own line may have 128 KiB.
 An account may have 20 batches, 100 tables of 100 columns, and about 512 MiB of records, which are
 kept in memory as well as on disk. A full batch of ordinary rows takes about 0.1 s to review and 0.3 s
 to commit. One with two million references takes 3 s and over 1 GB to commit. Other writes wait during
-a commit. Replacements can make a batch much larger than it was sent. The worst that was tried turns
-eight million key parts into 100 control characters each, and takes 18 s and 10 GB to review or commit.
+a commit.
 
-Once this version has written to a data folder, a version without `CLEAN` may refuse to open it.
+Replacements and defaults can make a batch much larger than it was sent, and that size isn't limited.
+The worst replacements that were tried turn eight million key parts into 100 control characters each,
+and take 18 s and 10 GB to review or commit. Giving each of 50,000 rows 99 defaults of 100 letters takes
+4 s and 2 GB to review. If they're references of 100 control characters, it takes 20 s and 10 GB to
+review or commit. The quota on records then refuses either of those two commits.
+
+Once this version has written to a data folder, a version without defaults may refuse to open it.
 
 ## What's proved
 
-For any batch, once its lines have been read as rows:
+For any batch, once its lines have been read as rows, both with and without their defaults:
 
 - **Every row is counted.** A batch holds exactly the lines that were sent and repaired, and the four
   counts of `STATUS` and `COMMIT` add up to their number. If nothing comes between them, `COMMIT`
@@ -162,8 +172,11 @@ For any batch, once its lines have been read as rows:
   a record.
 - **No accepted row refers to a rejected one whose key was read,** and no stored reference points at
   nothing.
-- **A second load changes nothing.** If nothing comes between the two, it rejects the same rows, finds
-  the rest unchanged and writes nothing.
+- **Defaults reach only new records.** A new record has just the values of its row as read with them. A
+  stored record is left as it was, or takes the values of its row as read without them. Which of a row's
+  columns get a default, and how that's read, are only tested.
+- **A second load changes nothing,** with defaults too. If nothing comes between the two, it rejects the
+  same rows, finds the rest unchanged and writes nothing.
 - **Order doesn't matter.** The same rows in any order have the same ones rejected, get the same
   counts, and leave the same values in the same records. Order only decides which of a record's
   duplicates counts as writing it. This leaves out which cause is reported, and the quota.
@@ -181,8 +194,9 @@ For every command, once it has been parsed:
   removing it, leaves every query's reply as it was. That `{}` means removal, and what a rule does to a
   value, are only tested.
 
-[load_rules.stet](src/load_rules.stet) states the rules, and [promises.stet](src/promises.stet) and
-[privacy.stet](src/privacy.stet) have the proofs that compare two runs.
+[load_rules.stet](src/load_rules.stet) states the rules, and [promises.stet](src/promises.stet),
+[default_promises.stet](src/default_promises.stet) and [privacy.stet](src/privacy.stet) have the proofs
+that compare two runs.
 
 ### Where the proofs stop
 
@@ -209,6 +223,8 @@ Every change to the store is refused if it removes a record, or leaves a referen
   that a second load, or another order, reports the same causes.
 - [Drawn rules and rows](src/by_hand.tests) check that a batch with rules loads as it would if each value
   had been rewritten by hand, through chains of keys and in malformed and long rows.
+- [Drawn defaults](src/defaults.tests) check that a batch loads as it would if they had been typed into
+  its new records' rows.
 - Generated commands check, through the whole server, that an account's replies are the same whatever
   another does.
 - Generated damage checks that a bad row keeps its key, and never takes another's when it's cut off.
@@ -218,12 +234,14 @@ Every change to the store is refused if it removes a record, or leaves a referen
   that a refused `SEND` stages nothing and runs none of its rows, and that a commit or a rule is whole or
   absent and survives races and crashes.
 - [test/largest.py](test/largest.py) runs the largest batches, the longest rows, the costliest keys and
-  the most rules through the built server. The memory that it takes to refuse a long line, or to expand
-  replacements, was only measured by hand.
+  the most rules through the built server, and [slow/most_defaults.py](slow/most_defaults.py), which the
+  gate doesn't run, the most defaults. The memory that it takes to refuse a long line, or to expand
+  replacements and defaults, was only measured by hand.
 
 ## The source
 
-A line goes through `rows` (with `values`, `cleaning`, `keys`, `schema` and `salvage`), then `plan` (with
-`holds`), and into `records`. `batches` is the staging area, and `state` ties those together in a commit.
-`talk` handles a connection, using `protocol`, `commands`, `summary`, `replies` and `turns`. `load_rules`,
-`promises`, `privacy` and `plan_privacy` are only for proofs, and never run.
+A line goes through `rows` (with `values`, `cleaning`, `keys`, `schema` and `salvage`), then `defaults`
+and `plan` (with `holds`), and into `records`. `batches` is the staging area, and `state` ties those
+together in a commit. `talk` handles a connection, using `protocol`, `commands`, `summary`, `replies` and
+`turns`. `load_rules`, `promises`, `default_promises`, `privacy` and `plan_privacy` are only for proofs,
+and never run.
