@@ -56,7 +56,8 @@ pub fn second_load_keeps_defaults(
   batch = defaults.choose(copy readings, records, account)
   (first, between) = load(batch, schema, copy records, account)
   again = defaults.choose(copy readings, between, account)
-  (second, after) = load(again, schema, copy between, account)
+  second = plan.decide(again, schema, between, account)
+  after = plan.applied(again, second, between, account)
 
   proof rows_are_reread(readings, batch, first, again, records, between, account)
   proof reread_rows_keep_faults(batch, first, again, schema, records, between, account)

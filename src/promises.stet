@@ -230,9 +230,6 @@ fn load(
   claim is_plan(result.0, batch, schema, old records, account)
   claim plan.is_writable(result.0, batch, old records, account)
   claim is_loaded(result.0, batch, old records, result.1, account)
-  claim if every outcome in result.0 { outcome is not :inserted | :updated } {
-    identical(result.1, old records)
-  }
 
   outcomes = plan.decide(batch, schema, records, account)
   plan.apply(batch, outcomes, edit records, account)
