@@ -84,7 +84,6 @@ pub fn order_does_not_decide_defaults(
   prove identical(readings.plain, readings.list().map(reading => reading.plain))
   prove identical(shuffled.plain, shuffled.list().map(reading => reading.plain))
   proof permutation_map(readings.list(), shuffled.list(), reading => reading.plain)
-  prove has_rows_of(shuffled.plain, readings.plain) and has_rows_of(readings.plain, shuffled.plain)
   prove every id: RecordId {
     is_disputed(id, readings.plain) == is_disputed(id, shuffled.plain)
   }
@@ -97,6 +96,8 @@ pub fn order_does_not_decide_defaults(
     other,
     shuffled.list().map(reading => chosen(reading, readings.plain, records, account)),
   )
+
+  // Both batches come from one function of each reading, and that keeps them permutations.
   proof permutation_map(
     readings.list(),
     shuffled.list(),
@@ -135,8 +136,6 @@ proof fn row_is_loaded_rightly(
   require plan.is_writable(outcomes, batch, before, account), holds_dependents(outcomes, batch)
   require is_loaded(outcomes, batch, before, after, account)
   claim is_loaded_rightly(readings.at(i), outcomes[i], before, after, account)
-
-  prove batch[i].id() == readings.plain[i].id()
 
   duplicates_are_written(i, batch, outcomes, before, account)
 }

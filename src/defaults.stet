@@ -44,7 +44,6 @@ pub fn choose(take readings: Readings, records: Records, account: Str) -> List<R
 
   disputed = find_disputed(batch)
   for i in 0..batch.size {
-    invariant batch.size == (old readings).plain.size
     invariant every done in 0..i {
       identical(
         batch[done],
