@@ -151,7 +151,10 @@ Once this version has written to a data folder, a version without defaults may r
 
 ## What's proved
 
-For any batch, once its lines have been read as rows, both with and without their defaults:
+The proofs start once a line has been read as a row. Reading it is only tested: converting its values,
+applying its rules, filling its gaps with defaults, and refusing a blank in a required column.
+
+For any batch:
 
 - **Every row is counted.** A batch holds exactly the lines that were sent and repaired, and the four
   counts of `STATUS` and `COMMIT` add up to their number. If nothing comes between them, `COMMIT`
@@ -160,39 +163,38 @@ For any batch, once its lines have been read as rows, both with and without thei
   their `roots` and `holds` to the rejected ones. Which group a row is in, and the groups' order and
   page, are only tested.
 - **Rejections are real.** A row is faulty exactly when it can't be read, conflicts with another,
-  would make a record without a required column, or refers to nothing. The fault that's named is one
-  that it has. Any other row is held back exactly when its dependencies lead to a faulty one, and they
-  do lead to the root that's named.
+  leaves a required column out of a new record, or refers to nothing. The fault that's named is one
+  that it has. Any other row is held back exactly when its references or duplicates lead to a faulty
+  one, and they do lead to the root that's named.
 - **A row over 64 KiB is rejected as `too_long`,** whatever else is wrong with it.
 - **The other outcomes mean what they say.** A record's first row is inserted if the record is new,
   and updated if one of its values differs. Every other accepted row is unchanged.
-- **A commit stores just the accepted rows.** Each is then in its record, whose other columns are as
-  they were, and so is every other record. Only the quota, or more rejections than the client allowed,
-  makes `State.commit` refuse a batch. Repeating a commit changes nothing, and no other command changes
-  a record.
+- **A commit stores just the accepted rows.** Their values are then in their records, and no other column
+  or record has changed. Repeating a commit changes nothing, and no other command changes a record.
+- **A commit is refused only for too many rejections or for the quota,** unless the server itself fails.
+  How records are measured for the quota is only tested.
 - **No accepted row refers to a rejected one whose key was read,** and no stored reference points at
   nothing.
-- **Defaults reach only new records.** A new record has just the values of its row as read with them. A
-  stored record is left as it was, or takes the values of its row as read without them. Which of a row's
-  columns get a default, and how that's read, are only tested.
-- **A second load changes nothing,** with defaults too. If nothing comes between the two, it rejects the
-  same rows, finds the rest unchanged and writes nothing.
+- **Defaults are written only to new records.** A new record gets its row's values, with the defaults
+  filled in. A stored record gets its row's values without them, or is left as it was. It's left if it's
+  exactly what the row would make with its defaults. That row counts as unchanged and its blanks clear
+  nothing, which is the one exception to the rules above.
+- **A second load changes nothing,** if it has the same rules and defaults, and nothing comes between the
+  two. It rejects the same rows, finds the rest unchanged and writes nothing.
 - **Order doesn't matter.** The same rows in any order have the same ones rejected, get the same
-  counts, and leave the same values in the same records. Order only decides which of a record's
-  duplicates counts as writing it. This leaves out which cause is reported, and the quota.
+  counts, and leave the same values in the same records. Order decides which of a record's duplicates
+  counts as writing it. The proof doesn't cover which cause is reported, or the quota.
 
-For every command, once it has been parsed:
+For every command:
 
-- **Accounts are private.** No reply or refusal from `commands` depends on another account's tables,
-  batches or records, and no command changes them. A connection's commands run as the account that
-  signing in returned.
+- **Accounts are private.** A command runs as the account that signed in. Its reply doesn't depend on
+  another account's tables, batches or records, and it never changes them.
 - **A command changes only what it names.** The account's other batches stay as they were, only `SEND`,
   `REPAIR` and `DISCARD` change a batch's lines, only `CLEAN` and `DISCARD` change its rules, and a table
   never changes once it's defined.
 - **A rule stays in its place.** A new batch has none. `CLEAN` changes no other column's rule and no other
   batch's outcomes, and changes nothing if it's refused. Giving a rule to a column that had none, and then
-  removing it, leaves every query's reply as it was. That `{}` means removal, and what a rule does to a
-  value, are only tested.
+  removing it, leaves every query's reply as it was. That `{}` means removal is only tested.
 
 [load_rules.stet](src/load_rules.stet) states the rules, and [promises.stet](src/promises.stet),
 [default_promises.stet](src/default_promises.stet) and [privacy.stet](src/privacy.stet) have the proofs
@@ -202,11 +204,11 @@ that compare two runs.
 
 - They're about calls that return, so they don't rule out a panic. They take the store's word for what
   its tables do, and suppose that the data was written by these commands, starting from an empty store.
-- They start after a token is checked, a command is parsed and a row is cleaned and converted, so they
-  don't say that a row which "can't be read" deserved its fault. They end before a reply is written as
-  JSON.
+- They don't cover checking a token, taking a command and its lines from the connection, or writing a
+  reply as JSON. Nor do they say that a row which "can't be read" deserved its fault.
 - A rejected row holds others back by the key that was read from it, and finding that key is only tested.
-  If there's none, a row that meant to refer to it may use the stored record.
+  If none is found, a row that meant to refer to it may be committed, and use the stored record. One
+  missing comma beside the key is enough for that, as [REVIEWS.md](REVIEWS.md) shows.
 - A refusal may come after some writes, as the quota's does. The store then discards the whole change.
 - Accounts share a machine. So `ERR busy`, `ERR failed`, `ERR unsure` and how long a reply takes can
   depend on what others are doing.
