@@ -73,3 +73,70 @@ README.md or NOTES.md names each of these gaps, so they aren't counted as bugs. 
 - Another account's view, commands and uploads that were cut off, racing `SEND`s and `COMMIT`s, twelve
   kills around a commit, two servers on one folder, and data from the version before defaults.
 - A data file cut in half. The store says so in its log, and starts without the later commits.
+
+## 2027-01-07, second review, at ba40cf8
+
+The code hasn't changed since the review above, so its two bugs are still open. This one looked mostly at
+storage, memory and the connection, and found one more bug, which is narrow. Everything below was seen on
+the built server, with the tables of bug 1 above unless it says otherwise.
+
+### Bug
+
+**3. A malformed row holds nothing back if a digit follows the comma after its key.** Commit
+`customers {"email":"ann","country":"FR"}`. Then send these rows in a new batch `b`. The first has a
+year for a column's name, without its quotes:
+
+    customers {"email":"ann",2020:"x"}
+    orders {"id":2,"customer":"ann"}
+    customers {"email":"ann","country":"DE"}
+
+- Right answer: all three are rejected, with row 1 as their root, by rule 2. The key comes first, is whole
+  and quoted, and unlike bug 1's has its comma. None of NOTES.md's exceptions applies. With a space before
+  `2020`, all three are rejected.
+- What it did: row 1 is `malformed` with `"holds":0`, row 2 is inserted and row 3 is updated.
+  `COMMIT b 1` stores order 2, and changes ann's country to `"DE"`.
+- A stray value does the same, as in `{"email":"ann",0,"country":"GB"}`, though a stray `null` doesn't.
+  If the customer is new, her order is listed as a root cause of its own, with `missing_reference`.
+
+### For the owner to decide
+
+These follow from what README.md or NOTES.md says, so they aren't counted as bugs. Each could hurt a user.
+
+6. **About 40 MB of ordinary rows fill the "512 MiB" quota, and records can't be deleted.** Batches of
+   50,000 rows with 14 short columns, 10 MB each, committed four times. For the fifth, `STATUS` said
+   50,000 inserted, and then `COMMIT` got `ERR limit`. No command shows how much room is left. Is a little
+   over 200,000 such records enough for an account?
+7. **On a small machine, one account's staging stops everyone's writes.** With `STET_MEMORY=512M`, 22
+   staged batches of 16 MB in two accounts, 20 of them in one, made a third account's `OPEN` get
+   `ERR failed`, until some were discarded. With `1G`, once 300,000 of the rows above were stored, `STATUS`
+   worked but each full `COMMIT` reset the connection with no reply. Nothing was lost. Should README.md
+   say how much memory the limits need?
+8. **Two rows on one line hold back only the first one's dependents,** as when a file with no final
+   newline is joined to another. After
+   `customers {"email":"bo","country":"GB"}customers {"email":"ann","country":"GB"}`, an order for bo is
+   held back, but one for the stored ann is committed. Does that count as a repeated key?
+9. **A misspelled key column holds nothing back.** `customers {"Email":"ann"}` is a `missing_value`, and an
+   order for the stored ann is inserted. An export's wrong heading would do that to all of its rows.
+10. **Duplicates that would make the same new record can conflict.** `customers {"email":"cy","country":"GB"}`
+    and the same row with `"name":""` are both rejected, and so are her orders. No rule but a default
+    cures it. Should a blank and a column that's left out agree, for a new record?
+11. **A caseless key merges "Weiß" and "Weiss".** Loaded in separate batches, the second is `updated`,
+    and overwrites the first one's values. Is that right for keys that are names?
+
+### What else was tried, with nothing wrong
+
+- 30 kills just after a rewrite of the log began, with three accounts committing and reading at once. No
+  confirmed commit was lost or torn, and no page mixed two commits. Six shutdowns during a commit each
+  gave a true reply.
+- Accounts at their quota, updates that rewrite 500 MB, and restarts after them, which took up to 8 s.
+  Commits that run out of memory or of file space changed nothing, and the server started again.
+- A data folder that's a link, that's removed or has its files replaced while in use, or has one byte
+  changed. The link works, writes are refused after the next two, and the last stops the server starting.
+- Data from two early versions, 6de33fe and a103df9, with open and committed batches.
+- 150 uploads at the byte limit with mixed and split line endings, a client that closes its sending side,
+  and 50,000 pipelined `SEND`s, `REPAIR`s or `GET`s, which each took under 15 s.
+- Seven large commits at once, reads during another account's commit, 900 silent strangers, 200 wrong
+  tokens, odd definitions, 54 odd values across a restart, and 32 damaged rows, apart from those above and
+  more like bug 1.
+- Keys nested through all 100 tables load and can be read. A reference to the last of them is `malformed`,
+  at 101 levels of JSON, which no real user is likely to meet.
