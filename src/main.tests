@@ -1126,6 +1126,94 @@ test "a default reference holds back a new record, but not a stored one that lea
   })
 }
 
+// ## Later exports
+
+const define_named_tables = "DEFINE ["
+  + `{"name":"customers","key":["email"],"required":["country"],`
+  + `"columns":{"email":"caseless","country":"text","since":"date","name":"text"}},`
+  + `{"name":"orders","key":["id"],`
+  + `"columns":{"id":"int","customer":{"ref":"customers"},"total":"decimal"}}]`
+
+// As `with_country_tables`, but customers also have a name.
+fn with_named_tables(scenario: fn()) {
+  with_server(() => {
+    sign_in("z", "zenith")
+    expect send("z", define_named_tables) == "OK"
+    expect send("z", "OPEN b") == "OK"
+    scenario()
+  })
+}
+
+// Commits zenith's batch "b", and opens an empty one in its place.
+fn commit_and_reopen(expected: Str) {
+  expect send("z", "COMMIT b") == expected
+  expect send("z", "DISCARD b\nOPEN b") == "OK\nOK"
+}
+
+test "a later export with the same gaps keeps the defaults, and changes the other values" {
+  with_named_tables(() => {
+    clean("customers country", `{"default":"GB"}`)
+    clean("customers since", `{"default":"2020-01-01"}`)
+    send_rows([`customers {"email":"ann","name":"Ann","country":"","since":""}`])
+    commit_and_reopen(counts(inserted: 1))
+
+    clean("customers country", `{"default":"GB"}`)
+    clean("customers since", `{"default":"2020-01-01"}`)
+    send_rows([
+      `customers {"email":"ann","name":"Ann B","country":"","since":null}`,
+      `orders {"id":2,"customer":"ann"}`,
+    ])
+    expect fates() == ["updated", "inserted"]
+    commit_and_reopen(counts(inserted: 1, updated: 1))
+    expect ["country", "since", "name"].map(column => stored_value(`customers "ann"`, column))
+      == [`"GB"`, `"2020-01-01"`, `"Ann B"`]
+  })
+}
+
+test "a gap keeps whatever is stored, but only in a batch that gives its column a default" {
+  with_named_tables(() => {
+    send_rows([
+      `customers {"email":"bo","country":"FR","since":"2021-06-01","name":"Bo"}`,
+      `customers {"email":"cy","country":"FR"}`,
+    ])
+    commit_and_reopen(counts(inserted: 2))
+
+    clean("customers since", `{"replace":{"N/A":null},"default":"2020-01-01"}`)
+    send_rows([
+      `customers {"email":"bo","since":"n/a","name":""}`,
+      `customers {"email":"bo","name":null}`,
+      `customers {"email":"cy","since":""}`,
+    ])
+    expect fates() == ["updated", "unchanged", "unchanged"]
+    commit_and_reopen(counts(updated: 1, unchanged: 2))
+    expect stored_value(`customers "bo"`, "since") == `"2021-06-01"`
+    expect stored_value(`customers "bo"`, "name") == "null"
+    expect stored_value(`customers "cy"`, "since") == "null"
+
+    send_rows([`customers {"email":"bo","since":""}`])
+    commit_and_reopen(counts(updated: 1))
+    expect stored_value(`customers "bo"`, "since") == "null"
+  })
+}
+
+test "a gap still agrees with a duplicate that spells out its default, once that's stored" {
+  with_named_tables(() => {
+    for (name, expected) in [
+      ("", counts(inserted: 2, unchanged: 1)),
+      ("", counts(unchanged: 3)),
+      (`,"name":"Di"`, counts(updated: 1, unchanged: 2)),
+    ] {
+      clean("customers country", `{"default":"GB"}`)
+      send_rows([
+        `customers {"email":"di","country":""` + name + "}",
+        `customers {"email":"di","country":"GB"` + name + "}",
+        `orders {"id":3,"customer":"di"}`,
+      ])
+      commit_and_reopen(expected)
+    }
+  })
+}
+
 // ## Reading records
 
 test "a record can be read once it's committed, and only by its account" {
