@@ -33,13 +33,6 @@ fn Person.line(self) -> Text {
   "people " + object.finish()
 }
 
-// What GET says of the record that this row makes.
-fn Person.record(self) -> Text {
-  var object = json.object().int("id", @id)
-  for i, cell in @cells { object = object.raw(columns[i], cell.json()) }
-  "OK " + json.object().int("key", @id).object("values", object).finish()
-}
-
 fn Person.typed_in(self, defaults: [Cell]) -> Person {
   cells = List.filled_by(columns.size, i => {
     if @cells[i] is :left_out | :blank and defaults[i] is not :left_out {
@@ -47,6 +40,20 @@ fn Person.typed_in(self, defaults: [Cell]) -> Person {
     } else {
       @cells[i]
     }
+  })
+
+  Person { id: @id, cells }
+}
+
+// For a stored record, a gap in a column with a default is left out. But so that duplicates still
+// agree, it's read as the default if the record has that, and another row gives the column a value.
+fn Person.without_gaps(self, defaults: [Cell], stored: Person, batch: [Person]) -> Person {
+  has_no_bad_value = not @typed_in(defaults).cells.has(:bad)
+  cells = List.filled_by(columns.size, i => {
+    if @cells[i] is not :left_out | :blank or defaults[i] is :left_out { return @cells[i] }
+    is_given = batch.any(other => other.id == @id and other.cells[i] is :set(_))
+    is_shared = has_no_bad_value and is_given and stored.cells[i] == defaults[i]
+    if is_shared { defaults[i] } else { :left_out }
   })
 
   Person { id: @id, cells }
@@ -97,6 +104,16 @@ fn with_people() -> State {
   state
 }
 
+// An empty column is blank.
+fn find_stored(edit state: State, id: Int) -> Person? {
+  record = json.parse(try ask(edit state, "GET people {id}").strip_prefix("OK "))
+  cells = columns.map(column => {
+    record.at("values").at(column).as_int().map(number => Cell.set(number)) else :blank
+  })
+
+  Person { id, cells }
+}
+
 // `fates` has each row's own fault, "held", or what it did.
 data Loaded { fates: List<Text>, records: Text }
 
@@ -119,26 +136,22 @@ fn fate_of(item: json.Node) -> Text {
   item.at("cause").at("fault").opt_text() else item.at("outcome").text()
 }
 
-// Returns what became of the rows whose defaults had to be typed in.
+// Returns what became of the rows that had to be rewritten.
 fn load_both_ways(seed: u64) -> List<Text> {
   var rng = random.new(seed), state = with_people(), by_hand = with_people(), seen = List<Text>()
   for _ in 0..10 {
     defaults = columns.map(_ => draw_default(edit rng))
     batch = draw_batch(edit rng, defaults)
-    stored = batch.map(person => ask(edit by_hand, "GET people {person.id}"))
+    stored = batch.map(person => find_stored(edit by_hand, person.id))
     typed = List.filled_by(batch.size, i => {
-      (person, full) = (batch[i], batch[i].typed_in(defaults))
-      fills_a_blank =
-        full.cells.count(cell => cell is :blank) < person.cells.count(cell => cell is :blank)
-      has_other_row = batch.any(other => other.id == person.id and other != person)
-      is_second_load = stored[i] == full.record() and (fills_a_blank or has_other_row)
-      if stored[i] == "ERR missing" or is_second_load { full } else { person }
+      record = stored[i] else return batch[i].typed_in(defaults)
+      batch[i].without_gaps(defaults, record, batch)
     })
 
     loaded = load(edit state, batch, defaults)
     expect loaded == load(edit by_hand, typed)
     for i, fate in loaded.fates {
-      age = if stored[i] == "ERR missing" { "new" } else { "stored" }
+      age = if stored[i] is none { "new" } else { "stored" }
       if typed[i] != batch[i] { seen.push("{age} {fate}") }
     }
   }
@@ -146,8 +159,27 @@ fn load_both_ways(seed: u64) -> List<Text> {
   seen
 }
 
-test "defaults do what typing them into new records' rows does, and update nothing" (seed: u64) {
-  expect not load_both_ways(seed).has("stored updated")
+test "defaults do what typing them in for new records, and leaving stored ones' gaps out, does" (
+  seed: u64,
+) {
+  _ = load_both_ways(seed)
+}
+
+test "in a column with a default, a stored value changes only to one that a row gave" (seed: u64) {
+  var rng = random.new(seed), state = with_people()
+  for _ in 0..10 {
+    defaults = columns.map(_ => draw_default(edit rng))
+    batch = draw_batch(edit rng, defaults)
+    stored = batch.filter_map(person => find_stored(edit state, person.id))
+    _ = load(edit state, batch, defaults)
+    for before in stored {
+      after = find_stored(edit state, before.id) else panic("no record is removed")
+      for i, cell in after.cells {
+        if defaults[i] is :left_out or cell == before.cells[i] { continue }
+        expect cell is :set(_) and batch.any(row => row.id == before.id and row.cells[i] == cell)
+      }
+    }
+  }
 }
 
 test "the drawn defaults lead to every outcome that they can" {
@@ -161,6 +193,7 @@ test "the drawn defaults lead to every outcome that they can" {
     "new missing_value",
     "new missing_reference",
     "new conflict",
+    "stored updated",
     "stored unchanged",
     "stored conflict",
   ] {
