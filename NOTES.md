@@ -1,12 +1,9 @@
 # Notes
 
 ## Open questions
-- What should a blank do to a stored record, in a column that has a default? Defaults are only for new
-  records, but then a second load's blank would clear what the first load filled in, against rule 4.
-  I kept rule 4, on just those rows: if a stored record is exactly what a row would make with its
-  defaults, the row leaves it unchanged, whichever batch made it. Any other row's blank still clears
-  the column, or is a `missing_value` if it's required. So a later export that changes one value of a
-  record, and still has the gap, loses the default or is rejected. Should it keep the stored value?
+- Should a gap agree with a duplicate that spells out its default, if the stored record has some other
+  value there? They'd agree for a new record, but now one row keeps the value and the other changes
+  it. I reject both as a conflict, as for any column that one row leaves out.
 
 ## Rules that must always hold
 1. Every row that I sent is counted once: inserted, updated, unchanged or rejected.
@@ -14,7 +11,7 @@
    can be read, however long that row is and wherever its key stands.
 3. A row is rejected only for a fault of its own, or because it depends on a row that has one, and
    I'm told which row that is.
-4. Loading the same batch a second time changes nothing.
+4. Loading the same batch a second time rejects the same rows, and changes nothing.
 5. The order of unrelated rows never matters.
 6. Nobody else sees my batches or records, and no record changes until I commit.
 7. A commit happens whole or not at all, never with more rejections than I accepted, and whatever
@@ -28,6 +25,7 @@
 12. The `roots` and `holds` of a summary's groups add up to the batch's rejected rows.
 13. A new record has the values that it would if I had typed the default into its row.
 14. A default never changes a stored record.
+15. A blank in a column that has a default never clears a stored value.
 
 ## Other rules that a user would notice
 - Each account defines its own tables, and has its own records. A table can't be altered once it's
@@ -76,11 +74,13 @@
 - A unit's case matters, and its space is one ordinary space, on the side of the digits. So `$-5` and
   `- $5` are refused. A unit's characters are counted as code points.
 - A batch's size isn't limited once it's cleaned, however much its replacements and defaults add.
-- A reference that only its key's rule makes null doesn't get its column's default. A default that the
-  key's rule makes null is null, so in a required column it's a `missing_value`.
+- A reference that only its key's rule makes null isn't a gap, so it doesn't get its column's default,
+  and it clears a stored reference. A default that the key's rule makes null is null, so in a required
+  column it's a `missing_value`.
 - A default's 100 bytes are counted before it's trimmed. It's one value, so it's a `bad_value` in a
   reference to a key of several columns.
 - In choosing which fault to report, a default stands where its blank does. Those for columns that are
   left out come after the row's own values, in the table's order.
-- A new record's duplicates are compared with their defaults filled in. So are a stored record's, if
-  each would make exactly that record.
+- A new record's duplicates are compared with their defaults filled in. For a stored record, a gap
+  agrees with a duplicate that spells out the default, if the record has that value and the row's
+  other defaults can be read. Its other values may change.

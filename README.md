@@ -72,7 +72,8 @@ n lines of JSON. For the next page, pass the last item's `row` or `key` as `afte
 
 **A table** has a `name`, `columns`, a `key` that lists its identifying columns, and optionally a list
 of `required` ones. **A row** is a table's name and a JSON object. Values are trimmed and may be quoted
-or not. A blank or a null clears a column, and a column that's left out keeps its value.
+or not. A blank or a null clears a column, unless the batch gives it a default, and a column that's left
+out keeps its value.
 
 | Column type | Accepts |
 |-|-|
@@ -122,9 +123,10 @@ It's a JSON object with any of these parts. Anything else gets `ERR rule`, and c
 | `"unit":"$"` | An int or decimal | May stand once, after the number or between any sign and the digits, with or without one space. It's 1 to 8 characters, with no digit, space, sign, dot or comma |
 | `"default":"GB"` | Any column but an identifying one | Stands in for a new record's value that's left out, blank, null or made null by this `replace`. It's a string of up to 100 bytes that isn't blank. It's read as a replacement is, so the other parts and a referenced key's rules apply to it, but this `replace` doesn't. If it can't be read, each row that gets it is a `bad_value` |
 
-A default never fills or changes a stored record, where a blank still clears its column. There's one
-exception, so that a second load changes nothing: if a stored record is exactly what a row would make
-with its defaults, that row leaves it unchanged.
+In a column that has a default, a value that's left out, blank, null or made null by the column's
+`replace` is a *gap*. A new record gets the default there. A stored record keeps what it has, even if
+that's nothing, as if the row left the column out. To clear such a column, use a batch with no default
+for it.
 
 Rules apply to a batch's rows whenever those were sent or repaired, and go when it's discarded. Rows are
 judged on their cleaned values, but are listed and their bytes counted as they were sent. An identifying
@@ -152,7 +154,7 @@ Once this version has written to a data folder, a version without defaults may r
 ## What's proved
 
 The proofs start once a line has been read as a row. Reading it is only tested: converting its values,
-applying its rules, filling its gaps with defaults, and refusing a blank in a required column.
+applying its rules, finding and filling its gaps, and refusing a blank in a required column.
 
 For any batch:
 
@@ -175,10 +177,9 @@ For any batch:
   How records are measured for the quota is only tested.
 - **No accepted row refers to a rejected one whose key was read,** and no stored reference points at
   nothing.
-- **Defaults are written only to new records.** A new record gets its row's values, with the defaults
-  filled in. A stored record gets its row's values without them, or is left as it was. It's left if it's
-  exactly what the row would make with its defaults. That row counts as unchanged and its blanks clear
-  nothing, which is the one exception to the rules above.
+- **Defaults are written only to new records, and a gap clears nothing.** A new record gets its row's
+  values, with the defaults filled in. A stored record gets its row's values with the gaps left out,
+  and keeps all of its others. Telling which values are gaps is only tested.
 - **A second load changes nothing,** if it has the same rules and defaults, and nothing comes between the
   two. It rejects the same rows, finds the rest unchanged and writes nothing.
 - **Order doesn't matter.** The same rows in any order have the same ones rejected, get the same
@@ -226,7 +227,8 @@ Every change to the store is refused if it removes a record, or leaves a referen
 - [Drawn rules and rows](src/by_hand.tests) check that a batch with rules loads as it would if each value
   had been rewritten by hand, through chains of keys and in malformed and long rows.
 - [Drawn defaults](src/defaults.tests) check that a batch loads as it would if they had been typed into
-  its new records' rows.
+  its new records' rows, and its stored records' gaps left out. They also check that in a column with
+  a default, a stored value changes only to one that a row gave.
 - Generated commands check, through the whole server, that an account's replies are the same whatever
   another does.
 - Generated damage checks that a bad row keeps its key, and never takes another's when it's cut off.

@@ -4,6 +4,7 @@ part privacy
 import json
 import ./batches { Batch, Batches }
 import ./cleaning { ColumnRule }
+import ./load_rules
 import ./names { Name }
 import ./plan { Outcome }
 import ./protocol { PageSize, Paging, Query, RowFilter, Write }

@@ -2,8 +2,8 @@
 // Nothing calls this code.
 part of promises
 
-// A new record has just the values of its row with the defaults filled in. A stored one changes
-// only to values that a row has without them.
+// A new record has just the values of its row with the defaults filled in. A stored one gets the
+// values of its row with the gaps left out, and keeps all of its others.
 spec fn is_loaded_rightly(
   reading: Reading,
   outcome: Outcome,
@@ -12,13 +12,15 @@ spec fn is_loaded_rightly(
   account: Str,
 ) -> Bool {
   id = reading.plain.id() else return outcome.is_rejected()
-  is_untouched = identical(after.stored(account, id), before.stored(account, id))
-  if outcome.is_rejected() { return is_untouched }
+  if outcome.is_rejected() {
+    return identical(after.stored(account, id), before.stored(account, id))
+  }
+
   if before.stored(account, id) is none {
     return is_whole_record(reading.filled else reading.plain, after, account)
   }
 
-  is_untouched or is_merged(reading.plain, before, after, account)
+  is_merged(reading.plain, before, after, account)
 }
 
 pub fn defaults_reach_only_new_records(
@@ -84,8 +86,13 @@ pub fn order_does_not_decide_defaults(
   prove identical(readings.plain, readings.list().map(reading => reading.plain))
   prove identical(shuffled.plain, shuffled.list().map(reading => reading.plain))
   proof permutation_map(readings.list(), shuffled.list(), reading => reading.plain)
-  prove every id: RecordId {
-    is_disputed(id, readings.plain) == is_disputed(id, shuffled.plain)
+  prove every reading in shuffled.list() {
+    identical(
+      chosen(reading, readings.plain, records, account),
+      chosen(reading, shuffled.plain, records, account),
+    )
+  } by {
+    load_rules.is_chosen_alike(reading, readings.plain, shuffled.plain, records, records, account)
   }
 
   prove identical(
@@ -138,6 +145,9 @@ proof fn row_is_loaded_rightly(
   claim is_loaded_rightly(readings.at(i), outcomes[i], before, after, account)
 
   duplicates_are_written(i, batch, outcomes, before, account)
+  if readings.plain[i].id() is some(id) and before.stored(account, id) is not none {
+    load_rules.stored_row_is_chosen(readings.at(i), id, readings.plain, before, account)
+  }
 }
 
 // A rejected row is read as it was. An accepted one is stored, and has no new reference or
@@ -185,6 +195,15 @@ proof fn rows_are_reread(
   // The rows of a record that wasn't written are read as they were.
   prove every i in 0..batch.size {
     identical(again[i], batch[i]) or (batch[i].id() is some(id) and is_written(id, first, batch))
+  } by {
+    load_rules.is_chosen_alike(
+      readings.at(i),
+      readings.plain,
+      readings.plain,
+      before,
+      between,
+      account,
+    )
   }
 
   prove every i in 0..batch.size {
@@ -199,37 +218,98 @@ proof fn rows_are_reread(
     first[i].is_rejected() or is_stored(batch[i], between, account)
   }
 
-  // Those of a record that was updated had no defaults, and so they agree without any.
+  // Those of one that was keep the values that they had, in just the columns that any of them gave.
   prove every i in 0..batch.size {
-    if batch[i].id() is some(id)
-        and is_written(id, first, batch)
-        and before.stored(account, id) is not none {
-      identical(batch[i], readings.plain[i])
+    if batch[i].id() is some(id) and is_written(id, first, batch) {
+      has_given_cells(again[i], batch[i], readings.plain)
     }
-  }
-
-  prove every id: RecordId {
-    if is_written(id, first, batch) and before.stored(account, id) is not none {
-      not is_disputed(id, readings.plain)
-    }
-  }
-
-  // So a row can only have lost its defaults, and only if it made its record.
-  prove every i in 0..batch.size {
-    identical(again[i], batch[i])
-      or (batch[i].id() is some(id)
-        and not first[i].is_rejected()
-        and is_whole_record(batch[i], between, account)
-        and identical(again[i], readings.plain[i])
-        and is_stored(again[i], between, account)
-        and not is_disputed(id, readings.plain))
+  } by {
+    written_row_is_reread(i, readings, batch, first, again, before, between, account)
   }
 
   prove every i in 0..batch.size {
     every j in 0..batch.size {
-      if batch[i].id() == batch[j].id() and not identical(again[i], batch[i]) {
-        again[j] == again[i]
-      }
+      if not first[i].is_rejected() { not conflicts(again[i], again[j]) }
+    }
+  } by {
+    if batch[i].id() is some(id) and batch[j].id() == id and is_written(id, first, batch) {
+      duplicates_still_agree(batch[i], batch[j], again[i], again[j], readings.plain)
+    }
+  }
+}
+
+proof fn duplicates_still_agree(
+  loaded: Row,
+  other_loaded: Row,
+  row: Row,
+  other: Row,
+  plain_rows: [Row],
+) {
+  require has_given_cells(row, loaded, plain_rows), has_given_cells(other, other_loaded, plain_rows)
+  claim if not conflicts(loaded, other_loaded) { not conflicts(row, other) }
+
+  if loaded == other_loaded and row is :valid(_, cells) and other is :valid(_, other_cells) {
+    prove every column: Text { cells.get(column) == other_cells.get(column) }
+    prove cells == other_cells
+  }
+}
+
+// `row` has those of `loaded`'s values whose columns are given by a row for the same record.
+spec fn has_given_cells(row: Row, loaded: Row, plain_rows: [Row]) -> Bool {
+  loaded is :valid(id, cells)
+    and row is :valid(own_id, own)
+    and own_id == id
+    and every column: Text {
+      own.get(column) == if is_given(id, column, plain_rows) { cells.get(column) } else { none }
+    }
+}
+
+proof fn written_row_is_reread(
+  i: Int,
+  readings: Readings,
+  batch: [Row],
+  first: [Outcome],
+  again: [Row],
+  before: Records,
+  between: Records,
+  account: Str,
+) {
+  require 0 <= i < batch.size
+  require are_chosen(batch, readings, before, account),
+    are_chosen(again, readings, between, account)
+  require plan.is_writable(first, batch, before, account), holds_dependents(first, batch)
+  require is_loaded(first, batch, before, between, account)
+  require batch[i].id() is some(id) and is_written(id, first, batch)
+  claim has_given_cells(again[i], batch[i], readings.plain)
+
+  duplicates_are_written(i, batch, first, before, account)
+  prove every j in 0..batch.size { batch[j].id() == readings.plain[j].id() }
+  prove every j in 0..batch.size {
+    if batch[j].id() == batch[i].id() { rows.fills(batch[j], readings.plain[j]) }
+  } by {
+    if batch[j].id() is some(id) and before.stored(account, id) is not none {
+      load_rules.stored_row_is_chosen(readings.at(j), id, readings.plain, before, account)
+    }
+  }
+
+  prove every j in 0..batch.size {
+    if batch[j].id() == batch[i].id() { batch[j] == batch[i] }
+  }
+
+  prove is_stored(batch[i], between, account)
+  if batch[i] is :valid(id, cells) and readings.plain[i] is :valid(_, own) {
+    prove every column: Text {
+      if is_given(id, column, readings.plain) { cells.has(column) }
+    }
+
+    load_rules.stored_row_is_chosen(readings.at(i), id, readings.plain, between, account)
+    if before.stored(account, id) is not none {
+      load_rules.stored_row_is_chosen(readings.at(i), id, readings.plain, before, account)
+    }
+
+    prove every column: Text {
+      load_rules.is_shared(readings.at(i), column, readings.plain, between, account)
+        == (is_given(id, column, readings.plain) and not own.has(column))
     }
   }
 }

@@ -1,13 +1,13 @@
 // Decides which of a batch's rows get their columns' defaults, by what's stored.
-import ./load_rules { chosen, is_disputed }
+import ./load_rules { chosen, describes, is_disputed, is_given }
 import ./records { Records }
-import ./rows { Reading, Row }
-import ./values { RecordId }
+import ./rows { Reading, Row, fills }
+import ./values { Cells, RecordId }
 
 // The reading of each of a batch's lines. The filled rows are kept apart, by index, so that a batch
 // without defaults pays nothing for them.
 pub type Readings { pub readonly plain: List<Row> = [], filled: Map<Int, Row> = Map() }
-  claim every i, row in @filled { 0 <= i < @plain.size and row.id() == @plain[i].id() }
+  claim every i, row in @filled { 0 <= i < @plain.size and fills(row, @plain[i]) }
 
 pub fn Readings.new() -> Readings { Readings {} }
 
@@ -20,7 +20,7 @@ pub spec fn Readings.at(self, i: Int) -> Reading {
 pub spec fn Readings.list(self) -> [Reading] { range_list(0, @plain.size).map(i => @at(i)) }
 
 pub fn Readings.push(edit self, take reading: Reading) {
-  proved require if reading.filled is some(row) { row.id() == reading.plain.id() }
+  proved require if reading.filled is some(row) { fills(row, reading.plain) }
   claim @plain.size == (old @plain).size + 1 and identical(@at(@plain.size - 1), old reading)
   claim every i in 0..@plain.size - 1 { identical(@at(i), (old self).at(i)) }
 
@@ -42,7 +42,7 @@ pub fn choose(take readings: Readings, records: Records, account: Str) -> List<R
   var batch = take readings.plain, left = take readings.filled
   if left.is_empty() { return batch }
 
-  disputed = find_disputed(batch)
+  given = given_columns(batch)
   for i in 0..batch.size {
     invariant every done in 0..i {
       identical(
@@ -56,28 +56,60 @@ pub fn choose(take readings: Readings, records: Records, account: Str) -> List<R
     }
 
     filled = left.swap_remove(i) else continue
-    if gets_defaults(batch[i], filled, disputed, records, account) { batch[i] = filled }
+    id = filled.id() else panic("a row's cells are only read after its key")
+    if not records.has(account, id) {
+      batch[i] = filled
+    } else if given.get(id) is some(columns)
+        and filled is :valid(_, cells)
+        and batch[i] is :valid(_, own) {
+      // A gap agreed with a duplicate that spells out its default while their record was new, so it
+      // has to once that's stored. Only values that the record has are filled in.
+      kept = cells.keys().filter(column => {
+        own.has(column)
+          or (columns.has(column)
+            and records.has_value(account, id, column, cells.get(column) else :null))
+      })
+
+      batch[i] = :valid(id, values.only(cells, kept))
+    }
   }
 
   batch
 }
 
-fn gets_defaults(
-  plain: Row,
-  filled: Row,
-  disputed: Set<RecordId>,
-  records: Records,
-  account: Str,
-) -> Bool {
-  id = filled.id() else panic("a row's cells are only read after its key")
-  if not records.has(account, id) { return true }
+// For each record whose rows aren't all the same, returns the columns that any of them gives.
+fn given_columns(batch: [Row]) -> Map<RecordId, Set<Text>> {
+  claim every id: RecordId {
+    result.has(id) == (is_disputed(id, batch) and any row in batch { describes(row, id) })
+  }
 
-  // A second load has to leave alone the record that a row made. Without its defaults, its blanks
-  // would clear them, and it would conflict with a duplicate that spells them out.
-  :valid(_, cells) = filled else return false
-  if not records.has_exactly(account, id, cells) { return false }
-  :valid(_, plain_cells) = plain else return true
-  disputed.has(id) or records.would_change(account, id, plain_cells) == true
+  claim every id: RecordId {
+    every column: Text {
+      (result.get(id) is some(columns) and columns.has(column))
+        == (is_disputed(id, batch) and is_given(id, column, batch))
+    }
+  }
+
+  disputed = find_disputed(batch)
+  var given = Map<RecordId, Set<Text>>()
+  for i, row in batch {
+    invariant every id: RecordId {
+      given.has(id) == (disputed.has(id) and any done in batch[..i] { describes(done, id) })
+    }
+
+    invariant every id: RecordId {
+      every column: Text {
+        (given.get(id) is some(columns) and columns.has(column))
+          == (disputed.has(id) and is_given(id, column, batch[..i]))
+      }
+    }
+
+    if row is :valid(id, cells) and disputed.has(id) {
+      given.get_or_insert(id, Set()).extend(cells.keys())
+    }
+  }
+
+  given
 }
 
 // Returns the records whose rows aren't all the same.

@@ -1,4 +1,4 @@
-// Checks drawn batches with defaults against typing those into the rows, over stored records too.
+// Checks drawn batches with defaults against rewriting their rows, for new and stored records.
 import json
 import random
 import ./commands

@@ -3,7 +3,7 @@ import ./plan { Outcome }
 import ./records { Records }
 import ./rows { Fault, Reading, Row }
 import ./schema { Schema }
-import ./values { RecordId }
+import ./values { Cells, RecordId }
 
 pub spec fn describes(row: Row, id: RecordId) -> Bool { row is :valid(own, _) and own == id }
 
@@ -31,16 +31,124 @@ pub spec fn is_disputed(id: RecordId, batch: [Row]) -> Bool {
   }
 }
 
-// The row that's loaded for a line. `plain_rows` is its whole batch, as read without defaults.
+pub spec fn is_given(id: RecordId, column: Text, batch: [Row]) -> Bool {
+  any row in batch {
+    row is :valid(own, cells) and own == id and cells.has(column)
+  }
+}
+
+// The row that's loaded for a line. `plain_rows` is its whole batch, with the gaps left out.
 pub spec fn chosen(reading: Reading, plain_rows: [Row], records: Records, account: Str) -> Row {
   filled = reading.filled else return reading.plain
   id = filled.id() else return reading.plain
   if records.stored(account, id) is none { return filled }
-  if is_stored(reading.plain, records, account) and not is_disputed(id, plain_rows) {
-    return reading.plain
+  if not is_disputed(id, plain_rows) { return reading.plain }
+  :valid(_, cells) = filled else return reading.plain
+  :valid(_, own) = reading.plain else return reading.plain
+  :valid(id, values.only(cells, kept_columns(id, own, cells, plain_rows, records, account)))
+}
+
+// A row's own columns, and the gaps whose default is stored and that a duplicate has a value for.
+spec fn kept_columns(
+  id: RecordId,
+  own: Cells,
+  filled: Cells,
+  plain_rows: [Row],
+  records: Records,
+  account: Str,
+) -> [Text] {
+  filled.keys().filter(column => {
+    own.has(column)
+      or (is_given(id, column, plain_rows)
+        and filled.get(column) == records.value(account, id, column))
+  })
+}
+
+// Neither the order of a batch nor any other record decides which row is loaded.
+pub proof fn is_chosen_alike(
+  reading: Reading,
+  plain_rows: [Row],
+  other_rows: [Row],
+  records: Records,
+  other: Records,
+  account: Str,
+) {
+  require is_permutation(plain_rows, other_rows)
+  claim if reading.filled?.id() is not some(id)
+      or identical(records.stored(account, id), other.stored(account, id)) {
+    identical(
+      chosen(reading, plain_rows, records, account),
+      chosen(reading, other_rows, other, account),
+    )
   }
 
-  if is_whole_record(filled, records, account) { filled } else { reading.plain }
+  if reading.filled is some(:valid(id, cells))
+      and reading.plain is :valid(_, own)
+      and identical(records.stored(account, id), other.stored(account, id)) {
+    prove is_disputed(id, plain_rows) == is_disputed(id, other_rows)
+    prove every column: Text {
+      is_given(id, column, plain_rows) == is_given(id, column, other_rows)
+    }
+
+    prove identical(
+      kept_columns(id, own, cells, plain_rows, records, account),
+      kept_columns(id, own, cells, other_rows, other, account),
+    )
+  }
+}
+
+// A stored record's row has its own values, and besides those only some that the record has.
+pub proof fn stored_row_is_chosen(
+  reading: Reading,
+  id: RecordId,
+  plain_rows: [Row],
+  records: Records,
+  account: Str,
+) {
+  require if reading.filled is some(row) { rows.fills(row, reading.plain) }
+  require plain_rows.has(reading.plain),
+    reading.plain.id() == id,
+    records.stored(account, id) is not none
+  claim if chosen(reading, plain_rows, records, account) is :valid(_, cells) {
+    reading.plain is :valid(_, own) and every column: Text {
+      cells.get(column)
+        == if is_shared(reading, column, plain_rows, records, account) {
+          some(records.value(account, id, column))
+        } else {
+          own.get(column)
+        }
+    }
+  }
+
+  claim if reading.plain is :valid(_, _) {
+    describes(chosen(reading, plain_rows, records, account), id)
+  }
+
+  if reading.filled is some(:valid(_, filled)) and reading.plain is :valid(_, own) {
+    spec kept = kept_columns(id, own, filled, plain_rows, records, account)
+    prove every column: Text {
+      kept.has(column)
+        == (own.has(column) or is_shared(reading, column, plain_rows, records, account))
+    }
+
+    prove every column: Text {
+      if is_shared(reading, column, plain_rows, records, account) { is_disputed(id, plain_rows) }
+    }
+  }
+}
+
+pub spec fn is_shared(
+  reading: Reading,
+  column: Text,
+  plain_rows: [Row],
+  records: Records,
+  account: Str,
+) -> Bool {
+  reading.plain is :valid(id, own)
+    and reading.filled is some(:valid(_, filled))
+    and not own.has(column)
+    and is_given(id, column, plain_rows)
+    and filled.get(column) == records.value(account, id, column)
 }
 
 // ## Faults

@@ -1084,22 +1084,24 @@ test "a second load doesn't clear the defaults that the first gave, or reject th
   })
 }
 
-test "a blank clears a stored column as ever, if its row couldn't have made that record" {
-  (line, fate, since) = each(
-    (`customers {"email":"ann","country":"DE","since":null}`, "updated", "null"),
-    (`customers {"email":"ann","since":null}`, "updated", "null"),
-    (`customers {"email":"ann","country":" "}`, "missing_value", `"2020-01-01"`),
-    (`customers {"email":"ann","country":"FR","since":null}`, "unchanged", `"2020-01-01"`),
+test "a gap clears nothing, and is only refused in a required column that has no default" {
+  country_rule = each(`{"default":"GB"}`, `{}`)
+  blank_country = if country_rule == `{}` { "missing_value" } else { "unchanged" }
+  (line, fate) = each(
+    (`customers {"email":"ann","country":"DE","since":null}`, "updated"),
+    (`customers {"email":"ann","since":null}`, "unchanged"),
+    (`customers {"email":"ann","country":" "}`, blank_country),
+    (`customers {"email":"ann","country":"FR","since":null}`, "unchanged"),
   )
   with_country_tables(() => {
     stage("z", "first", [`customers {"email":"ann","country":"FR","since":"2020-01-01"}`])
     expect send("z", "COMMIT first") == counts(inserted: 1)
-    clean("customers country", each(`{"default":"GB"}`, `{}`))
+    clean("customers country", country_rule)
     clean("customers since", `{"default":"2020-01-01"}`)
     send_rows([line])
     expect fates() == [fate]
     expect send("z", "COMMIT b 1").starts_with("OK")
-    expect stored_value(`customers "ann"`, "since") == since
+    expect stored_value(`customers "ann"`, "since") == `"2020-01-01"`
   })
 }
 
@@ -1211,6 +1213,29 @@ test "a gap still agrees with a duplicate that spells out its default, once that
       ])
       commit_and_reopen(expected)
     }
+  })
+}
+
+test "a gap depends on no default, and conflicts with a duplicate that would change its value" {
+  with_named_tables(() => {
+    send_rows([
+      `customers {"email":"ann","country":"FR"}`,
+      `orders {"id":1,"customer":"ann","total":5}`,
+    ])
+    commit_and_reopen(counts(inserted: 2))
+
+    send_rows([
+      `customers {"email":"ann","since":"soon"}`,
+      `orders {"id":1,"customer":"","total":""}`,
+      `orders {"id":1,"total":"5"}`,
+    ])
+    clean("orders customer", `{"default":"ann"}`)
+    clean("orders total", `{"default":"5"}`)
+    expect fates() == ["bad_value", "unchanged", "unchanged"]
+
+    expect send("z", `REPAIR b 3 orders {"id":1,"total":6}`) == "OK"
+    clean("orders total", `{"default":"6"}`)
+    expect fates() == ["bad_value", "conflict", "conflict"]
   })
 }
 

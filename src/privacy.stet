@@ -290,6 +290,16 @@ fn read_both(
   other_readings = other.staging.parse_rows(account, name, tables)
   prove every i in 0..readings.plain.size { identical(readings.at(i), other_readings.at(i)) }
   prove identical(readings.plain, other_readings.plain)
+  spec plain = readings.plain
+  prove every i in 0..plain.size {
+    identical(
+      load_rules.chosen(readings.at(i), plain, state.records, account),
+      load_rules.chosen(readings.at(i), plain, other.records, account),
+    )
+  } by {
+    load_rules.is_chosen_alike(readings.at(i), plain, plain, state.records, other.records, account)
+  }
+
   (state.read_batch(account, name, tables), other.read_batch(account, name, tables))
 }
 

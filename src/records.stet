@@ -116,17 +116,11 @@ pub fn Records.would_change(self, account: Str, id: RecordId, cells: Cells) -> B
   @records.read((account, id.table, id.key), record => record.is_changed_by(cells))
 }
 
-// Whether the record exists, and has these values and no others.
-pub fn Records.has_exactly(self, account: Str, id: RecordId, cells: Cells) -> Bool {
-  claim result
-    == (@stored(account, id) is not none and every column: Text {
-      @value(account, id, column) == (cells.get(column) else :null)
-    })
+// Whether the record exists, and has this value.
+pub fn Records.has_value(self, account: Str, id: RecordId, column: Str, value: Value) -> Bool {
+  claim result == (@stored(account, id) is not none and @value(account, id, column) == value)
 
-  @records.read((account, id.table, id.key), record => {
-    not record.is_changed_by(cells)
-      and record.cells.all((column, value) => value is :null or cells.has(column))
-  }) == true
+  @records.read((account, id.table, id.key), record => record.value(column) == value) == true
 }
 
 // Inserts a record or updates it.

@@ -82,12 +82,23 @@ pub fn Row.id(self) -> RecordId? {
   }
 }
 
-// A line as it's read without any defaults, and as it's read with them. `filled` is none if its
-// table has none, or if it's rejected before its cells are read.
+// A gap is a column that has a default, and for which a row has no value. `plain` leaves a line's
+// gaps out, and `filled` has the defaults in them. That's none if its table has no defaults, or if
+// it's rejected before its cells are read.
 pub data Reading { plain: Row, filled: Row? = none }
+
+// `filled` describes the same record as `plain`, and changes none of its values.
+pub spec fn fills(filled: Row, plain: Row) -> Bool {
+  filled.id() == plain.id()
+    and if filled is :valid(_, cells) {
+      plain is :valid(_, own) and every column, value in own { cells.get(column) == value }
+    }
+}
 
 // A table's defaults, in its columns' order. One that can't be read as its column's type is none.
 type Defaults = Map<Text, Value?>
+
+const no_defaults: Defaults = Map()
 
 // Reads the rows of one batch, by its rules.
 pub type Reader {
@@ -117,8 +128,7 @@ pub fn Reader.parse(self, line: Line) -> Reading {
     result.plain is :invalid(_, :too_long) and result.filled is none
   }
 
-  // No default changes which record a row describes.
-  claim if result.filled is some(row) { row.id() == result.plain.id() }
+  claim if result.filled is some(row) { fills(row, result.plain) }
 
   :whole(bytes) = line else return unreadable(none, :too_long)
   if line.is_too_long() { return unreadable(@salvage_id(bytes), :too_long) }
@@ -127,9 +137,7 @@ pub fn Reader.parse(self, line: Line) -> Reading {
   table = @schema.tables.get(table_name) else return unreadable(none, :unknown_table)
   id = @read_id(table, document.root()) catch fault { return unreadable(none, fault) }
   if id.key.size > max_key_size { return unreadable(id, :key_too_long) }
-  filled =
-    @defaults.get(table_name).map(defaults => @read_row(id, table, document.root(), defaults))
-  Reading { plain: @read_row(id, table, document.root(), Map()), filled }
+  @read_row(id, table, document.root())
 }
 
 fn unreadable(take id: RecordId?, take fault: Fault) -> Reading {
@@ -157,34 +165,44 @@ fn Reader.salvage_id(self, bytes: [u8]) -> RecordId? {
   @read_id(table, document.root()) catch _ { return none }
 }
 
-fn Reader.read_row(
-  self,
-  take id: RecordId,
-  table: Table,
-  object: json.Node,
-  defaults: Defaults,
-) -> Row {
-  cells = @read_cells(table, object, defaults) catch fault { return :invalid(id, fault) }
-  :valid(id, cells)
+fn Reader.read_row(self, take id: RecordId, table: Table, object: json.Node) -> Reading {
+  claim if result.filled is some(row) { fills(row, result.plain) }
+
+  members = object.as_object() else panic("it was parsed as an object")
+  defaults = @defaults.get(table.name) else no_defaults
+  var cells: Cells = Map()
+  var filled: Row? = if defaults.is_empty() { none } else { :valid(id, Map()) }
+  for member in members {
+    if defaults.get(member.name) is some(default)
+        and is_blank(member.value, @rules.get(table.name, member.name)) {
+      fill_gap(edit filled, table, member.name, default)
+      continue
+    }
+
+    value = @read_cell(table, member.name, member.value) catch fault {
+      if filled is some(:valid(_, _)) { filled = :invalid(id, fault) }
+      return Reading { plain: :invalid(id, fault), filled }
+    }
+
+    if edit filled is some(:valid(_, filled_cells)) { filled_cells[member.name] = value }
+    cells[member.name] = value
+  }
+
+  for column, default in defaults { fill_gap(edit filled, table, column, default) }
+
+  Reading { plain: :valid(id, cells), filled }
 }
 
-fn Reader.read_cells(self, table: Table, object: json.Node, defaults: Defaults) -> Cells {
-  members = object.as_object() else panic("it was parsed as an object")
-  var cells: Cells = Map()
-  for member in members {
-    cells[member.name] = if defaults.get(member.name) is some(default)
-        and is_blank(member.value, @rules.get(table.name, member.name)) {
-      check_cell(table, member.name, _ => default)
-    } else {
-      @read_cell(table, member.name, member.value)
-    }
+// Gives a column its default, unless the row has a value for it or has a fault already.
+fn fill_gap(edit row: Row?, table: Table, column: Str, default: Value?) {
+  some(:valid(id, cells)) = edit row else return
+  if cells.has(column) { return }
+  value = check_cell(table, column, _ => default) catch fault {
+    row = :invalid(copy id, fault)
+    return
   }
 
-  for column, default in defaults {
-    if not cells.has(column) { cells[column] = check_cell(table, column, _ => default) }
-  }
-
-  cells
+  cells[column] = value
 }
 
 // Whether a value is blank or null, once its own column's `replace` has been applied.

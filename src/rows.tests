@@ -247,5 +247,5 @@ test "a default is checked as a row's own value is, but after those that come be
   )
   expect shop.reading(line, rules).filled is some(:invalid(some(_), :bad_value(found, _)))
     and found == column
-  expect shop.row(line, rules) == shop.row(line)
+  expect shop.row(line, rules) == shop.row(line.replace(`,"active":null`, ""))
 }

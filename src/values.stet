@@ -27,6 +27,18 @@ pub type Value =
 // A row's or a record's values, by column.
 pub type Cells = Map<Text, Value>
 
+// Returns the cells that are in these columns.
+pub fn only(take cells: Cells, columns: [Text]) -> Cells {
+  claim never panics
+  claim terminates
+  claim every column: Text {
+    result.get(column) == if columns.has(column) { (old cells).get(column) } else { none }
+  }
+
+  cells.retain((column, _) => columns.has(column))
+  cells
+}
+
 pub fn references(cells: Cells) -> List<RecordId> {
   claim every id: RecordId {
     result.has(id) == any _, value in cells { value == :ref(id) }
