@@ -1239,6 +1239,60 @@ test "a gap depends on no default, and conflicts with a duplicate that would cha
   })
 }
 
+// ## Damaged rows
+
+// With ann stored, sends this line, an order for her and an update to her.
+fn send_before_anns_rows(line: Str) {
+  send_rows([`customers {"email":"ann","country":"FR"}`])
+  commit_and_reopen(counts(inserted: 1))
+  send_rows([line, `orders {"id":2,"customer":"ann"}`, `customers {"email":"ann","country":"DE"}`])
+}
+
+fn rows_held_by_first() -> Int { json.parse(items("z", "ROWS b")[0]).at("holds").int() }
+
+test "a malformed or long row holds rows back if its key is whole" {
+  (line, fault) = each(
+    (`customers {"country":"GB" "email":"ann"}`, "malformed"),
+    (`customers {"email":"ann" "country":"GB"}`, "malformed"),
+    (`customers {"email":"ann",2020:"x"}`, "malformed"),
+    (`customers {"email":"ann",0,"country":"GB"}`, "malformed"),
+    (`customers {"country":"GB","email":"ann"`, "malformed"),
+    (`customers {"country":"Y" "email":"ann"}`, "too_long"),
+  )
+  with_named_tables(() => {
+    send_before_anns_rows(lengthened(line))
+    expect fates() == [fault, "held by 1", "held by 1"]
+    expect rows_held_by_first() == 2
+    expect send("z", "COMMIT b 3") == counts(rejected: 3)
+  })
+}
+
+test "a malformed row holds nothing back if its key would be a guess" {
+  line = each(
+    `customers {"country":"GB","email":"ann`,
+    `customers {"email":"ann" x","country":"GB"}`,
+    `customers {"email":"ann" "email":"bo"}`,
+  )
+  with_named_tables(() => {
+    send_before_anns_rows(line)
+    expect fates() == ["malformed", "inserted", "updated"]
+    expect rows_held_by_first() == 0
+  })
+}
+
+test "an unquoted number is a malformed row's key unless more of it may be missing" {
+  (line, fate) = each(
+    (`orders {"id":1 "total":5}`, "held by 1"),
+    (`orders {"total":5 "id":1}`, "held by 1"),
+    (`orders {"id":1,234,"total":5}`, "inserted"),
+    (`orders {"total":5,"id":1`, "inserted"),
+  )
+  with_named_tables(() => {
+    send_rows([line, `orders {"id":1}`])
+    expect fates() == ["malformed", fate]
+  })
+}
+
 // ## Reading records
 
 test "a record can be read once it's committed, and only by its account" {
