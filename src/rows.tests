@@ -104,11 +104,88 @@ test "a row has the identity that references give it, whatever else is wrong wit
 }
 
 test "a row that's cut off never takes another record's identity" (id: Int) {
-  line = "orders \{\"total\":1,\"id\":{id},\"customer\":\"ann\"}"
-  key_end = line.find_last(',') else panic("it has commas")
+  quote = each("", `"`)
+  line = "orders \{\"total\":1,\"id\":{quote}{id}{quote},\"customer\":\"ann\"}"
+  comma = line.find_last(',') else panic("it has commas")
+
+  // Only a quote or the comma shows that a number has ended.
+  whole_size = if quote.is_empty() { comma + 1 } else { comma }
   for size in 0..=line.size {
-    expected: RecordId? = if size > key_end { RecordId("orders", [:int(id)]) } else { none }
+    expected: RecordId? = if size >= whole_size { RecordId("orders", [:int(id)]) } else { none }
     expect shop.row(line[..size]).id() == expected
+  }
+}
+
+// What can stand before or after a damaged row's key, and what can come between them.
+table Neighbor   | source: Str          | is_named: Bool {
+  text           | `"customer":"a,\"}"` | true
+  number         | `"total" : 5`        | true
+  word           | `"total":NaN`        | true
+  nested         | `"note":[{"id":8}]`  | true
+  named_as_value | `"note":"id"`        | true
+  unquoted_name  | `2020:"x"`           | false
+  stray_number   | `0`                  | false
+  stray_word     | `null`               | false
+  stray_text     | `"x"`                | false
+}
+
+table Joint | source: Str {
+  nothing   | ""
+  space     | " \t"
+  comma     | ","
+  spaced    | " , "
+  commas    | ",,"
+}
+
+type Neighbors = List<(Neighbor, Joint)> where it.size <= 3
+
+// Returns a malformed row of orders, and whether its key is whole and rightly followed.
+fn around_key(key: Str, before: Neighbors, after: Neighbors, is_closed: Bool) -> (Text, Bool) {
+  var line: Text = "orders \{,"
+  for (neighbor, joint) in before { line += neighbor.source + joint.source }
+  line += `"id":` + key
+  for (neighbor, joint) in after { line += joint.source + neighbor.source }
+  if is_closed { line += " }" }
+
+  is_number = not key.starts_with(`"`)
+  is_read = match after.first() {
+    none => is_closed or not is_number
+    some((next, :nothing | :space)) => next.is_named
+    some((next, :comma)) => not (is_number and next.source[0].is_digit())
+    some((_, :spaced | :commas)) => true
+  }
+
+  (line, is_read)
+}
+
+test "a damaged row's key is read just when it's whole and rightly followed, at any length" (
+  before: Neighbors,
+  after: Neighbors,
+  is_closed: Bool,
+) {
+  (line, is_read) = around_key(each("7", `"7"`), before, after, is_closed)
+
+  // A digit that's run on to a number makes another number.
+  if line.contains(`"id":70`) { return }
+  expected: RecordId? = if is_read { RecordId("orders", [:int(7)]) } else { none }
+  expect shop.row(line) == :invalid(expected, :malformed)
+  expect shop.row(line.pad_end(65_537)) == :invalid(expected, :too_long)
+}
+
+test "no key is read if it's repeated, misspelled, or follows an unmatched mark or another row" (
+  before: Neighbors,
+  after: Neighbors,
+  is_closed: Bool,
+) {
+  (line, _) = around_key(each("7", `"7"`), before, after, is_closed)
+  for start in [`"id":8,`, `"id":"7" `, `"id":,`, `"a":"5" x",`, `"a":[,`, `"a":],`, `"a":[1},`] {
+    expect shop.row(line.replace("orders \{", "orders \{" + start)).id() is none
+  }
+
+  expect shop.row(line.replace(`"id":`, `"Id":`)).id() is none
+  expect shop.row(each(`orders {"total":1}`, `orders {"total":1,`) + line).id() is none
+  if not is_closed {
+    expect shop.row(line + each(`,"id":8`, `,"id":"8`, ` "id":`)).id() is none
   }
 }
 
