@@ -39,8 +39,8 @@
 - Caseless text is case-folded, so "Straße" is stored as "strasse". Accents still count.
 - Rows may refer to themselves, or to one another in a cycle.
 - A row that's malformed or over 64 KiB still describes its record, and holds rows back, if its table
-  and key can be picked out. They can't if the key is damaged, repeated or cut off, or follows an
-  unmatched quote or bracket. The table may be defined after the row was sent.
+  and key can be picked out by README.md's rule. The table may be defined after the row was sent. A
+  square bracket and a brace never match each other.
 - A row of any length whose table or key can't be read holds nothing back, since any choice of record
   would be a guess.
 - A long row that an older server staged wasn't kept, so it holds nothing back and counts no bytes.

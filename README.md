@@ -93,6 +93,19 @@ its table and key can be read. **If they can't, it holds nothing back,** since a
 would be a guess. A row that meant to refer to it then uses the stored record, and can be committed,
 or gets `missing_reference` if there's none.
 
+One rule finds the key of a malformed or long row. An identifying value is read if it's whole and is
+followed, spaces aside, by a comma, the closing brace, another quoted name with its colon, or the line's
+end. No comma is needed before its name. So `{"country":"GB" "email":"ann"` is ann's row. The key isn't
+read if any of its values:
+
+- is cut off, or has anything else after it, as in `{"email":"ann` or `{"email":"ann" x"}`
+- is an unquoted number just before the line's end, or before a comma and a digit, since `{"id":12` may
+  have been 123, and `{"id":1,234}` may mean 1234
+- is repeated, even if the repeat is cut off, or has a name that's misspelled or isn't quoted
+- follows an unmatched quote or bracket. Quotes are paired from the left, apart from those after a
+  backslash, so two stray ones match each other
+- is inside another value, or belongs to a second row on the line
+
 | Fault | Meaning |
 |-|-|
 | `malformed` | The line isn't a table's name and a JSON object |
@@ -208,8 +221,7 @@ that compare two runs.
 - They don't cover checking a token, taking a command and its lines from the connection, or writing a
   reply as JSON. Nor do they say that a row which "can't be read" deserved its fault.
 - A rejected row holds others back by the key that was read from it, and finding that key is only tested.
-  If none is found, a row that meant to refer to it may be committed, and use the stored record. One
-  missing comma beside the key is enough for that, as [REVIEWS.md](REVIEWS.md) shows.
+  If none is found, a row that meant to refer to it may be committed, and use the stored record.
 - A refusal may come after some writes, as the quota's does. The store then discards the whole change.
 - Accounts share a machine. So `ERR busy`, `ERR failed`, `ERR unsure` and how long a reply takes can
   depend on what others are doing.
@@ -231,7 +243,8 @@ Every change to the store is refused if it removes a record, or leaves a referen
   a default, a stored value changes only to one that a row gave.
 - Generated commands check, through the whole server, that an account's replies are the same whatever
   another does.
-- Generated damage checks that a bad row keeps its key, and never takes another's when it's cut off.
+- Generated damage checks that a bad row keeps its key just when the rule for that says so, and never
+  takes another's when it's cut off.
   Generated lengths check, through the whole server, that a bad row of any length holds rows back.
 - Examples and simulations cover signing in, parsing, type conversion, table definitions, which rules
   are refused, which of several faults is blamed, the replies' text and paging, limits and the quota,

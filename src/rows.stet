@@ -160,7 +160,7 @@ fn Reader.read_id(self, table: Table, object: json.Node) -> RecordId {
 fn Reader.salvage_id(self, bytes: [u8]) -> RecordId? {
   (table_name, object) = try split_line(bytes)
   table = try @schema.tables.get(table_name)
-  key_members = salvage.members_named(object, name => table.is_key(name))
+  key_members = try salvage.members_named(object, name => table.is_key(name))
   document = try json.parse_object(key_members)
   @read_id(table, document.root()) catch _ { return none }
 }

@@ -13,7 +13,7 @@ import time
 from concurrent.futures import ThreadPoolExecutor
 
 PORT = int(os.environ["PORT"])
-ACCOUNTS = ["acme", *(f"shape{i}" for i in range(23))]
+ACCOUNTS = ["acme", *(f"shape{i}" for i in range(27))]
 MAX_ROWS = 50_000
 MAX_BYTES = 16 << 20
 MAX_RULE_BYTES = 1 << 20
@@ -219,7 +219,7 @@ def every_row_has_a_cause_of_its_own():
 
 
 def every_column_has_a_rule():
-    client = Client("shape20")
+    client = Client("shape24")
     names = [f"{i:02}" for i in range(100)]
     tables = [{"name": it, "key": names, "columns": dict.fromkeys(names, "int")} for it in names]
     for table in tables:
@@ -230,7 +230,7 @@ def every_column_has_a_rule():
     rules = [{"table": table, "column": it, "rule": rule} for table in names for it in names]
     assert 0.99 < len(rules) * len(compact(rule)) / MAX_RULE_BYTES <= 1
     with ThreadPoolExecutor(8) as pool:
-        shares = [(Client("shape20"), rules[i::8]) for i in range(8)]
+        shares = [(Client("shape24"), rules[i::8]) for i in range(8)]
         list(pool.map(lambda share: [share[0].clean("b", **it) for it in share[1]], shares))
     assert client.listing("RULES b") == (rules, False)
 
@@ -284,6 +284,8 @@ def costly_shapes():
     for member in [",", '"",', '"k99",']:
         for count in [10_000, 170_000]:
             yield tables, tables[0]["name"] + " {" + member * count
+    for member in ['"":', '"k99":0', "[", '"k99":[[0]]']:
+        yield tables, tables[0]["name"] + " {" + member * 90_000
 
 
 def no_shape_costs_much_more_for_its_size():
@@ -296,13 +298,13 @@ def no_shape_costs_much_more_for_its_size():
 
 def a_chain_of_rules_does_not_cost_much_more():
     """Each of 98 tables in a chain replaces every part of a wide key, and many other names too."""
-    plain = review_time("shape21", *nested_tables([1]))
+    plain = review_time("shape25", *nested_tables([1]))
     tables, line = nested_tables([1] * 98 + [100])
     rules = [
         (table["name"], "k0", {"replace": {"0": "0", **{f"{i}x{j}": "" for j in range(800)}}})
         for i, table in enumerate(tables[:98])
     ]
-    ratio = review_time("shape22", tables, line, rules) / plain
+    ratio = review_time("shape26", tables, line, rules) / plain
     assert ratio < 8, ratio
 
 
