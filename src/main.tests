@@ -1293,6 +1293,20 @@ test "an unquoted number is a malformed row's key unless more of it may be missi
   })
 }
 
+// ## Pages of an open batch
+
+test "a page shows a commit that another connection made after the last one" {
+  with_named_tables(() => {
+    send_rows([`orders {"id":1,"customer":"zed"}`, `orders {"id":2,"customer":"zed"}`])
+    expect page("REJECTIONS b 1", "z") == ([1], true)
+
+    sign_in("other", "zenith")
+    stage("other", "c", [`customers {"email":"zed","country":"GB"}`])
+    expect send("other", "COMMIT c") == counts(inserted: 1)
+    expect send("z", "REJECTIONS b 1 1") == `OK {"count":0,"more":false}`
+  })
+}
+
 // ## Reading records
 
 test "a record can be read once it's committed, and only by its account" {
