@@ -1,10 +1,15 @@
 // These tests run the real main on a simulated network, disk and clock.
 import json
+import random
 import sim
 import tasks
 import server/scenarios {
   checkpoint, close, power_loss, send_sigterm, set_disk_fault, start, write_bytes,
 }
+import ./commands
+import ./protocol
+import ./rows { Line }
+import ./state { State }
 
 with scenarios
 
@@ -1304,6 +1309,80 @@ test "a page shows a commit that another connection made after the last one" {
     stage("other", "c", [`customers {"email":"zed","country":"GB"}`])
     expect send("other", "COMMIT c") == counts(inserted: 1)
     expect send("z", "REJECTIONS b 1 1") == `OK {"count":0,"more":false}`
+  })
+}
+
+// Each of these can change what batch B would do, or what the other batch would.
+const changes: List<Str> = [
+  "SEND B 1 2\norders \{\"id\":1,\"customer\":\"zed\"}\ntags \{\"id\":1}",
+  "SEND B 1 2\ncustomers \{\"email\":\"zed\"}\n?",
+  "SEND B 3 1\ncustomers \{\"email\":\"zed\",\"country\":\"FR\"}",
+  `REPAIR B 2 customers {"email":"zed","country":"DE"}`,
+  "REPAIR B 1 ?",
+  `CLEAN B customers country {"default":"GB"}`,
+  `CLEAN B customers country {"default":"DE"}`,
+  `CLEAN B customers country {}`,
+  `DEFINE [{"name":"tags","key":["id"],"columns":{"id":"int"}}]`,
+  "COMMIT B 1",
+  "DISCARD B",
+  "OPEN B",
+  "OPEN B",
+]
+
+// Runs a request on a state of the test's own, which works every reply out afresh.
+fn afresh(edit state: State, request: Str) -> Text {
+  lines = request.lines()
+  var draft = copy state
+  reply = match protocol.parse(lines[0]) {
+    :query(query) => commands.answer(draft, "zenith", query)
+    :write(write) => commands.write(edit draft, "zenith", write)
+    :send(batch, first, _) => {
+      sent = lines[1..].map(line => Line.of(line))
+      commands.write(edit draft, "zenith", :append(batch, first, sent))
+    }
+  } catch refusal {
+    return "ERR {refusal.code.name} {refusal.message}"
+  }
+
+  state = draft
+  reply
+}
+
+test "a page is never out of date, whichever connection has changed what" (seed: u64) {
+  with_named_tables(() => {
+    var rng = random.new(seed), state = State.new()
+    for request in [define_named_tables, "OPEN b"] { expect afresh(edit state, request) == "OK" }
+    sign_in("other", "zenith")
+    for _ in 0..60 {
+      batch = ["b", "c"][rng.below(2)]
+      request = if rng.below(3) == 0 {
+        "{["ROWS", "REJECTIONS", "CAUSES"][rng.below(3)]} {batch} 2 {rng.below(2)}"
+      } else {
+        changes[rng.below(changes.size)].replace(" B", " {batch}")
+      }
+
+      expect send(["z", "other"][rng.below(2)], request) == afresh(edit state, request)
+      if rng.below(2) == 0 { expect send("z", "ROWS b") == afresh(edit state, "ROWS b") }
+    }
+  })
+}
+
+test "pages that race with a change show it whole or not at all, and later pages show it" {
+  change = each(`REPAIR b 1 orders {"id":1}`, "COMMIT c")
+  with_named_tables(() => {
+    send_rows([`orders {"id":1,"customer":"zed"}`])
+    stage("z", "c", [`customers {"email":"zed","country":"GB"}`])
+    for name in ["first", "second"] { sign_in(name, "zenith") }
+    (reply, pages) = simulate(only: [], () => {
+      tasks.all(
+        () => send("z", "{change}\nREJECTIONS b"),
+        () => tasks.map(["first", "second"], name => page("REJECTIONS b", name)),
+      )
+    })
+
+    expect reply.ends_with(`OK {"count":0,"more":false}`)
+    expect pages.all(seen => seen == ([1], false) or seen == ([], false))
+    expect page("REJECTIONS b", "first") == ([], false)
   })
 }
 

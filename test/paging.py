@@ -3,6 +3,7 @@
 
 Like largest.py, it needs PROGRAM, PORT and an empty folder to run in.
 """
+import itertools
 import sys
 import time
 
@@ -22,6 +23,13 @@ TABLES = [
         "columns": {"id": "int", "customer": {"ref": "customers"}, "total": "decimal"},
     },
 ]
+
+NOTES = [f"note{i}" for i in range(11)]
+WIDE_ORDERS = {
+    **TABLES[1],
+    "name": "wide",
+    "columns": {**TABLES[1]["columns"], **dict.fromkeys(NOTES, "text")},
+}
 
 
 def customers(count):
@@ -49,9 +57,48 @@ def a_full_batch_is_listed_in_seconds_and_then_shows_a_new_rule():
     assert client.reply_to("REJECTIONS b 100 100") == 'OK {"count":0,"more":false}'
 
 
+def held_wide_orders():
+    notes = dict.fromkeys(NOTES, "a short note")
+    orders = [row("wide", id=i, customer=f"c{i // 9}", total="9.50", **notes) for i in range(45_000)]
+    return customers(5_000) + orders
+
+
+def seconds_for(work):
+    started = time.monotonic()
+    work()
+    return time.monotonic() - started
+
+
+def no_listing_costs_a_review_for_each_page():
+    """Whatever comes between its 500 pages, if that can't change them."""
+    client, neighbor, numbers = Client(), Client("shape0"), itertools.count(1)
+    client.stage("wide", held_wide_orders())
+    client.stage("dates", customers(MAX_ROWS))
+    client.stage("small", ["x"])
+    neighbor.stage("wide", ["x"])
+    between_pages = {
+        "nothing": lambda: None,
+        "another batch's page": lambda: client.listing("ROWS small"),
+        "another batch's upload": lambda: client.ask(f"SEND small {next(numbers) + 1} 1\nx"),
+        "another account's commit": lambda: neighbor.ask("COMMIT wide 1"),
+    }
+
+    for request in ["REJECTIONS wide", "ROWS wide", "CAUSES dates"]:
+        review = min(seconds_for(lambda: client.ask(f"STATUS {request.split()[1]}")) for _ in "123")
+        for name, between in between_pages.items():
+            spent = 0
+            for after in range(0, MAX_ROWS, 100):
+                between()
+                if after % 5_000 == 0:
+                    reader = Client()
+                spent += seconds_for(lambda: reader.listing(f"{request} 100 {after}"))
+                assert spent < 100 * review, f"{request} cost 100 reviews by row {after}, with {name}"
+
+
 server = start_server()
 try:
-    Client().ask("DEFINE " + compact(TABLES))
+    Client().ask("DEFINE " + compact([*TABLES, WIDE_ORDERS]))
+    run(no_listing_costs_a_review_for_each_page)
     run(a_full_batch_is_listed_in_seconds_and_then_shows_a_new_rule)
 finally:
     server.kill()
