@@ -26,6 +26,7 @@
 13. A new record has the values that it would if I had typed the default into its row.
 14. A default never changes a stored record.
 15. A blank in a column that has a default never clears a stored value.
+16. A page of an open batch is never out of date: it shows what a commit would do at that moment.
 
 ## Other rules that a user would notice
 - Each account defines its own tables, and has its own records. A table can't be altered once it's
@@ -55,6 +56,8 @@
   discarded, even if it's committed.
 - A page has 100 items by default and 1,000 at most, and ends early once it passes 1 MiB. `RULES`
   isn't paged, and gives each rule without the spacing that it was sent with.
+- The next page after a change takes as long as `STATUS`. So does the next after a `DEFINE`, `COMMIT` or
+  `DISCARD` anywhere in its account, and every page while the server is short of memory.
 - Records are listed in the order of their keys' JSON text, so 10 comes before 2.
 - There's no rate limit, since it would slow a large import. So every write waits for a commit, which
   can take several seconds, and four accounts that stall their uploads can hold all 32 turns.

@@ -156,6 +156,11 @@ kept in memory as well as on disk. A full batch of ordinary rows takes about 0.1
 to commit. One with two million references takes 3 s and over 1 GB to commit. Other writes wait during
 a commit.
 
+A page of `ROWS`, `REJECTIONS` or `CAUSES` always shows what a commit would do at that moment. The first
+one reviews the batch, and later ones, on any connection, use that review until the batch or the account's
+tables or records change. So 500 pages take about a second. The server keeps one review for each batch,
+usually a few MB for a full one, and keeps no new ones while it's short of memory.
+
 Replacements and defaults can make a batch much larger than it was sent, and that size isn't limited.
 The worst replacements that were tried turn eight million key parts into 100 control characters each,
 and take 18 s and 10 GB to review or commit. Giving each of 50,000 rows 99 defaults of 100 letters takes
@@ -202,10 +207,14 @@ For any batch:
 For every command:
 
 - **Accounts are private.** A command runs as the account that signed in. Its reply doesn't depend on
-  another account's tables, batches or records, and it never changes them.
+  another account's tables, batches or records, and it never changes them. For a page of rows, that's
+  proved of one that's worked out afresh.
 - **A command changes only what it names.** The account's other batches stay as they were, only `SEND`,
   `REPAIR` and `DISCARD` change a batch's lines, only `CLEAN` and `DISCARD` change its rules, and a table
   never changes once it's defined.
+- **A change that could alter a batch's outcomes gives it a new revision,** and no revision comes back.
+  While its revision is the same, so are its outcomes. That a page uses a kept review only for the same
+  account, batch and revision is only tested.
 - **A rule stays in its place.** A new batch has none. `CLEAN` changes no other column's rule and no other
   batch's outcomes, and changes nothing if it's refused. Giving a rule to a column that had none, and then
   removing it, leaves every query's reply as it was. That `{}` means removal is only tested.
@@ -243,6 +252,9 @@ Every change to the store is refused if it removes a record, or leaves a referen
   a default, a stored value changes only to one that a row gave.
 - Generated commands check, through the whole server, that an account's replies are the same whatever
   another does.
+- Generated changes, races and failures check that no page is out of date, and
+  [test/paging.py](test/paging.py) times each listing of a full batch. That memory doesn't grow with the
+  pages was only measured by hand.
 - Generated damage checks that a bad row keeps its key just when the rule for that says so, and never
   takes another's when it's cut off.
   Generated lengths check, through the whole server, that a bad row of any length holds rows back.
@@ -260,5 +272,6 @@ Every change to the store is refused if it removes a record, or leaves a referen
 A line goes through `rows` (with `values`, `cleaning`, `keys`, `schema` and `salvage`), then `defaults`
 and `plan` (with `holds`), and into `records`. `batches` is the staging area, and `state` ties those
 together in a commit. `talk` handles a connection, using `protocol`, `commands`, `summary`, `replies` and
-`turns`. `load_rules`, `promises`, `default_promises`, `privacy` and `plan_privacy` are only for proofs,
+`turns`. `outcome_cache` keeps a review between pages, and `revisions` tells when it's out of date.
+`load_rules`, `promises`, `default_promises`, `privacy` and `plan_privacy` are only for proofs,
 and never run.

@@ -4,6 +4,7 @@ import ./cleaning { ColumnRule, Rules, SentRule }
 import ./defaults { Readings }
 import ./plan { Outcome }
 import ./refusal { Refusal }
+import ./revisions { Revisions }
 import ./rows { Line, Reader }
 import ./schema { Schema }
 
@@ -25,6 +26,7 @@ pub type Batches {
   lines: store.Table<(Text, Text, Int), Line> = store.Table(),  // and then by index
   reports: store.Table<(Text, Text), Report> = store.Table(),
   rules: store.Table<(Text, Text, Text, Text), SentRule> = store.Table(),  // by table and column
+  pub revisions: Revisions = Revisions.new(),
 }
 
 pub Batches is store.Tables
@@ -235,6 +237,7 @@ pub fn Batches.parse_rows(self, account: Str, name: Str, schema: Schema) -> Read
 pub fn Batches.open(edit self, account: Str, name: Str) {
   claim if succeeds { @stored(account, name) == Batch {} }
   claim @differs_only_in(old self, account, name)
+  claim if succeeds { @revisions.advances((old self).revisions, account, name) }
   claim if succeeds and (old self).is_valid() { @is_valid() }
 
   if @batches.has((account, name)) {
@@ -246,6 +249,7 @@ pub fn Batches.open(edit self, account: Str, name: Str) {
   }
 
   @batches.insert((account, name), Batch {})
+  @revisions.advance_batch(account, name)
 }
 
 // Adds rows to the end. The client says where that is, so that a retry can't add them twice.
@@ -266,6 +270,7 @@ pub fn Batches.append(edit self, account: Str, name: Str, first: RowNumber, line
   }
 
   claim @differs_only_in(old self, account, name)
+  claim if succeeds { @revisions.advances((old self).revisions, account, name) }
   claim if succeeds and (old self).is_valid() { @is_valid() }
 
   batch = @get_open(account, name)
@@ -299,6 +304,7 @@ pub fn Batches.repair(edit self, account: Str, name: Str, row: RowNumber, line: 
   }
 
   claim @differs_only_in(old self, account, name)
+  claim if succeeds { @revisions.advances((old self).revisions, account, name) }
   claim if succeeds and (old self).is_valid() { @is_valid() }
 
   batch = @get_open(account, name)
@@ -329,6 +335,10 @@ pub fn Batches.set_rule(
 
   claim if fails { identical(self, old self) }
   claim @differs_only_in(old self, account, name)
+  claim if succeeds {
+    identical(self, old self) or @revisions.advances((old self).revisions, account, name)
+  }
+
   claim if succeeds and (old self).is_valid() { @is_valid() }
 
   batch = @get_open(account, name)
@@ -343,6 +353,7 @@ pub fn Batches.set_rule(
 
   @batches.put((account, name), Batch { ..batch, rule_bytes })
   if sent is some(rule) { @rules.put(key, rule) } else { @rules.remove(key) }
+  @revisions.advance_batch(account, name)
 }
 
 pub fn Batches.mark_committed(edit self, account: Str, name: Str, take outcomes: List<Outcome>) {
@@ -356,11 +367,13 @@ pub fn Batches.mark_committed(edit self, account: Str, name: Str, take outcomes:
 
   @batches.put((account, name), Batch { ..@get_open(account, name), is_committed: true })
   @reports.insert((account, name), Report { outcomes })
+  @revisions.advance_account(account)
 }
 
 pub fn Batches.discard(edit self, account: Str, name: Str) {
   claim @stored(account, name) is none
   claim @differs_only_in(old self, account, name)
+  claim if succeeds { @revisions.advances((old self).revisions, account, name) }
   claim if succeeds and (old self).is_valid() { @is_valid() }
 
   _ = @get(account, name)
@@ -368,11 +381,13 @@ pub fn Batches.discard(edit self, account: Str, name: Str) {
   @reports.remove((account, name))
   _ = @lines.remove_range(:under((account, name)))
   _ = @rules.remove_range(:under((account, name)))
+  @revisions.advance_account(account)
 }
 
 fn Batches.resize(edit self, account: Str, name: Str, row_count: Size, bytes: Size) {
   if row_count > max_rows or bytes > max_bytes { fail too_large() }
   @batches.put((account, name), Batch { ..@get(account, name), rows: row_count, bytes })
+  @revisions.advance_batch(account, name)
 }
 
 pub fn too_large() -> Refusal {

@@ -24,6 +24,7 @@ pub fn write(edit state: State, account: Str, command: Write) -> Text {
   claim command is :commit(_, _) or identical(state.records, (old state).records)
 
   claim if succeeds and (old state).staging.is_valid() { state.staging.is_valid() }
+  claim if succeeds { state.follows(old state) }
 
   // A batch is sent, repaired and committed just as the client asked.
   claim before Batches.append(_, _, batch, first, lines) { command == :append(batch, first, lines) }
@@ -73,7 +74,8 @@ pub fn answer(state: State, account: Str, query: Query) -> Text {
     :tables => replies.tables(state.schema(account))
     :batches => replies.batch_list(state.staging.list(account))
     :status(batch) => replies.counts(plan.count(state.outcomes(account, batch)))
-    :rows(batch, filter, paging) => list_rows(state, account, batch, filter, paging)
+    :rows(batch, filter, paging) =>
+      list_rows(state, account, batch, state.outcomes(account, batch), filter, paging)
     :summary(batch, limit) => summarize(state, account, batch, limit)
     :rules(batch) => replies.rule_list(state.staging.list_rules(account, batch))
     :get(table, key) => get_record(state, account, table, key)
@@ -81,8 +83,15 @@ pub fn answer(state: State, account: Str, query: Query) -> Text {
   }
 }
 
-fn list_rows(state: State, account: Str, batch: Str, filter: RowFilter, paging: Paging) -> Text {
-  outcomes = state.outcomes(account, batch)
+// `outcomes` are the batch's in this state.
+pub fn list_rows(
+  state: State,
+  account: Str,
+  batch: Str,
+  outcomes: [Outcome],
+  filter: RowFilter,
+  paging: Paging,
+) -> Text {
   held_rows = count_held_rows(outcomes)
   (page, has_more) = row_page(state.staging, account, batch, outcomes, held_rows, filter, paging)
   page.finish(has_more)

@@ -8,6 +8,7 @@ import tasks
 import server/config
 import server/listener
 import server/saved_state
+import ./outcome_cache { Cache, Kept }
 import ./promises
 import ./state { database }
 import ./talk
@@ -34,7 +35,7 @@ fn main() {
   options = cli.read<Options>("bulk-import")
   tokens = config.tokens_from_env("TOKENS")
   data: Path = options.data?.path() else "data"
-  with saved_state.Store = database.open_in(data, state.store_options) {
+  with saved_state.Store = database.open_in(data, state.store_options), Kept = Cache.new() {
     database.upkeep().run(() => serve(options.listen, tokens))
   }
 }

@@ -1386,6 +1386,20 @@ test "pages that race with a change show it whole or not at all, and later pages
   })
 }
 
+test "whatever fails during a change, the next page agrees with STATUS" {
+  change = each(`REPAIR b 1 orders {"id":1}`, "COMMIT c")
+  with_named_tables(() => {
+    send_rows([`orders {"id":1,"customer":"zed"}`])
+    stage("z", "c", [`customers {"email":"zed","country":"GB"}`])
+    expect page("REJECTIONS b", "z") == ([1], false)
+    _ = simulate(() => send("z", change))
+
+    sign_in("after", "zenith")
+    rejected = items("after", "REJECTIONS b").size
+    expect send("after", "STATUS b") == counts(inserted: 1 - rejected, rejected: rejected)
+  })
+}
+
 // ## Reading records
 
 test "a record can be read once it's committed, and only by its account" {

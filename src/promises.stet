@@ -131,6 +131,29 @@ pub fn a_rule_affects_no_other_batch(
   proof_only(identical(review, later_review))
 }
 
+// State's rules prove that each change `follows` the state before it, so any series of them does.
+pub proof fn a_series_of_changes_follows(first: State, second: State, third: State) {
+  require second.follows(first), third.follows(second)
+  claim third.follows(first)
+}
+
+// While a batch has the same revision, the outcomes that were kept for its pages are still the ones
+// that would be worked out.
+pub fn kept_outcomes_are_current(
+  earlier: State,
+  state: State,
+  account: Str,
+  name: Str,
+) -> ProofOnly<Bool> fails nothing {
+  proved require earlier.staging.is_valid(), state.staging.is_valid(), state.follows(earlier)
+  proved require state.staging.revisions.of(account, name)
+    == earlier.staging.revisions.of(account, name)
+  claim result
+
+  (review, kept) = commands.review_both(state, earlier, account, name)
+  proof_only(identical(review, kept))
+}
+
 // A second load rejects the same rows, finds all the others unchanged, and writes nothing.
 pub fn second_load_changes_nothing(
   batch: [Row],

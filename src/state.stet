@@ -31,6 +31,7 @@ pub State is saved_state.Stored {
     if not tx.skips_proof {
       proved require if before.staging.is_valid() { after.staging.is_valid() }
       proved require if before.records.is_valid() { after.records.is_valid() }
+      proved require after.follows(before)
     }
   }
 }
@@ -46,6 +47,24 @@ pub spec fn State.has_same_account(self, other: State, account: Str) -> Bool {
     and @records.has_same_account(other.records, account)
 }
 
+// Both states have all the same that a batch's outcomes are worked out from.
+pub spec fn State.has_same_inputs(self, other: State, account: Str, name: Str) -> Bool {
+  identical(@schemas.row(account), other.schemas.row(account))
+    and @staging.has_same_batch(other.staging, account, name)
+    and @records.has_same_account(other.records, account)
+}
+
+// Each batch has a later revision than it had, or else the same one and the same inputs.
+pub spec fn State.follows(self, earlier: State) -> Bool {
+  every account: Text {
+    every name: Text {
+      @staging.revisions.of(account, name).is_after(earlier.staging.revisions.of(account, name))
+        or (@staging.revisions.of(account, name) == earlier.staging.revisions.of(account, name)
+          and @has_same_inputs(earlier, account, name))
+    }
+  }
+}
+
 pub fn State.schema(self, account: Str) -> Schema { @schemas.get(account) else Schema.new() }
 
 pub fn State.define(edit self, account: Str, tables: [Table]) {
@@ -53,7 +72,10 @@ pub fn State.define(edit self, account: Str, tables: [Table]) {
   after = before.with_tables(tables)
 
   // A schema can take megabytes, and a repeat of its definition only a few bytes.
-  if after.tables.size > before.tables.size { @schemas.put(account, after) }
+  if after.tables.size > before.tables.size {
+    @schemas.put(account, after)
+    @staging.revisions.advance_account(account)
+  }
 }
 
 // Returns a batch's rows as they would be loaded now, since what's stored decides which get
@@ -127,6 +149,7 @@ pub fn State.commit(
   }
 
   claim every other: Text { other == account or @has_same_account(old self, other) }
+  claim if succeeds { @follows(old self) }
 
   // No line or rule changes, and nor does any other batch.
   claim @staging.has_same_lines((old self).staging, account, name)

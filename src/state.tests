@@ -41,3 +41,17 @@ test "a long row that an older server didn't keep holds nothing back, and counts
   expect state.staging.get("acme", "b").bytes == order.size() + long.size()
   expect state.outcomes("acme", "b") == [:faulty(:too_long), :held(0, 0)]
 }
+
+// Counting it could add a row, which the store refuses while memory is short.
+test "a repeated DEFINE, CLEAN or COMMIT doesn't count as a revision" {
+  var state = State {}
+  state.define("acme", shop.tables())
+  expect load(edit state, "first", [customer("ann", 1)]).inserted == 1
+  state.staging.open("acme", "b")
+  before = state.staging.revisions.of("acme", "b")
+
+  state.define("acme", shop.tables())
+  state.staging.set_rule("acme", "b", "orders", "total", none)
+  expect state.commit("acme", "first", 0).inserted == 1
+  expect state.staging.revisions.of("acme", "b") == before
+}

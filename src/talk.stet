@@ -8,6 +8,7 @@ import server/rules
 import server/store
 import ./batches
 import ./commands
+import ./outcome_cache { Kept }
 import ./protocol { Command, Query, Write }
 import ./refusal { Refusal }
 import ./rows { Line }
@@ -28,6 +29,8 @@ pub const options: listener.Options = listener.Options {
 pub fn handle_connection(edit connection: Connection, tokens: config.Tokens) {
   // Every command runs as the account that this connection signed in to.
   claim before commands.answer(_, owner, _) { sign_in returned owner }
+  claim before outcome_cache.outcomes(_, owner, _) { sign_in returned owner }
+  claim before commands.list_rows(_, owner, _, _, _, _) { sign_in returned owner }
   claim before commands.write(_, owner, _) { sign_in returned owner }
 
   account = sign_in(edit connection, tokens) catch Refusal(refusal) {
@@ -100,14 +103,25 @@ fn run(edit connection: Connection, account: Str, command: Command) -> Text {
 }
 
 fn look_up(account: Str, query: Query) -> Text {
-  store.read_state(database.state(), state => commands.answer(state, account, query))
+  now = database.state()
+  :rows(batch, filter, paging) =
+    query else return store.read_state(now, state => commands.answer(state, account, query))
+  outcomes = outcome_cache.outcomes(now, account, batch)
+  store.read_state(
+    now,
+    state => commands.list_rows(state, account, batch, outcomes, filter, paging),
+  )
 }
 
 fn save(account: Str, write: Write) -> Text {
-  database.change(rules.no_caller(), (state, tx) => {
+  reply = database.change(rules.no_caller(), (state, tx) => {
     if write is :discard(_) { tx.allow_when_full() }
     commands.write(edit state, account, write)
   })
+
+  // This only frees memory. Outcomes that are out of date are never used.
+  if write is :commit(_, _) | :discard(_) { Kept.forget(account) }
+  reply
 }
 
 // Reads all of a SEND's rows even if it has to refuse them, so that none is taken for a command.
