@@ -1298,6 +1298,26 @@ test "an unquoted number is a malformed row's key unless more of it may be missi
   })
 }
 
+// ## A Windows file's first row
+
+const mark = "\u{feff}"
+
+test "a byte-order mark before a row that's sent or repaired is ignored, but still listed" {
+  with_named_tables(() => {
+    first_row = mark + `customers {"email":"ann","country":"GB"}`
+    send_rows([first_row, `orders {"id":2,"customer":"ann"}`])
+    expect fates() == ["inserted", "inserted"]
+    expect json.parse(items("z", "ROWS b")[0]).at("line").text() == first_row
+
+    repaired = mark + `customers {"email":"ann","country":"GB","since":"soon"}`
+    expect send("z", "REPAIR b 1 {repaired}") == "OK"
+    expect json.parse(items("z", "ROWS b")[0]).at("line").text() == repaired
+    expect items("z", "SUMMARY b") == [
+      `{"table":"customers","fault":"bad_value","column":"since","roots":1,"holds":1,"first":1}`,
+    ]
+  })
+}
+
 // ## Pages of an open batch
 
 test "a page shows a commit that another connection made after the last one" {
