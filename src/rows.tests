@@ -209,6 +209,28 @@ test "a row that's made too long describes just the record that it did before" {
     == :invalid(shop.row(before + after).id(), :too_long)
 }
 
+const mark = "\u{feff}"
+
+test "one byte-order mark changes nothing about how any row is read" (
+  id: Int,
+  flaws: List<Flaw>,
+  is_closed: Bool,
+) {
+  start = each("orders ", " orders", "plums ", "")
+  members = [concat(["\"id\":\"{id}\""])] + flaws.map(flaw => flaw.member())
+  line = concat([start, "\{", members.join(","), if is_closed { "}" } else { "" }])
+  marked = concat([mark, line])
+  expect shop.row(marked) == shop.row(line)
+  expect Line.of(marked).table_name() == Line.of(line).table_name()
+}
+
+test "only one mark is ignored, only at the start, and it counts toward the row's length" {
+  line = `orders {"id":7}`
+  expect shop.row(each(mark, " ") + mark + line) == :invalid(none, :unknown_table)
+  expect shop.row(mark + line.pad_end(65_533)) is :valid(_, _)
+  expect shop.row(mark + line.pad_end(65_534)) == :invalid(RecordId("orders", [:int(7)]), :too_long)
+}
+
 test "keys and lines are limited" {
   expect shop.row(`customers {"email":"` + "a".repeat(1_022) + `"}`) is :valid(_, _)
   expect shop.row(`customers {"email":"` + "a".repeat(1_023) + `"}`)
