@@ -73,7 +73,8 @@ n lines of JSON. For the next page, pass the last item's `row` or `key` as `afte
 **A table** has a `name`, `columns`, a `key` that lists its identifying columns, and optionally a list
 of `required` ones. **A row** is a table's name and a JSON object. Values are trimmed and may be quoted
 or not. A blank or a null clears a column, unless the batch gives it a default, and a column that's left
-out keeps its value.
+out keeps its value. One byte-order mark at the start of a row is ignored, though it's still listed and
+counted in the row's length.
 
 | Column type | Accepts |
 |-|-|

@@ -11,6 +11,9 @@ import ./values { Cells, RecordId, Value }
 const max_line_size = 64 << 10
 pub const max_key_size = 1_024
 
+// A file that was saved on Windows often begins with this.
+const byte_order_mark = "\u{feff}"
+
 // A row as the client sent it, however long it is.
 pub type Line =
   | whole(List<u8>)
@@ -147,7 +150,7 @@ fn unreadable(take id: RecordId?, take fault: Fault) -> Reading {
 // Returns the table's name, and the rest of the line from its first brace.
 fn split_line(bytes: [u8]) -> (Str, [u8])? {
   start = try bytes.find('{')
-  ((try bytes[..start].utf8()).trim(), bytes[start..])
+  ((try bytes[..start].utf8()).trim_prefix(byte_order_mark).trim(), bytes[start..])
 }
 
 fn Reader.read_id(self, table: Table, object: json.Node) -> RecordId {
