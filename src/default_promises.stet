@@ -85,7 +85,6 @@ pub fn order_does_not_decide_defaults(
   other = defaults.choose(copy shuffled, records, account)
   prove identical(readings.plain, readings.list().map(reading => reading.plain))
   prove identical(shuffled.plain, shuffled.list().map(reading => reading.plain))
-  proof permutation_map(readings.list(), shuffled.list(), reading => reading.plain)
   prove every reading in shuffled.list() {
     identical(
       chosen(reading, readings.plain, records, account),
@@ -247,11 +246,6 @@ proof fn duplicates_still_agree(
 ) {
   require has_given_cells(row, loaded, plain_rows), has_given_cells(other, other_loaded, plain_rows)
   claim if not conflicts(loaded, other_loaded) { not conflicts(row, other) }
-
-  if loaded == other_loaded and row is :valid(_, cells) and other is :valid(_, other_cells) {
-    prove every column: Text { cells.get(column) == other_cells.get(column) }
-    prove cells == other_cells
-  }
 }
 
 // `row` has those of `loaded`'s values whose columns are given by a row for the same record.
@@ -303,9 +297,6 @@ proof fn written_row_is_reread(
     }
 
     load_rules.stored_row_is_chosen(readings.at(i), id, readings.plain, between, account)
-    if before.stored(account, id) is not none {
-      load_rules.stored_row_is_chosen(readings.at(i), id, readings.plain, before, account)
-    }
 
     prove every column: Text {
       load_rules.is_shared(readings.at(i), column, readings.plain, between, account)

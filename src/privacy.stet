@@ -324,7 +324,6 @@ pub fn review_both(state: State, other: State, account: Str, name: Str) -> (Revi
     state.staging.stored_report(account, name),
     other.staging.stored_report(account, name),
   )
-  prove identical(state.staging.report(account, name), other.staging.report(account, name))
   reviews = (review(state, account, name), review(other, account, name))
   tables = state.schema(account)
   (batch, _) = read_both(state, other, account, name, tables) catch _ { return reviews }
