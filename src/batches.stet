@@ -236,6 +236,10 @@ pub fn Batches.parse_rows(self, account: Str, name: Str, schema: Schema) -> Read
 
 pub fn Batches.open(edit self, account: Str, name: Str) {
   claim if succeeds { @stored(account, name) == Batch {} }
+  claim if succeeds {
+    (old self).stored(account, name) is none and identical(@rules, old @rules)
+  }
+
   claim @differs_only_in(old self, account, name)
   claim if succeeds { @revisions.advances((old self).revisions, account, name) }
   claim if succeeds and (old self).is_valid() { @is_valid() }

@@ -220,6 +220,9 @@ fn retries_agree(
   reply = tell(edit state, account, :commit(name, allowed))
   other_reply = tell(edit other, account, :commit(name, allowed))
   prove if is_missing { reply is :refused(_) }
+
+  // A retry changes nothing. Saying so keeps the prover's search short.
+  prove is_missing or (identical(state, old state) and identical(other, old other))
   proof_only(reply == other_reply and (reply is :refused(_) or look_alike(state, other, account)))
 }
 
