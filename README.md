@@ -213,9 +213,9 @@ For every command:
 - **A command changes only what it names.** The account's other batches stay as they were, only `SEND`,
   `REPAIR` and `DISCARD` change a batch's lines, only `CLEAN` and `DISCARD` change its rules, and a table
   never changes once it's defined.
-- **A change that could alter a batch's outcomes gives it a new revision,** and no revision comes back.
-  While its revision is the same, so are its outcomes. That a page uses a kept review only for the same
-  account, batch and revision is only tested.
+- **A change that could alter a batch's outcomes gives it a new revision,** and no revision comes back
+  while the server runs. If its revision is the same, so are its outcomes. That a page uses a kept review
+  only for the same account, batch and revision is only tested.
 - **A rule stays in its place.** A new batch has none. `CLEAN` changes no other column's rule and no other
   batch's outcomes, and changes nothing if it's refused. Giving a rule to a column that had none, and then
   removing it, leaves every query's reply as it was. That `{}` means removal is only tested.

@@ -297,7 +297,6 @@ proof fn written_row_is_reread(
     }
 
     load_rules.stored_row_is_chosen(readings.at(i), id, readings.plain, between, account)
-
     prove every column: Text {
       load_rules.is_shared(readings.at(i), column, readings.plain, between, account)
         == (is_given(id, column, readings.plain) and not own.has(column))

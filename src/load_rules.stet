@@ -31,6 +31,7 @@ pub spec fn is_disputed(id: RecordId, batch: [Row]) -> Bool {
   }
 }
 
+// A readable row for this record has a value, or a blank that isn't a gap, in this column.
 pub spec fn is_given(id: RecordId, column: Text, batch: [Row]) -> Bool {
   any row in batch {
     row is :valid(own, cells) and own == id and cells.has(column)
@@ -137,6 +138,7 @@ pub proof fn stored_row_is_chosen(
   }
 }
 
+// The column is a gap whose default is stored, and a duplicate has a value for it.
 pub spec fn is_shared(
   reading: Reading,
   column: Text,

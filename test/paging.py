@@ -58,8 +58,8 @@ def a_full_batch_is_listed_in_seconds_and_then_shows_a_new_rule():
 
 
 def held_wide_orders():
-    notes = dict.fromkeys(NOTES, "a short note")
-    orders = [row("wide", id=i, customer=f"c{i // 9}", total="9.50", **notes) for i in range(45_000)]
+    cells = {"total": "9.50", **dict.fromkeys(NOTES, "a short note")}
+    orders = [row("wide", id=i, customer=f"c{i // 9}", **cells) for i in range(45_000)]
     return customers(5_000) + orders
 
 
@@ -92,7 +92,7 @@ def no_listing_costs_a_review_for_each_page():
                 if after % 5_000 == 0:
                     reader = Client()
                 spent += seconds_for(lambda: reader.listing(f"{request} 100 {after}"))
-                assert spent < 100 * review, f"{request} cost 100 reviews by row {after}, with {name}"
+                assert spent < 100 * review, f"{request} cost 100 reviews by row {after}: {name}"
 
 
 server = start_server()
