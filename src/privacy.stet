@@ -217,13 +217,26 @@ fn retries_agree(
   spec is_missing = state.staging.stored(account, name) is none
   prove is_missing == (state.staging.stored_report(account, name) is none)
   prove is_missing == (other.staging.stored_report(account, name) is none)
+
+  // This is where a missing batch is refused. Comparing it first keeps the prover's search short.
+  tables = state.schema(account)
+  prove identical(tables, other.schema(account))
+  refusal = reading_refusal(state, account, name, tables)
+  other_refusal = reading_refusal(other, account, name, tables)
+  prove if is_missing { refusal is not none and refusal == other_refusal }
   reply = tell(edit state, account, :commit(name, allowed))
   other_reply = tell(edit other, account, :commit(name, allowed))
-  prove if is_missing { reply is :refused(_) }
+  prove if is_missing { reply is :refused(found) and found == refusal }
+  prove if is_missing { other_reply is :refused(found) and found == other_refusal }
 
   // A retry changes nothing. Saying so keeps the prover's search short.
   prove is_missing or (identical(state, old state) and identical(other, old other))
   proof_only(reply == other_reply and (reply is :refused(_) or look_alike(state, other, account)))
+}
+
+fn reading_refusal(state: State, account: Str, name: Str, tables: Schema) -> Refusal? {
+  _ = state.staging.parse_rows(account, name, tables) catch refusal { return refusal }
+  none
 }
 
 fn is_open(state: State, account: Str, name: Str) -> Bool {
