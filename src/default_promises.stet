@@ -286,10 +286,6 @@ proof fn written_row_is_reread(
     }
   }
 
-  prove every j in 0..batch.size {
-    if batch[j].id() == batch[i].id() { batch[j] == batch[i] }
-  }
-
   prove is_stored(batch[i], between, account)
   if batch[i] is :valid(id, cells) and readings.plain[i] is :valid(_, own) {
     prove every column: Text {
