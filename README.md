@@ -71,7 +71,7 @@ n lines of JSON. For the next page, pass the last item's `row` or `key` as `afte
 | `TABLES`, `BATCHES` | List the account's tables, or its batches |
 
 **A table** has a `name`, `columns`, a `key` that lists its identifying columns, and optionally a list
-of `required` ones. **A row** is a table's name and a JSON object. Values are trimmed and may be quoted
+of `required` ones. It can't be altered once it's defined, and a record can't be deleted. **A row** is a table's name and a JSON object. Values are trimmed and may be quoted
 or not. A blank or a null clears a column, unless the batch gives it a default, and a column that's left
 out keeps its value. One byte-order mark at the start of a row is ignored, though it's still listed and
 counted in the row's length.
@@ -79,7 +79,7 @@ counted in the row's length.
 | Column type | Accepts |
 |-|-|
 | `"text"` | Any text |
-| `"caseless"` | The same, but it's matched and stored in lower case |
+| `"caseless"` | The same, but it's case-folded, so "Weiß" and "Weiss" are both stored as "weiss". Accents still count |
 | `"int"` | `7`, `"+007"` or `7.0`, within 64 bits |
 | `"decimal"` | `"-.50"`, exactly and of any length, with no commas or exponent |
 | `"bool"` | true, t, yes, y or 1, and false, f, no, n or 0, in either case |
@@ -158,8 +158,8 @@ to commit. One with two million references takes 3 s and over 1 GB to commit. Ot
 a commit.
 
 A page of `ROWS`, `REJECTIONS` or `CAUSES` always shows what a commit would do at that moment. The first
-one reviews the batch, and later ones, on any connection, use that review until the batch or the account's
-tables or records change. So 500 pages take about a second. The server keeps one review for each batch,
+one reviews the batch, and later ones, on any connection, use that review until the batch changes, or the
+account has a `DEFINE`, `COMMIT` or `DISCARD`. So 500 pages take about a second. The server keeps one review for each batch,
 usually a few MB for a full one, and keeps no new ones while it's short of memory.
 
 Replacements and defaults can make a batch much larger than it was sent, and that size isn't limited.
