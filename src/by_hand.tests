@@ -2,9 +2,7 @@
 // rewriting here is slow and plain, and calls none of the program's code.
 import json
 import random
-import ./commands
-import ./protocol
-import ./rows { Line }
+import ./direct { ask, stage }
 import ./state { State }
 
 data Column { table: Text, name: Text, kind: Text, is_key: Bool = true }
@@ -208,20 +206,6 @@ fn draw_row(edit rng: random.Rng, rules: Rules) -> (Text, Text) {
 }
 
 // ## The program
-
-fn ask(edit state: State, request: Str, lines: [Text] = []) -> Text {
-  match protocol.parse(request) {
-    :query(query) => commands.answer(state, "acme", query)
-    :write(write) => commands.write(edit state, "acme", write)
-    :send(batch, first, _) =>
-      commands.write(edit state, "acme", :append(batch, first, lines.map(line => Line.of(line))))
-  }
-}
-
-fn stage(edit state: State, batch: Str, lines: [Text]) {
-  expect ask(edit state, "OPEN {batch}") == "OK"
-  expect ask(edit state, "SEND {batch} 1 {lines.size}", lines) == "OK"
-}
 
 fn set_rules(edit state: State, batch: Str, rules: Rules) {
   for column, rule in rules {

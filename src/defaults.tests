@@ -1,9 +1,9 @@
 // Checks drawn batches with defaults against rewriting their rows, for new and stored records.
 import json
 import random
-import ./commands
-import ./protocol
-import ./rows { Line }
+import ./direct { ask, stage }
+import ./fates { Fate }
+import ./refusal { Refusal }
 import ./state { State }
 
 const define_people = `DEFINE [{"name":"people","key":["id"],"required":["rank"],`
@@ -85,19 +85,6 @@ fn draw_batch(edit rng: random.Rng, defaults: [Cell]) -> List<Person> {
   batch
 }
 
-fn ask(edit state: State, request: Str, people: [Person] = []) -> Text {
-  match protocol.parse(request) {
-    :query(query) => commands.answer(state, "acme", query) catch refusal {
-      "ERR {refusal.code.name}"
-    }
-    :write(write) => commands.write(edit state, "acme", write)
-    :send(batch, first, _) => {
-      lines = people.map(person => Line.of(person.line()))
-      commands.write(edit state, "acme", :append(batch, first, lines))
-    }
-  }
-}
-
 fn with_people() -> State {
   var state = State.new()
   expect ask(edit state, define_people) == "OK"
@@ -106,7 +93,8 @@ fn with_people() -> State {
 
 // An empty column is blank.
 fn find_stored(edit state: State, id: Int) -> Person? {
-  record = json.parse(try ask(edit state, "GET people {id}").strip_prefix("OK "))
+  reply = ask(edit state, "GET people {id}") catch Refusal { code: :missing, .. } { return none }
+  record = json.parse(reply.trim_prefix("OK "))
   cells = columns.map(column => {
     record.at("values").at(column).as_int().map(number => Cell.set(number)) else :blank
   })
@@ -118,22 +106,16 @@ fn find_stored(edit state: State, id: Int) -> Person? {
 data Loaded { fates: List<Text>, records: Text }
 
 fn load(edit state: State, batch: [Person], defaults: [Cell] = []) -> Loaded {
-  expect ask(edit state, "OPEN b") == "OK"
-  expect ask(edit state, "SEND b 1 {batch.size}", batch) == "OK"
+  stage(edit state, "b", batch.map(person => person.line()))
   for i, cell in defaults {
     if cell is :left_out { continue }
     expect ask(edit state, "CLEAN b people {columns[i]} \{\"default\":\"{cell.json()}\"}") == "OK"
   }
 
-  fates = ask(edit state, "ROWS b").lines()[1..].map(line => fate_of(json.parse(line).root()))
+  fates = ask(edit state, "ROWS b").lines()[1..].map(line => Fate.of(line).word)
   _ = ask(edit state, "COMMIT b {batch.size}")
   expect ask(edit state, "DISCARD b") == "OK"
   Loaded { fates, records: ask(edit state, "RECORDS people") }
-}
-
-fn fate_of(item: json.Node) -> Text {
-  if item.at("via").has_value() { return "held" }
-  item.at("cause").at("fault").opt_text() else item.at("outcome").text()
 }
 
 // Returns what became of the rows that had to be rewritten.

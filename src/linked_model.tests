@@ -3,9 +3,8 @@
 // the program's code.
 import json
 import random
-import ./commands
-import ./protocol
-import ./rows { Line }
+import ./direct { send_request }
+import ./fates { Fate }
 import ./state { State }
 
 // Teams and members form cycles, and a badge has the same key as its member.
@@ -188,50 +187,34 @@ fn Client.new(seed: u64) -> Client {
   client
 }
 
-fn Client.ask(edit self, request: Str, lines: [Text] = []) -> Text {
-  match protocol.parse(request) {
-    :query(query) => commands.answer(@state, "acme", query)
-    :write(write) => commands.write(edit @state, "acme", write)
-    :send(batch, first, _) =>
-      commands.write(edit @state, "acme", :append(batch, first, lines.map(line => Line.of(line))))
-  }
-}
+fn Client.ask(edit self, request: Str) -> Text { direct.ask(edit @state, request) }
 
 // Opens the batch "b", and sends it the rows in two parts.
 fn Client.stage(edit self, batch: [Sent]) {
   var lines = List<Text>()
   for row in batch { lines.push(row.line(edit @rng)) }
   split = @rng.below(lines.size + 1)
-  expect @ask("OPEN b") == "OK"
-  expect @ask("SEND b 1 {split}", lines[..split]) == "OK"
-  expect @ask("SEND b {split + 1} {lines.size - split}", lines[split..]) == "OK"
+  direct.stage(edit @state, "b", lines[..split])
+  expect @ask(send_request("b", lines[split..], first: split + 1)) == "OK"
 }
-
-// A row of a listing. `word` is its own fault, "held", or what it did. Rows are given by index.
-data Fate { word: Text, root: Int?, via: Int?, holds: Int? }
 
 // Reads all the rows of "b", in small pages.
 fn Client.fates(edit self) -> List<Fate> {
   var fates = List<Fate>()
   loop {
-    page = @ask("ROWS b 5 {fates.size}").trim_prefix("OK ").lines().map(line => json.parse(line))
-    for item in page[1..] {
-      expect item.at("row").int() == fates.size + 1
-      root = item.at("root").as_int().map(number => number - 1)
-      via = item.at("via").as_int().map(number => number - 1)
-      word = if via is not none {
-        "held"
-      } else if root is not none {
-        item.at("cause").at("fault").text()
-      } else {
-        item.at("outcome").text()
-      }
-
-      fates.push(Fate { word, root, via, holds: item.at("holds").as_int() })
+    page = @ask("ROWS b 5 {fates.size}")
+    for line in page.lines()[1..] {
+      fate = Fate.of(line)
+      expect fate.row == fates.size + 1
+      fates.push(fate)
     }
 
-    if not page[0].at("more").bool() { return fates }
+    if not has_more(page) { return fates }
   }
+}
+
+fn has_more(page: Str) -> Bool {
+  json.parse(page.lines()[0].trim_prefix("OK ")).at("more").bool()
 }
 
 // Checks the summary of "b" against its root causes, which are grouped here the slow way.
@@ -283,8 +266,10 @@ fn Client.commit(edit self) -> List<Fate> {
   }
 
   expect @fates() == fates
-  for i, fate in fates {
-    if fate.holds is some(held) { expect held == fates.count(other => other.root == i) - 1 }
+  for fate in fates {
+    if fate.holds is some(held) {
+      expect held == fates.count(other => other.root == fate.row) - 1
+    }
   }
 
   expect @ask("DISCARD b") == "OK"
@@ -308,7 +293,7 @@ fn Client.records(edit self) -> List<Text> {
         after = line.trim_prefix(`{"key":`).cut_text(`,"values":`).0
       }
 
-      if page.contains(`"more":false`) { break }
+      if not has_more(page) { break }
     }
   }
 
@@ -381,7 +366,7 @@ fn draw_batch(edit rng: random.Rng) -> List<Sent> {
 // Replaces some rows of "b". Most repairs keep the row's identity, and some give it another.
 fn Client.repair_some(edit self, edit batch: List<Sent>) {
   for i, fate in @fates() {
-    if @rng.below(if fate.root == i { 2 } else { 12 }) != 0 { continue }
+    if @rng.below(if fate.root == fate.row { 2 } else { 12 }) != 0 { continue }
     table = Table.all[@rng.below(4)]
     id = if @rng.below(4) == 0 { draw_id(edit @rng, table) } else { batch[i].id }
     batch[i] = draw_row(edit @rng, id)
@@ -445,8 +430,8 @@ test "a repaired batch that's spelled anew changes nothing the second time" (see
 // duplicates does decide which of them counts as writing their record.
 fn stories(batch: [Sent], fates: [Fate]) -> List<Text> {
   told = List.filled_by(batch.size, i => {
-    root = fates[i].root.map(index => "{batch[index].id}") else "none"
-    via = fates[i].via.map(index => "{batch[index].id}") else "none"
+    root = fates[i].root.map(row => "{batch[row - 1].id}") else "none"
+    via = fates[i].via.map(row => "{batch[row - 1].id}") else "none"
     "{batch[i].id}: {fates[i].word}, by {root} via {via}"
   })
 

@@ -6,9 +6,9 @@ import tasks
 import server/scenarios {
   checkpoint, close, power_loss, send_sigterm, set_disk_fault, start, write_bytes,
 }
-import ./commands
-import ./protocol
-import ./rows { Line }
+import ./direct
+import ./fates { Fate }
+import ./refusal { Refusal }
 import ./state { State }
 
 with scenarios
@@ -757,9 +757,8 @@ fn clean_untidy_export() {
 // does.
 fn fates(batch: Str = "b") -> List<Text> {
   items("z", "ROWS {batch}").map(line => {
-    item = json.parse(line)
-    if item.at("via").has_value() { return "held by {item.at("root").int()}" }
-    item.at("cause").at("fault").opt_text() else item.at("outcome").text()
+    fate = Fate.of(line)
+    if fate.via is not none and fate.root is some(root) { "held by {root}" } else { fate.word }
   })
 }
 
@@ -1349,23 +1348,11 @@ const changes: List<Str> = [
   "OPEN B",
 ]
 
-// Runs a request on a state of the test's own, which works every reply out afresh.
+// The reply that a state of the test's own gives, which works every page out afresh.
 fn afresh(edit state: State, request: Str) -> Text {
-  lines = request.lines()
-  var draft = copy state
-  reply = match protocol.parse(lines[0]) {
-    :query(query) => commands.answer(draft, "zenith", query)
-    :write(write) => commands.write(edit draft, "zenith", write)
-    :send(batch, first, _) => {
-      sent = lines[1..].map(line => Line.of(line))
-      commands.write(edit draft, "zenith", :append(batch, first, sent))
-    }
-  } catch refusal {
-    return "ERR {refusal.code.name} {refusal.message}"
+  direct.ask(edit state, request) catch Refusal(refusal) {
+    "ERR {refusal.code.name} {refusal.message}"
   }
-
-  state = draft
-  reply
 }
 
 test "a page is never out of date, whichever connection has changed what" (seed: u64) {
