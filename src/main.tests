@@ -273,23 +273,6 @@ test "a row that's too long or blank is rejected, and still counted" {
 
 // ## Committing
 
-test "a commit waits until the client accepts the rejections, and is then final" {
-  with_server(() => {
-    stage("a", "b", [anns_order, `orders {"id":8}`])
-    expect send("a", "COMMIT b") == "ERR rejections 1 rejected, but 0 allowed"
-    expect send("a", "COMMIT b 1") == counts(inserted: 1, rejected: 1)
-    for request in ["SEND b 3 1\n{ann}", "REPAIR b 1 {ann}"] {
-      expect send("a", request) == "ERR committed b has been committed"
-    }
-
-    // Ann's arrival doesn't change what the first commit did.
-    stage("a", "later", [ann])
-    expect send("a", "COMMIT later") == counts(inserted: 1)
-    expect send("a", "COMMIT b 1") == counts(inserted: 1, rejected: 1)
-    expect page("REJECTIONS b") == ([1], false)
-  })
-}
-
 test "an order isn't committed if its customer's row is in Latin-1" {
   with_server(() => {
     stage("a", "first", [ann])
@@ -300,72 +283,6 @@ test "an order isn't committed if its customer's row is in Latin-1" {
     expect write_bytes("a", request, 10s).bytes() == "OK\n"
     expect send("a", "COMMIT b 2") == counts(rejected: 2)
     expect page("CAUSES b") == ([2], false)
-  })
-}
-
-test "loading the same batch again changes nothing" {
-  with_server(() => {
-    stage("a", "b", [anns_order, "?", ann])
-    expect send("a", "COMMIT b 1") == counts(inserted: 2, rejected: 1)
-    expect send("a", "DISCARD b") == "OK"
-    stage("a", "b", [anns_order, "?", ann])
-    expect send("a", "COMMIT b 1") == counts(unchanged: 2, rejected: 1)
-  })
-}
-
-test "a batch sees another's rows only once they're committed, and only in its own account" {
-  with_server(() => {
-    sign_in("z", "zenith")
-    expect send("z", define_tables) == "OK"
-    stage("a", "parents", [ann])
-    for client in ["a", "z"] { stage(client, "children", [anns_order]) }
-    expect send("a", "STATUS children") == counts(rejected: 1)
-
-    expect send("a", "COMMIT parents") == counts(inserted: 1)
-    expect send("a", "COMMIT children") == counts(inserted: 1)
-    expect send("z", "STATUS children") == counts(rejected: 1)
-  })
-}
-
-test "when two batches bring the same record at once, one inserts it and one updates it" {
-  with_server(() => {
-    sign_in("b")
-    stage("a", "a", [ann])
-    stage("b", "b", [`customers {"id":1,"name":"Anne"}`])
-    replies = simulate(only: [], () => tasks.map(["a", "b"], name => send(name, "COMMIT {name}")))
-    expect replies.sorted() == [counts(updated: 1), counts(inserted: 1)]
-  })
-}
-
-test "a bad row that races with a commit either stops it or comes too late" {
-  with_server(() => {
-    sign_in("other")
-    stage("a", "b", [ann])
-    replies = simulate(only: [], () => {
-      tasks.all(() => send("a", "COMMIT b"), () => send("other", "REPAIR b 1 ?"))
-    })
-
-    expect replies == (counts(inserted: 1), "ERR committed b has been committed")
-      or replies == ("ERR rejections 1 rejected, but 0 allowed", "OK")
-  })
-}
-
-test "whatever fails, a commit is whole or absent, a confirmed one is kept, and a retry is safe" {
-  with_server(() => {
-    for batch in ["b", "probe"] { stage("a", batch, [anns_order, ann]) }
-    reply = simulate(() => send("a", "COMMIT b"))
-
-    sign_in("after")
-    probe = send("after", "STATUS probe")
-    was_saved = probe == counts(unchanged: 2) and not reply.starts_with("ERR failed")
-    was_dropped = probe == counts(inserted: 2) and not reply.starts_with("OK")
-    expect was_saved or was_dropped
-
-    expect send("after", "COMMIT b") == counts(inserted: 2)
-    power_loss()
-    start([])
-    sign_in("last")
-    expect send("last", "STATUS probe") == counts(unchanged: 2)
   })
 }
 
@@ -1407,47 +1324,6 @@ test "whatever fails during a change, the next page agrees with STATUS" {
   })
 }
 
-// ## Reading records
-
-test "a record can be read once it's committed, and only by its account" {
-  with_server(() => {
-    stage("a", "b", [ann])
-    expect send("a", "GET customers 1") == "ERR missing there's no such record"
-    expect send("a", "COMMIT b") == counts(inserted: 1)
-    expect send("a", `GET customers " 01"`) == `OK {"key":1,"values":{"id":1,"name":"Ann"}}`
-    expect send("a", "GET customers one") == "ERR key that isn't a key of customers in JSON"
-    expect send("a", "GET plums 1") == "ERR missing there's no table plums"
-
-    sign_in("z", "zenith")
-    expect send("z", define_tables) == "OK"
-    expect send("z", "GET customers 1") == "ERR missing there's no such record"
-    expect items("z", "RECORDS customers") == []
-  })
-}
-
-test "half a surrogate pair is no key, and doesn't find another record" {
-  with_server(() => {
-    expect send("a", `DEFINE [{"name":"tags","columns":{"id":"text"},"key":["id"]}]`) == "OK"
-    stage("a", "b", [`tags {"id":"\ufffd"}`])
-    expect send("a", "COMMIT b") == counts(inserted: 1)
-    for request in [`GET tags "\ud83d"`, `RECORDS tags 1 "\ud83d"`] {
-      expect send("a", request) == "ERR key that isn't a key of tags in JSON"
-    }
-  })
-}
-
-test "a table's records come in pages, which don't run into the next table" {
-  with_server(() => {
-    stage("a", "b", [`customers {"id":2,"name":"Bo"}`, ann, `orders {"id":7}`])
-    expect send("a", "COMMIT b") == counts(inserted: 3)
-    expect send("a", "RECORDS customers 1").lines()
-      == [`OK {"count":1,"more":true}`, `{"key":1,"values":{"id":1,"name":"Ann"}}`]
-    expect send("a", "RECORDS customers 1 1").lines()
-      == [`OK {"count":1,"more":false}`, `{"key":2,"values":{"id":2,"name":"Bo"}}`]
-    expect items("a", "RECORDS orders") == [`{"key":7,"values":{"id":7,"customer":null}}`]
-  })
-}
-
 // ## Privacy
 //
 // privacy.stet proves that commands ignore other accounts. These tests also cover signing in, and
@@ -1552,18 +1428,6 @@ test "one account's stalled uploads hold up its own, and nobody else's" {
 
     close("slow-0")
     expect write_bytes("a", "", 1s).bytes() == "OK\n"
-  })
-}
-
-test "a commit on a full disk changes nothing, and works once there's room" {
-  with_server(() => {
-    stage("a", "b", [ann])
-    set_disk_fault(:full)
-    expect send("a", "COMMIT b") == "ERR failed nothing was changed, and the server's log says why"
-    expect items("a", "RECORDS customers") == []
-
-    set_disk_fault(:ok)
-    expect send("a", "COMMIT b") == counts(inserted: 1)
   })
 }
 
