@@ -261,157 +261,13 @@ test "a page of long rows ends early" {
   })
 }
 
-test "a row that's too long or blank is rejected, and still counted" {
-  with_server(() => {
-    stage("a", "b", ["x".repeat(65_537), "", ann])
-    expect send("a", "STATUS b") == counts(inserted: 1, rejected: 2)
-    expect items("a", "CAUSES b 1") == [
-      `{"row":1,"outcome":"rejected","root":1,"cause":{"fault":"too_long"},"holds":0,"line":null}`,
-    ]
-  })
-}
-
-// ## Committing
-
-test "an order isn't committed if its customer's row is in Latin-1" {
-  with_server(() => {
-    stage("a", "first", [ann])
-    expect send("a", "COMMIT first") == counts(inserted: 1)
-
-    stage("a", "b", [anns_order])
-    request = concat(["SEND b 2 1\n", `customers {"id":1,"name":"Ren`, [0xe9], "e\"}\n"])
-    expect write_bytes("a", request, 10s).bytes() == "OK\n"
-    expect send("a", "COMMIT b 2") == counts(rejected: 2)
-    expect page("CAUSES b") == ([2], false)
-  })
-}
-
 // ## Rows over 64 KiB
-
-const define_noted_tables = "DEFINE ["
-  + `{"name":"customers","key":["email"],"columns":{"email":"caseless","notes":"text"}},`
-  + `{"name":"orders","key":["id"],"columns":{"id":"int","customer":{"ref":"customers"}}}]`
 
 const over_limit = "ERR limit a batch may have 50000 rows and 16777216 bytes"
 const too_long = `"cause":{"fault":"too_long"}`
 
-// Starts the server with the connection "z" signed in to zenith, which has the customer ann.
-fn with_ann_stored(scenario: fn()) {
-  with_server(() => {
-    sign_in("z", "zenith")
-    expect send("z", define_noted_tables) == "OK"
-    stage("z", "first", [`customers {"email":"ann"}`])
-    expect send("z", "COMMIT first") == counts(inserted: 1)
-    scenario()
-  })
-}
-
 // Puts 70,000 letters in the place of each Y.
 fn lengthened(line: Str) -> Text { line.replace("Y", "y".repeat(70_000)) }
-
-// How a row that's too long is listed.
-fn long_root(row: Int, holds: Int) -> Text {
-  "\{\"row\":{row},\"outcome\":\"rejected\",\"root\":{row},{too_long},\"holds\":{holds},"
-    + `"line":null}`
-}
-
-// How a row is listed when it depends directly on one that's too long.
-fn held_by_long(row: Int, root: Int, line: Str) -> Text {
-  "\{\"row\":{row},\"outcome\":\"rejected\",\"root\":{root},{too_long},\"via\":{root},"
-    + "\"line\":{json.quote(line)}}"
-}
-
-test "an order isn't committed if the update to its customer is too long" {
-  with_ann_stored(() => {
-    order = `orders {"id":1,"customer":"ann"}`
-    stage("z", "b", [lengthened(`customers {"email":"ann","notes":"Y"}`), order])
-    expect items("z", "ROWS b") == [long_root(1, holds: 1), held_by_long(2, root: 1, line: order)]
-    expect send("z", "COMMIT b 1") == "ERR rejections 2 rejected, but 1 allowed"
-    expect send("z", "COMMIT b 2") == counts(rejected: 2)
-    expect send("z", "GET orders 1") == "ERR missing there's no such record"
-  })
-}
-
-test "a long row whose key comes last is its orders' root cause, even after a restart" {
-  with_ann_stored(() => {
-    stage("z", "b", [
-      `orders {"id":2,"customer":"bo"}`,
-      `orders {"id":3,"customer":"BO"}`,
-      lengthened(`customers {"notes":"Y","email":"bo"}`),
-    ])
-    power_loss()
-    start([])
-    sign_in("again", "zenith")
-    expect items("again", "CAUSES b") == [long_root(3, holds: 2)]
-    expect send("again", `REPAIR b 3 customers {"email":"bo"}`) == "OK"
-    expect send("again", "STATUS b") == counts(inserted: 3)
-  })
-}
-
-test "a repair that's too long holds back its duplicate" {
-  with_ann_stored(() => {
-    cy = `customers {"email":"cy"}`
-    stage("z", "b", [cy, "x"])
-    expect send("z", lengthened(`REPAIR b 2 customers {"email":"cy","notes":"Y"}`)) == "OK"
-    expect items("z", "ROWS b") == [held_by_long(1, root: 2, line: cy), long_root(2, holds: 1)]
-  })
-}
-
-test "a long row with no table or no key holds nothing back" {
-  with_ann_stored(() => {
-    order = `orders {"id":4,"customer":"ann"}`
-    stage("z", "b", [lengthened("Y"), lengthened(`customers {"notes":"Y"}`), order])
-    expect items("z", "REJECTIONS b") == [long_root(1, holds: 0), long_root(2, holds: 0)]
-    expect send("z", "STATUS b") == counts(inserted: 1, rejected: 2)
-  })
-}
-
-test "a long row holds rows back once its table is defined" {
-  with_server(() => {
-    sign_in("z", "zenith")
-    stage("z", "b", [
-      lengthened(`customers {"notes":"Y","email":"bo"}`),
-      `orders {"id":1,"customer":"bo"}`,
-    ])
-    expect items("z", "CAUSES b 1") == [long_root(1, holds: 0)]
-    expect send("z", define_noted_tables) == "OK"
-    expect items("z", "CAUSES b") == [long_root(1, holds: 1)]
-  })
-}
-
-// Either side of the limits on a row and on a command, or anywhere up to a few times those.
-type RowSize = Int where 100 <= it <= 400_000
-
-test "no row is committed without a row that it depends on, whatever that one's length" (
-  drawn_size: RowSize,
-  letters_before_key: Size,
-  is_repair: Bool,
-  is_stored: Bool,
-  has_crlf: Bool,
-) {
-  size = sim.one_of([drawn_size, 65_536, 65_537, 131_061, 131_073])
-  email = if is_stored { "ann" } else { "bo" }
-  before = "y".repeat(letters_before_key % (size - 50))
-  start = "customers \{\"notes\":\"{before}\",\"email\":\"{email}\",\"age\":\""
-  bad_row = start.pad_end(size - 2, 'y') + `"}` + if has_crlf { "\r" } else { "" }
-
-  with_ann_stored(() => {
-    dependents = [
-      "orders \{\"id\":1,\"customer\":\"{email}\"}",
-      "customers \{\"email\":\"{email}\"}",
-    ]
-    if is_repair and size <= 131_061 {
-      stage("z", "b", [dependents[0], "x", dependents[1]])
-      expect send("z", "REPAIR b 2 {bad_row}") == "OK"
-    } else {
-      stage("z", "b", [dependents[0], bad_row, dependents[1]])
-    }
-
-    expect send("z", "COMMIT b 3") == counts(rejected: 3)
-    expect page("CAUSES b", "z") == ([2], false)
-    expect (items("z", "CAUSES b") == [long_root(2, holds: 2)]) == (size > 65_536)
-  })
-}
 
 test "long rows count toward a batch's bytes" {
   set_time_limit(120s)
@@ -1157,80 +1013,6 @@ test "a gap depends on no default, and conflicts with a duplicate that would cha
     expect send("z", `REPAIR b 3 orders {"id":1,"total":6}`) == "OK"
     clean("orders total", `{"default":"6"}`)
     expect fates() == ["bad_value", "conflict", "conflict"]
-  })
-}
-
-// ## Damaged rows
-
-// With ann stored, sends this line, an order for her and an update to her.
-fn send_before_anns_rows(line: Str) {
-  send_rows([`customers {"email":"ann","country":"FR"}`])
-  commit_and_reopen(counts(inserted: 1))
-  send_rows([line, `orders {"id":2,"customer":"ann"}`, `customers {"email":"ann","country":"DE"}`])
-}
-
-fn rows_held_by_first() -> Int { json.parse(items("z", "ROWS b")[0]).at("holds").int() }
-
-test "a malformed or long row holds rows back if its key is whole" {
-  (line, fault) = each(
-    (`customers {"country":"GB" "email":"ann"}`, "malformed"),
-    (`customers {"email":"ann" "country":"GB"}`, "malformed"),
-    (`customers {"email":"ann",2020:"x"}`, "malformed"),
-    (`customers {"email":"ann",0,"country":"GB"}`, "malformed"),
-    (`customers {"country":"GB","email":"ann"`, "malformed"),
-    (`customers {"country":"Y" "email":"ann"}`, "too_long"),
-  )
-  with_named_tables(() => {
-    send_before_anns_rows(lengthened(line))
-    expect fates() == [fault, "held by 1", "held by 1"]
-    expect rows_held_by_first() == 2
-    expect send("z", "COMMIT b 3") == counts(rejected: 3)
-  })
-}
-
-test "a malformed row holds nothing back if its key would be a guess" {
-  line = each(
-    `customers {"country":"GB","email":"ann`,
-    `customers {"email":"ann" x","country":"GB"}`,
-    `customers {"email":"ann" "email":"bo"}`,
-  )
-  with_named_tables(() => {
-    send_before_anns_rows(line)
-    expect fates() == ["malformed", "inserted", "updated"]
-    expect rows_held_by_first() == 0
-  })
-}
-
-test "an unquoted number is a malformed row's key unless more of it may be missing" {
-  (line, fate) = each(
-    (`orders {"id":1 "total":5}`, "held by 1"),
-    (`orders {"total":5 "id":1}`, "held by 1"),
-    (`orders {"id":1,234,"total":5}`, "inserted"),
-    (`orders {"total":5,"id":1`, "inserted"),
-  )
-  with_named_tables(() => {
-    send_rows([line, `orders {"id":1}`])
-    expect fates() == ["malformed", fate]
-  })
-}
-
-// ## A Windows file's first row
-
-const mark = "\u{feff}"
-
-test "a byte-order mark before a row that's sent or repaired is ignored, but still listed" {
-  with_named_tables(() => {
-    first_row = mark + `customers {"email":"ann","country":"GB"}`
-    send_rows([first_row, `orders {"id":2,"customer":"ann"}`])
-    expect fates() == ["inserted", "inserted"]
-    expect json.parse(items("z", "ROWS b")[0]).at("line").text() == first_row
-
-    repaired = mark + `customers {"email":"ann","country":"GB","since":"soon"}`
-    expect send("z", "REPAIR b 1 {repaired}") == "OK"
-    expect json.parse(items("z", "ROWS b")[0]).at("line").text() == repaired
-    expect items("z", "SUMMARY b") == [
-      `{"table":"customers","fault":"bad_value","column":"since","roots":1,"holds":1,"first":1}`,
-    ]
   })
 }
 

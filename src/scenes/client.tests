@@ -24,6 +24,9 @@ pub const define_more_tables = "DEFINE ["
 pub const ann = `customers {"email":"ann","country":"FR"}`
 pub const anns_order = `orders {"id":7,"customer":"ann"}`
 
+// Puts 70,000 letters in the place of each Y, which makes a row too long.
+pub fn lengthened(line: Str) -> Text { line.replace("Y", "y".repeat(70_000)) }
+
 // Starts the server, and gives the scene a client of acme, who has defined the tables. The other
 // accounts have nothing.
 pub fn with_server(scene: fn(Client)) {
