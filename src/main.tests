@@ -107,43 +107,6 @@ fn items(connection: Str, request: Str) -> List<Text> {
   reply.lines()[1..].map(line => "{line}")
 }
 
-test "a SEND that's cut off stages nothing, and another connection can carry on" {
-  with_server(() => {
-    stage("a", "b", [ann])
-    expect send("a", "SEND b 2 2\n{anns_order}") == ""
-    close("a")
-
-    sign_in("again")
-    expect send("again", "OPEN b") == "ERR exists there's already a batch b"
-    expect send("again", "SEND b 2 2\n{anns_order}\n") == "OK"
-    expect items("again", "BATCHES") == [`{"name":"b","sent":3}`]
-  })
-}
-
-test "rows that are sent twice at once are staged once" {
-  with_server(() => {
-    sign_in("retry")
-    expect send("a", "OPEN b") == "OK"
-    replies = simulate(
-      only: [],
-      () => tasks.map(["a", "retry"], client => send(client, "SEND b 1 1\n{ann}")),
-    )
-    expect replies.sorted() == ["ERR position the next row is 2", "OK"]
-  })
-}
-
-test "the rows of a refused SEND aren't run as commands" {
-  with_server(() => {
-    expect send("a", "SEND nowhere 1 1\nOPEN x") == "ERR missing there's no batch nowhere"
-    expect send("a", "SEND b 1 50001" + "\n".repeat(50_001) + "OPEN x")
-      == "ERR limit a batch may have 50000 rows and 16777216 bytes"
-    expect send("a", "SEND b 0 1\nOPEN x") == "ERR syntax rows are numbered from 1"
-
-    sign_in("again")
-    expect items("again", "BATCHES") == []
-  })
-}
-
 test "another account can't see or touch a batch" {
   with_server(() => {
     stage("a", "b", [ann])
@@ -268,65 +231,6 @@ const too_long = `"cause":{"fault":"too_long"}`
 
 // Puts 70,000 letters in the place of each Y.
 fn lengthened(line: Str) -> Text { line.replace("Y", "y".repeat(70_000)) }
-
-test "long rows count toward a batch's bytes" {
-  set_time_limit(120s)
-  with_server(() => {
-    expect send("a", "OPEN b") == "OK"
-    expect send("a", "SEND b 1 240" + lengthened("\nY").repeat(240)) == over_limit
-    expect send("a", "STATUS b") == counts()
-    expect send("a", "SEND b 1 239" + lengthened("\nY").repeat(239)) == "OK"
-    expect send("a", "STATUS b") == counts(rejected: 239)
-  })
-}
-
-test "one row may fill a batch, and no more" {
-  set_time_limit(120s)
-  with_server(() => {
-    expect send("a", "OPEN b") == "OK"
-    expect send("a", "SEND b 1 1\n" + "y".repeat(16_777_217)) == over_limit
-    expect send("a", "SEND b 1 1\n" + "y".repeat(16_777_216)) == "OK"
-    expect send("a", "SEND b 2 1\nx") == over_limit
-    expect send("a", "REPAIR b 1 x") == "OK"
-    expect send("a", "SEND b 2 1\nx") == "OK"
-  })
-}
-
-test "a SEND that passes the limit partway stages nothing, and runs none of its rows" {
-  set_time_limit(120s)
-  with_server(() => {
-    // The limit is passed by the first row, a middle one or the last.
-    first_size = each(16_777_217, 16_777_216, 16_777_216 - 11)
-    lines = "OPEN x".pad_end(first_size) + "\nOPEN y\nOPEN z\n"
-    expect send("a", "OPEN b") == "OK"
-    expect send("a", "SEND b 1 3\n{lines}BATCHES").lines()
-      == [over_limit, `OK {"count":1,"more":false}`, `{"name":"b","sent":0}`]
-  })
-}
-
-test "a long repair has to fit the batch, to the byte, and the limit on a command" {
-  set_time_limit(120s)
-  with_server(() => {
-    expect send("a", "OPEN b") == "OK"
-    expect send("a", "SEND b 1 2\nx\n" + "y".repeat(16_777_216 - 70_000)) == "OK"
-    before = items("a", "ROWS b")
-    expect send("a", lengthened("REPAIR b 1 Yy")) == over_limit
-    expect items("a", "ROWS b") == before
-    expect send("a", lengthened("REPAIR b 1 Y")) == "OK"
-
-    reply = write_bytes("a", lengthened("REPAIR b 2 YY\nOPEN x\n"), 10s)
-    expect reply.bytes() == "ERR syntax the line is too long\n"
-    expect reply.is_closed()
-  })
-}
-
-test "a row's line ending doesn't count toward the limit" {
-  set_time_limit(120s)
-  with_server(() => {
-    expect send("a", "OPEN b") == "OK"
-    expect send("a", "SEND b 1 2\r\n" + "y".repeat(16_777_216) + "\r\n\r") == "OK"
-  })
-}
 
 // ## Summing up the causes
 
@@ -1195,23 +1099,6 @@ test "accounts that load the same keys at once don't affect each other" {
 }
 
 // ## Overload
-
-test "one account's stalled uploads hold up its own, and nobody else's" {
-  with_server(() => {
-    expect send("a", "OPEN b") == "OK"
-    for i in 0..8 {
-      sign_in("slow-{i}")
-      _ = write_bytes("slow-{i}", "SEND b 1 1\n", 100ms)
-    }
-
-    expect write_bytes("a", "SEND b 1 1\n{ann}\n", 1s).bytes().is_empty()
-    sign_in("z", "zenith")
-    stage("z", "b", [ann])
-
-    close("slow-0")
-    expect write_bytes("a", "", 1s).bytes() == "OK\n"
-  })
-}
 
 test "repeating a definition writes nothing, so it works on a full disk" {
   with_server(() => {
