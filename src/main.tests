@@ -148,54 +148,6 @@ fn page(request: Str, connection: Str = "a") -> (List<Int>, Bool) {
   (documents[1..].map(item => item.at("row").int()), documents[0].at("more").bool())
 }
 
-test "repairing a root cause frees the rows that it held" {
-  with_server(() => {
-    stage("a", "b", [anns_order, `customers {"id":1}`])
-    expect send("a", "STATUS b") == counts(rejected: 2)
-
-    root = `"outcome":"rejected","root":2,"cause":{"fault":"missing_value","column":"name"}`
-    expect items("a", "REJECTIONS b") == [
-      `{"row":1,` + root + `,"via":2,"line":"orders {\"id\":7,\"customer\":1}"}`,
-      `{"row":2,` + root + `,"holds":1,"line":"customers {\"id\":1}"}`,
-    ]
-
-    expect send("a", "REPAIR b 3 {ann}") == "ERR missing there's no row 3"
-    expect send("a", "REPAIR b 2 {ann}") == "OK"
-    expect items("a", "REJECTIONS b") == []
-    expect send("a", "STATUS b") == counts(inserted: 2)
-  })
-}
-
-test "each fault is reported with its column, or with the row that it conflicts with" {
-  with_server(() => {
-    expect send("a", `DEFINE [{"name":"tags","columns":{"id":"text"},"key":["id"]}]`) == "OK"
-    stage("a", "b", [
-      "?",
-      `tags {"id":"` + "x".repeat(1_024) + `"}`,
-      `plums {"id":1}`,
-      `orders {"id":1,"size":2}`,
-      `orders {"id":2,"customer":"x"}`,
-      `orders {"id":3,"customer":9}`,
-      `customers {"id":1,"name":"Ann"}`,
-      `customers {"id":1,"name":"Anne"}`,
-    ])
-    causes = items("a", "CAUSES b").map(item => {
-      "{(item.cut_text(`"cause":`).1 else "").cut_text(`,"holds":`).0}"
-    })
-
-    expect causes == [
-      `{"fault":"malformed"}`,
-      `{"fault":"key_too_long"}`,
-      `{"fault":"unknown_table"}`,
-      `{"fault":"unknown_column","column":"size"}`,
-      `{"fault":"bad_value","column":"customer","expected":{"ref":"customers"}}`,
-      `{"fault":"missing_reference","column":"customer"}`,
-      `{"fault":"conflict","with":8}`,
-      `{"fault":"conflict","with":7}`,
-    ]
-  })
-}
-
 test "paging neither skips nor repeats a rejection, even with repairs in between" {
   with_server(() => {
     stage("a", "b", [
@@ -224,14 +176,6 @@ test "a page of long rows ends early" {
   })
 }
 
-// ## Rows over 64 KiB
-
-const over_limit = "ERR limit a batch may have 50000 rows and 16777216 bytes"
-const too_long = `"cause":{"fault":"too_long"}`
-
-// Puts 70,000 letters in the place of each Y.
-fn lengthened(line: Str) -> Text { line.replace("Y", "y".repeat(70_000)) }
-
 // ## Summing up the causes
 
 const define_export_tables = "DEFINE ["
@@ -255,73 +199,6 @@ fn with_export_tables(scenario: fn()) {
     sign_in("z", "zenith")
     expect send("z", define_export_tables) == "OK"
     scenario()
-  })
-}
-
-test "a summary groups the root causes, with the most rows first" {
-  with_export_tables(() => {
-    stage("z", "b", untidy_export)
-    groups: List<Str> = [
-      `{"table":"customers","fault":"bad_value","column":"since","roots":2,"holds":1,"first":2}`,
-      `{"table":"orders","fault":"bad_value","column":"total","roots":1,"holds":0,"first":1}`,
-      `{"table":null,"fault":"malformed","column":null,"roots":1,"holds":0,"first":5}`,
-    ]
-    expect send("z", each("SUMMARY b", "SUMMARY b 3")).lines()
-      == [`OK {"count":3,"more":false}`, groups[0], groups[1], groups[2]]
-    expect send("z", "SUMMARY b 1").lines() == [`OK {"count":1,"more":true}`, groups[0]]
-  })
-}
-
-test "every fault is grouped by its table and column, and a commit fixes the summary" {
-  with_export_tables(() => {
-    stage("z", "b", [
-      `plums {"id":1}`,
-      `pears {"id":1}`,
-      ` orders{"id":"x"}`,
-      `notes {"id":"x"}`,
-      `orders {"id":1,"total":1}`,
-      `orders {"id":1,"total":2}`,
-      `orders {"id":2,"customer":"cy"}`,
-      `orders {"id":3,"a \"b\"":1}`,
-      `orders {"total":1}`,
-      `customers {"email":"` + "x".repeat(1_024) + `"}`,
-      lengthened(`customers {"email":"bo","since":"Y"}`),
-      `orders {"id":4,"customer":"bo"}`,
-      `lines {"order":4,"n":1}`,
-      `orders {"id":5,}`,
-    ])
-    expected: List<Text> = [
-      `{"table":null,"fault":"too_long","column":null,"roots":1,"holds":2,"first":11}`,
-      `{"table":null,"fault":"unknown_table","column":null,"roots":2,"holds":0,"first":1}`,
-      `{"table":"orders","fault":"conflict","column":null,"roots":2,"holds":0,"first":5}`,
-      `{"table":"orders","fault":"bad_value","column":"id","roots":1,"holds":0,"first":3}`,
-      `{"table":"notes","fault":"bad_value","column":"id","roots":1,"holds":0,"first":4}`,
-      `{"table":"orders","fault":"missing_reference","column":"customer",`
-        + `"roots":1,"holds":0,"first":7}`,
-      `{"table":"orders","fault":"unknown_column","column":"a \"b\"",`
-        + `"roots":1,"holds":0,"first":8}`,
-      `{"table":"orders","fault":"missing_value","column":"id","roots":1,"holds":0,"first":9}`,
-      `{"table":"customers","fault":"key_too_long","column":null,"roots":1,"holds":0,"first":10}`,
-      `{"table":null,"fault":"malformed","column":null,"roots":1,"holds":0,"first":14}`,
-    ]
-    expect items("z", "SUMMARY b") == expected
-
-    expect send("z", "COMMIT b 14") == counts(rejected: 14)
-    expect send("z", `DEFINE [{"name":"plums","key":["id"],"columns":{"id":"int"}}]`) == "OK"
-    stage("z", "later", [`customers {"email":"cy"}`])
-    expect send("z", "COMMIT later") == counts(inserted: 1)
-    expect items("z", "SUMMARY b") == expected
-    expect send("z", "SUMMARY later") == `OK {"count":0,"more":false}`
-  })
-}
-
-test "a summary's page has the usual limits" {
-  (name_size, count) = each((3, 100), (60_000, 18))
-  with_server(() => {
-    lines = List.filled_by(count + 1, i => "orders \{\"id\":{i},\"{i.zero_pad(name_size)}\":1}")
-    stage("a", "b", lines.map(line => line[..]))
-    expect send("a", "SUMMARY b").lines()[0] == "OK \{\"count\":{count},\"more\":true}"
-    expect send("a", "SUMMARY b 1001") == "ERR syntax a page has 1 to 1000 items"
   })
 }
 

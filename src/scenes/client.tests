@@ -24,6 +24,14 @@ pub const define_more_tables = "DEFINE ["
 pub const ann = `customers {"email":"ann","country":"FR"}`
 pub const anns_order = `orders {"id":7,"customer":"ann"}`
 
+pub const untidy_export: List<Text> = [
+  `orders {"id":1,"customer":"ann","total":"$1,200.50"}`,
+  `customers {"email":"ann","country":"US","since":"3/4/2021"}`,
+  `customers {"email":"bo","country":"US","since":" n/a"}`,
+  `orders {"id":2,"customer":"bo"}`,
+  "x",
+]
+
 // Puts 70,000 letters in the place of each Y, which makes a row too long.
 pub fn lengthened(line: Str) -> Text { line.replace("Y", "y".repeat(70_000)) }
 
