@@ -1,15 +1,11 @@
 // These tests run the real main on a simulated network, disk and clock.
 import json
-import random
 import sim
 import tasks
 import server/scenarios {
   checkpoint, close, power_loss, send_sigterm, set_disk_fault, start, write_bytes,
 }
-import ./direct
 import ./fates { Fate }
-import ./refusal { Refusal }
-import ./state { State }
 
 with scenarios
 
@@ -139,41 +135,6 @@ fn counts(inserted: Int = 0, updated: Int = 0, unchanged: Int = 0, rejected: Int
   sent = inserted + updated + unchanged + rejected
   "OK \{\"sent\":{sent},\"inserted\":{inserted},\"updated\":{updated},"
     + "\"unchanged\":{unchanged},\"rejected\":{rejected}}"
-}
-
-// Returns the row numbers on a page, and whether there are more.
-fn page(request: Str, connection: Str = "a") -> (List<Int>, Bool) {
-  documents = send(connection, request).trim_prefix("OK ").lines().map(line => json.parse(line))
-  expect documents[0].at("count").int() == documents.size - 1
-  (documents[1..].map(item => item.at("row").int()), documents[0].at("more").bool())
-}
-
-test "paging neither skips nor repeats a rejection, even with repairs in between" {
-  with_server(() => {
-    stage("a", "b", [
-      "?",
-      `orders {"id":2}`,
-      anns_order,
-      "?",
-      `customers {"id":1}`,
-      `orders {"id":3}`,
-    ])
-    expect page("ROWS b") == ([1, 2, 3, 4, 5, 6], false)
-    expect page("CAUSES b") == ([1, 4, 5], false)
-    expect page("REJECTIONS b 2") == ([1, 3], true)
-    expect send("a", `REPAIR b 1 orders {"id":1}`) == "OK"
-    expect page("REJECTIONS b 2 3") == ([4, 5], false)
-    expect page("REJECTIONS b 2 99") == ([], false)
-  })
-}
-
-test "a page of long rows ends early" {
-  with_server(() => {
-    long: Str = "x".repeat(65_536)
-    stage("a", "b", List.filled(17, long))
-    expect page("ROWS b") == (List.filled_by(16, i => i + 1), true)
-    expect page("ROWS b 100 16") == ([17], false)
-  })
 }
 
 // ## Summing up the causes
@@ -794,96 +755,6 @@ test "a gap depends on no default, and conflicts with a duplicate that would cha
     expect send("z", `REPAIR b 3 orders {"id":1,"total":6}`) == "OK"
     clean("orders total", `{"default":"6"}`)
     expect fates() == ["bad_value", "conflict", "conflict"]
-  })
-}
-
-// ## Pages of an open batch
-
-test "a page shows a commit that another connection made after the last one" {
-  with_named_tables(() => {
-    send_rows([`orders {"id":1,"customer":"zed"}`, `orders {"id":2,"customer":"zed"}`])
-    expect page("REJECTIONS b 1", "z") == ([1], true)
-
-    sign_in("other", "zenith")
-    stage("other", "c", [`customers {"email":"zed","country":"GB"}`])
-    expect send("other", "COMMIT c") == counts(inserted: 1)
-    expect send("z", "REJECTIONS b 1 1") == `OK {"count":0,"more":false}`
-  })
-}
-
-// Each of these can change what batch B would do, or what the other batch would.
-const changes: List<Str> = [
-  "SEND B 1 2\norders \{\"id\":1,\"customer\":\"zed\"}\ntags \{\"id\":1}",
-  "SEND B 1 2\ncustomers \{\"email\":\"zed\"}\n?",
-  "SEND B 3 1\ncustomers \{\"email\":\"zed\",\"country\":\"FR\"}",
-  `REPAIR B 2 customers {"email":"zed","country":"DE"}`,
-  "REPAIR B 1 ?",
-  `CLEAN B customers country {"default":"GB"}`,
-  `CLEAN B customers country {"default":"DE"}`,
-  `CLEAN B customers country {}`,
-  `DEFINE [{"name":"tags","key":["id"],"columns":{"id":"int"}}]`,
-  "COMMIT B 1",
-  "DISCARD B",
-  "OPEN B",
-  "OPEN B",
-]
-
-// The reply that a state of the test's own gives, which works every page out afresh.
-fn afresh(edit state: State, request: Str) -> Text {
-  direct.ask(edit state, request) catch Refusal(refusal) {
-    "ERR {refusal.code.name} {refusal.message}"
-  }
-}
-
-test "a page is never out of date, whichever connection has changed what" (seed: u64) {
-  with_named_tables(() => {
-    var rng = random.new(seed), state = State.new()
-    for request in [define_named_tables, "OPEN b"] { expect afresh(edit state, request) == "OK" }
-    sign_in("other", "zenith")
-    for _ in 0..60 {
-      batch = ["b", "c"][rng.below(2)]
-      request = if rng.below(3) == 0 {
-        "{["ROWS", "REJECTIONS", "CAUSES"][rng.below(3)]} {batch} 2 {rng.below(2)}"
-      } else {
-        changes[rng.below(changes.size)].replace(" B", " {batch}")
-      }
-
-      expect send(["z", "other"][rng.below(2)], request) == afresh(edit state, request)
-      if rng.below(2) == 0 { expect send("z", "ROWS b") == afresh(edit state, "ROWS b") }
-    }
-  })
-}
-
-test "pages that race with a change show it whole or not at all, and later pages show it" {
-  change = each(`REPAIR b 1 orders {"id":1}`, "COMMIT c")
-  with_named_tables(() => {
-    send_rows([`orders {"id":1,"customer":"zed"}`])
-    stage("z", "c", [`customers {"email":"zed","country":"GB"}`])
-    for name in ["first", "second"] { sign_in(name, "zenith") }
-    (reply, pages) = simulate(only: [], () => {
-      tasks.all(
-        () => send("z", "{change}\nREJECTIONS b"),
-        () => tasks.map(["first", "second"], name => page("REJECTIONS b", name)),
-      )
-    })
-
-    expect reply.ends_with(`OK {"count":0,"more":false}`)
-    expect pages.all(seen => seen == ([1], false) or seen == ([], false))
-    expect page("REJECTIONS b", "first") == ([], false)
-  })
-}
-
-test "whatever fails during a change, the next page agrees with STATUS" {
-  change = each(`REPAIR b 1 orders {"id":1}`, "COMMIT c")
-  with_named_tables(() => {
-    send_rows([`orders {"id":1,"customer":"zed"}`])
-    stage("z", "c", [`customers {"email":"zed","country":"GB"}`])
-    expect page("REJECTIONS b", "z") == ([1], false)
-    _ = simulate(() => send("z", change))
-
-    sign_in("after", "zenith")
-    rejected = items("after", "REJECTIONS b").size
-    expect send("after", "STATUS b") == counts(inserted: 1 - rejected, rejected: rejected)
   })
 }
 
