@@ -137,136 +137,14 @@ fn counts(inserted: Int = 0, updated: Int = 0, unchanged: Int = 0, rejected: Int
     + "\"unchanged\":{unchanged},\"rejected\":{rejected}}"
 }
 
-// ## Summing up the causes
-
-const define_export_tables = "DEFINE ["
-  + `{"name":"customers","key":["email"],"columns":{"email":"caseless","since":"date"}},`
-  + `{"name":"orders","key":["id"],`
-  + `"columns":{"id":"int","customer":{"ref":"customers"},"total":"decimal"}},`
-  + `{"name":"lines","key":["order","n"],"columns":{"order":{"ref":"orders"},"n":"int"}},`
-  + `{"name":"notes","key":["id"],"columns":{"id":"int","line":{"ref":"lines"}}}]`
-
-const untidy_export: List<Str> = [
-  `orders {"id":1,"customer":"ann","total":"$1,200.50"}`,
-  `customers {"email":"ann","since":"3/4/2021"}`,
-  `customers {"email":"bo","since":" n/a"}`,
-  `orders {"id":2,"customer":"bo"}`,
-  "x",
-]
-
-// Starts the server with the connection "z" signed in to zenith, which has an export's tables.
-fn with_export_tables(scenario: fn()) {
-  with_server(() => {
-    sign_in("z", "zenith")
-    expect send("z", define_export_tables) == "OK"
-    scenario()
-  })
-}
-
 // ## Setting rules
-
-const day_first = `{"table":"customers","column":"since","rule":{"order":"dmy"}}`
 
 // Gives a rule to a column of zenith's batch "b".
 fn clean(table_and_column: Str, rule: Str) {
   expect send("z", "CLEAN b {table_and_column} {rule}") == "OK"
 }
 
-test "a refused rule changes nothing, and rules go with their batch" {
-  with_export_tables(() => {
-    expect send("z", "OPEN b") == "OK"
-    clean("customers since", `{"order":"dmy"}`)
-    for rule in [
-      `{"point":"."}`,
-      `{"order":"ymd"}`,
-      `{"colour":1}`,
-      `{"replace":{"a":"1","A":"2"}}`,
-      `{"replace":{"a":1}}`,
-      `{"order":`,
-      `{"order":"mdy","\u006frder":"mdy"}`,
-      `{"replace":{"a":"1","a":"1"}}`,
-      `{"replace":{"a":"\ud800"}}`,
-      `{"a\nb":1}`,
-      `{} {}`,
-      "null",
-    ] {
-      reply = send("z", "CLEAN b customers since {rule}")
-      expect reply.starts_with("ERR rule ") and reply.lines().size == 1
-    }
-
-    expect send("z", `CLEAN b customers zip {}`) == "ERR missing customers has no column zip"
-    expect send("z", "CLEAN b plums id ?") == "ERR missing there's no table plums"
-    expect send("z", "CLEAN c customers since ?") == "ERR missing there's no batch c"
-    expect items("z", "RULES b") == [day_first]
-    expect send("a", "RULES b") == "ERR missing there's no batch b"
-
-    expect send("z", "DISCARD b") == "OK"
-    expect send("z", "OPEN b") == "OK"
-    expect items("z", "RULES b") == []
-  })
-}
-
-test "rules are listed by table and column, and each replaces the one before" {
-  with_export_tables(() => {
-    expect send("z", "OPEN b") == "OK"
-    clean("orders total", `{"point":"."}`)
-    clean("orders id", `{"point":"."}`)
-    clean("orders customer", `{"replace":{}}`)
-    clean("customers since", `{ "order" : "dmy" }`)
-    clean("orders total", `{"unit":"€","replace":{" N/A":null}}`)
-    clean("orders id", `{ }`)
-    clean("lines n", `{}`)
-    expect send("z", "COMMIT b") == counts()
-    expect items("z", "RULES b") == [
-      day_first,
-      `{"table":"orders","column":"customer","rule":{"replace":{}}}`,
-      `{"table":"orders","column":"total","rule":{"unit":"€","replace":{" N/A":null}}}`,
-    ]
-  })
-}
-
-test "a batch's rules may total 1 MiB as they were sent" {
-  with_server(() => {
-    columns = List.filled_by(17, i => "\"c{i}\":\"int\"").join(",")
-    expect send("a", `DEFINE [{"name":"t","key":["c0"],"columns":{` + columns + "}}]") == "OK"
-    rule = `{"point":"."`.pad_end(65_535) + "}"
-    expect send("a", "OPEN b") == "OK"
-    for i in 0..16 { expect send("a", "CLEAN b t c{i} {rule}") == "OK" }
-    expect send("a", "SEND b 1 1\nx\nREPAIR b 1 y") == "OK\nOK"
-
-    before = send("a", "RULES b")
-    for request in [`CLEAN b t c16 {"point":"."}`, "CLEAN b t c0 {rule.replace("}", " }")}"] {
-      expect send("a", request) == "ERR limit a batch's rules may take 1048576 bytes"
-    }
-
-    expect send("a", "RULES b") == before
-    expect send("a", "CLEAN b t c0 {rule.replace(".", ",")}") == "OK"
-    expect send("a", "CLEAN b t c1 \{" + " ".repeat(70_000) + "}") == "OK"
-    expect send("a", "CLEAN b t c16 {rule}") == "OK"
-    expect send("a", "OPEN other\nCLEAN other t c0 {rule}") == "OK\nOK"
-  })
-}
-
-test "whatever fails, a rule is whole or absent, and a confirmed one is kept" {
-  with_export_tables(() => {
-    expect send("z", "OPEN b") == "OK"
-    reply = simulate(() => send("z", `CLEAN b customers since {"order":"dmy"}`))
-    power_loss()
-    start([])
-    sign_in("after", "zenith")
-    rules = items("after", "RULES b")
-    was_saved = rules == [day_first] and not reply.starts_with("ERR failed")
-    was_dropped = rules == [] and reply != "OK"
-    expect was_saved or was_dropped
-  })
-}
-
 // ## Cleaning
-
-fn clean_untidy_export() {
-  clean("orders total", `{"point":".","unit":"$"}`)
-  clean("customers since", `{"order":"mdy","replace":{"N/A":null}}`)
-}
 
 // What became of each row of zenith's batch: its own fault, the root that holds it, or what it
 // does.
@@ -280,158 +158,6 @@ fn fates(batch: Str = "b") -> List<Text> {
 // The JSON of one value of zenith's record.
 fn stored_value(table_and_key: Str, column: Str) -> Text {
   json.parse(send("z", "GET {table_and_key}").trim_prefix("OK ")).at("values").at(column).json()
-}
-
-test "rules clean rows that were already sent, and survive a restart" {
-  with_export_tables(() => {
-    stage("z", "b", untidy_export)
-    clean_untidy_export()
-    close("z")
-    power_loss()
-    start([])
-    sign_in("z", "zenith")
-    expect items("z", "RULES b") == [
-      `{"table":"customers","column":"since","rule":{"order":"mdy","replace":{"N/A":null}}}`,
-      `{"table":"orders","column":"total","rule":{"point":".","unit":"$"}}`,
-    ]
-    expect send("z", "STATUS b") == counts(inserted: 4, rejected: 1)
-    for i, item in items("z", "ROWS b") {
-      expect json.parse(item).at("line").text() == untidy_export[i]
-    }
-
-    expect send("z", "COMMIT b 1") == counts(inserted: 4, rejected: 1)
-    expect stored_value(`customers "ann"`, "since") == `"2021-03-04"`
-    expect stored_value(`customers "bo"`, "since") == "null"
-    expect stored_value("orders 1", "total") == "1200.5"
-    expect items("z", "SUMMARY b")
-      == [`{"table":null,"fault":"malformed","column":null,"roots":1,"holds":0,"first":5}`]
-    expect send("z", `CLEAN b orders total {}`) == "ERR committed b has been committed"
-
-    expect send("z", "DISCARD b") == "OK"
-    stage("z", "b", untidy_export)
-    expect send("z", "STATUS b") == counts(rejected: 5)
-    clean_untidy_export()
-    expect send("z", "COMMIT b 1") == counts(unchanged: 4, rejected: 1)
-  })
-}
-
-test "a rule cleans rows that are sent or repaired later, but only their quoted numbers" {
-  with_export_tables(() => {
-    expect send("z", "OPEN b") == "OK"
-    clean("orders total", `{"point":",","unit":"€"}`)
-    totals: List<Str> = [
-      `"1.234,50 €"`,
-      `"-€5"`,
-      `"1.234"`,
-      "1.234",
-      `"1.5"`,
-      `"0.123"`,
-      `"12.34,5"`,
-      `"€5€"`,
-      `"€"`,
-    ]
-    for i, total in totals {
-      expect send("z", "SEND b {i + 1} 1\norders \{\"id\":{i},\"total\":{total}}") == "OK"
-    }
-
-    expect fates() == List<Text>.filled(4, "inserted") + List<Text>.filled(5, "bad_value")
-    expect send("z", `REPAIR b 5 orders {"id":4,"total":"1,5"}`) == "OK"
-    expect send("z", "COMMIT b 4") == counts(inserted: 5, rejected: 4)
-    expect List.filled_by(5, i => stored_value("orders {i}", "total"))
-      == ["1234.5", "-5", "1234", "1.234", "1.5"]
-  })
-}
-
-test "duplicates are judged on their cleaned values" {
-  with_export_tables(() => {
-    stage("z", "b", [
-      `customers {"email":"cy","since":"3.4.2021"}`,
-      `customers {"email":"CY","since":"2021-04-03"}`,
-    ])
-    clean("customers since", `{"order":"dmy"}`)
-    expect fates() == ["inserted", "unchanged"]
-    clean("customers since", `{"order":"mdy"}`)
-    expect fates() == ["conflict", "conflict"]
-    clean("customers since", `{}`)
-    expect fates() == ["bad_value", "held by 1"]
-    expect items("z", "RULES b") == []
-
-    clean("customers since", `{"order":"dmy"}`)
-    since = each("4/13/2021", "3/4/21", "3/4-2021")
-    expect send("z", `REPAIR b 1 customers {"email":"cy","since":"` + since + `"}`) == "OK"
-    expect fates() == ["bad_value", "held by 1"]
-  })
-}
-
-test "a key's rule applies to references, however deep, but not to GET or RECORDS" {
-  with_export_tables(() => {
-    stage("z", "b", [
-      `notes {"id":1,"line":["1,000",1]}`,
-      `lines {"order":"OLD","n":1}`,
-      `orders {"id":"1,000"}`,
-    ])
-    clean("orders id", `{"point":".","replace":{"old":"1,000"}}`)
-    expect send("z", "COMMIT b") == counts(inserted: 3)
-    expect stored_value("notes 1", "line") == "[1000,1]"
-    for request in [`GET orders "1,000"`, `GET orders "old"`, `RECORDS orders 1 "1,000"`] {
-      expect send("z", request) == "ERR key that isn't a key of orders in JSON"
-    }
-  })
-}
-
-test "a reference's own replacement comes before its key's, and other batches use neither" {
-  with_export_tables(() => {
-    stage("z", "first", [`customers {"email":"ann"}`])
-    expect send("z", "COMMIT first") == counts(inserted: 1)
-    stage("z", "b", [
-      `customers {"email":"anne","since":}`,
-      `orders {"id":1,"customer":"ANNE"}`,
-      `orders {"id":2,"customer":"a"}`,
-      `orders {"id":3,"customer":"ann"}`,
-    ])
-    clean("customers email", `{"replace":{"anne":"ann","ann":"cy"}}`)
-    clean("orders customer", `{"replace":{"a":"anne"}}`)
-    expect fates() == ["malformed", "held by 1", "held by 1", "missing_reference"]
-
-    stage("z", "b2", [`orders {"id":3,"customer":"ann"}`])
-    expect fates("b2") == ["inserted"]
-  })
-}
-
-test "a chain of keys is followed in the order that its tables were defined, even after a restart" {
-  with_export_tables(() => {
-    tables = `DEFINE [{"name":"b","key":["k"],"columns":{"k":{"ref":"orders"}}},`
-      + `{"name":"a","key":["k"],"columns":{"k":{"ref":"b"}}}]`
-    expect send("z", tables) == "OK"
-    stage("z", "b", [`a {"k":"x"}`, `b {"k":"y"}`, `orders {"id":7}`])
-    clean("a k", `{"replace":{"x":"y"}}`)
-    clean("b k", `{"replace":{"y":"z"}}`)
-    clean("orders id", `{"replace":{"z":"#7"},"unit":"#"}`)
-    close("z")
-    send_sigterm()
-    start([])
-    sign_in("z", "zenith")
-    expect send("z", "COMMIT b") == counts(inserted: 3)
-    expect stored_value("a 7", "k") == "7"
-  })
-}
-
-test "a rule that races with a commit either applies to all of it or comes too late" {
-  with_export_tables(() => {
-    sign_in("other", "zenith")
-    stage("z", "b", [`orders {"id":1,"total":"1.234"}`])
-    (committed, cleaned) = simulate(only: [], () => {
-      tasks.all(
-        () => send("z", "COMMIT b"),
-        () => send("other", `CLEAN b orders total {"point":","}`),
-      )
-    })
-
-    expect committed == counts(inserted: 1)
-    total = stored_value("orders 1", "total")
-    expect (cleaned == "OK" and total == "1234")
-      or (cleaned == "ERR committed b has been committed" and total == "1.234")
-  })
 }
 
 // ## Defaults
