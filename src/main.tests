@@ -46,6 +46,19 @@ test "a shutdown doesn't wait for an idle client" {
 
 // ## Tables
 
+test "tables are listed as they were defined" {
+  with_server(acme => {
+    expect acme.send("TABLES").lines() == [
+      `OK {"count":2,"more":false}`,
+      `{"name":"customers",`
+        + `"columns":{"email":"caseless","country":"text","since":"date","name":"text"},`
+        + `"key":["email"],"required":["country"]}`,
+      `{"name":"orders","columns":{"id":"int","customer":{"ref":"customers"},"total":"decimal"},`
+        + `"key":["id"],"required":[]}`,
+    ]
+  })
+}
+
 test "tables survive a power failure, and each account has its own" {
   with_server(acme => {
     power_loss()

@@ -126,6 +126,16 @@ test "a record can be read once it's committed, and only by its account" {
   })
 }
 
+test "a caseless key is folded, so two spellings of a name are one record" {
+  with_server(acme => {
+    acme.store([`customers {"email":"Weiß","country":"DE"}`])
+    acme.stage("b", [`customers {"email":"WEISS","country":"GB"}`])
+    expect acme.send("COMMIT b") == counts(updated: 1)
+    expect acme.stored_value(`customers "Weiß"`, "email") == `"weiss"`
+    expect acme.stored_value(`customers "Weiß"`, "country") == `"GB"`
+  })
+}
+
 test "half a surrogate pair is no key, and doesn't find another record" {
   with_server(acme => {
     expect acme.send(define_more_tables) == "OK"
@@ -151,5 +161,18 @@ test "a table's records come in pages, which don't run into the next table" {
     ]
     expect acme.items("RECORDS orders")
       == [`{"key":7,"values":{"id":7,"customer":null,"total":null}}`]
+  })
+}
+
+test "records are listed by their keys' text, and a page can start after a key that's missing" {
+  with_server(acme => {
+    acme.store([`orders {"id":2}`, `orders {"id":10}`, `orders {"id":1}`])
+    expect acme.send("RECORDS orders 2").lines() == [
+      `OK {"count":2,"more":true}`,
+      `{"key":1,"values":{"id":1,"customer":null,"total":null}}`,
+      `{"key":10,"values":{"id":10,"customer":null,"total":null}}`,
+    ]
+    expect acme.send("RECORDS orders 2 {each(10, 11)}").lines()
+      == [`OK {"count":1,"more":false}`, `{"key":2,"values":{"id":2,"customer":null,"total":null}}`]
   })
 }

@@ -73,6 +73,19 @@ test "an order isn't committed if its customer's row is in Latin-1" {
   })
 }
 
+test "a repair in Latin-1 isn't a command, and changes nothing" {
+  with_server(acme => {
+    acme.stage("b", [`orders {"id":1}`])
+    request = concat([`REPAIR b 1 customers {"email":"ren`, [0xe9], "\"}\n"])
+    reply = write_bytes(acme.connection, request, 10s)
+    expect reply.bytes() == "ERR syntax a command must be UTF-8\n"
+    expect reply.is_closed()
+
+    acme.reconnect()
+    expect acme.items("ROWS b") == [`{"row":1,"outcome":"inserted","line":"orders {\"id\":1}"}`]
+  })
+}
+
 const mark = "\u{feff}"
 
 test "a byte-order mark before a row that's sent or repaired is ignored, but still listed" {

@@ -256,6 +256,24 @@ test "a default reference holds back a new record, but not a stored one that lea
   })
 }
 
+test "a reference that only its key's rule makes null isn't a gap" {
+  with_server(acme => {
+    acme.store([ann, `orders {"id":1,"customer":"ann"}`, `orders {"id":2,"customer":"ann"}`])
+    acme.stage("b", [
+      `orders {"id":1,"customer":"nobody"}`,
+      `orders {"id":2,"customer":""}`,
+      `orders {"id":3,"customer":"nobody"}`,
+      `orders {"id":4}`,
+    ])
+    acme.clean("b", "customers email", `{"replace":{"nobody":null}}`)
+    acme.clean("b", "orders customer", `{"default":"ann"}`)
+    expect acme.fates("b") == ["updated", "unchanged", "inserted", "inserted"]
+    expect acme.send("COMMIT b") == counts(inserted: 2, updated: 1, unchanged: 1)
+    expect [1, 2, 3, 4].map(id => acme.stored_value("orders {id}", "customer"))
+      == ["null", `"ann"`, "null", `"ann"`]
+  })
+}
+
 // ## Duplicates of a stored record
 
 test "a gap still agrees with a duplicate that spells out its default, once that's stored" {
@@ -294,5 +312,24 @@ test "a gap depends on no default, and conflicts with a duplicate that would cha
     expect acme.send(`REPAIR b 3 orders {"id":1,"total":6}`) == "OK"
     acme.clean("b", "orders total", `{"default":"6"}`)
     expect acme.fates("b") == ["bad_value", "conflict", "conflict"]
+  })
+}
+
+test "a gap conflicts with a duplicate that spells out its default, until that's stored" {
+  with_server(acme => {
+    acme.store([ann])
+    in_britain = `customers {"email":"ann","country":"GB"}`
+    acme.stage("b", [
+      `customers {"email":"ann","country":""}`,
+      in_britain,
+      `orders {"id":1,"customer":"ann"}`,
+    ])
+    acme.clean("b", "customers country", `{"default":"GB"}`)
+    expect acme.fates("b") == ["conflict", "conflict", "held by 1"]
+
+    other = sign_in("other")
+    other.stage("c", [in_britain])
+    expect other.send("COMMIT c") == counts(updated: 1)
+    expect acme.fates("b") == ["unchanged", "unchanged", "inserted"]
   })
 }

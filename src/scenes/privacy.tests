@@ -33,6 +33,24 @@ test "another account can't see or touch a batch" {
   })
 }
 
+test "two accounts that page through batches of one name each see their own" {
+  with_server(acme => {
+    zenith = sign_in("zenith", "zenith")
+    expect zenith.send(define_tables) == "OK"
+    acme.stage("b", [`orders {"id":1}`])
+    zenith.stage("b", [`orders {"id":"x"}`])
+    for _ in 0..3 {
+      expect acme.fates("b") == ["inserted"]
+      expect zenith.fates("b") == ["bad_value"]
+    }
+
+    expect acme.send("DISCARD b") == "OK"
+    acme.stage("b", ["x"])
+    expect acme.fates("b") == ["malformed"]
+    expect zenith.fates("b") == ["bad_value"]
+  })
+}
+
 // Zenith takes its steps while nobody else has batches or records. Then Ann takes the same ones,
 // at the same time as Anna, whose name starts with hers, takes others.
 fn expect_same_replies(steps: [(Step, Step)], interleave: fn(Client, Step, Client, Step) -> Text) {

@@ -7,6 +7,19 @@ with scenarios
 
 const over_limit = "ERR limit a batch may have 50000 rows and 16777216 bytes"
 
+// ## Opening batches
+
+test "a committed batch counts toward the 20 until it's discarded" {
+  with_server(acme => {
+    for i in 1..=20 { acme.open("b{i}") }
+    expect acme.send("COMMIT b1") == counts()
+    expect acme.send("OPEN B1") == "ERR limit an account may have 20 batches"
+    expect acme.send("DISCARD b1") == "OK"
+    acme.open("B1")
+    expect acme.send("STATUS b1") == "ERR missing there's no batch b1"
+  })
+}
+
 // ## Sending rows
 
 test "a SEND that's cut off stages nothing, and another connection can carry on" {
