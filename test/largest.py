@@ -1,21 +1,13 @@
 #!/usr/bin/env python3
-"""Runs the largest batches, many clients and a kill against the built server.
-
-It needs the server's path in PROGRAM, a free port in PORT, and an empty folder to run in.
-"""
-import json
-import os
+"""Runs the largest batches, many clients and a kill against the built server."""
 import random
-import socket
 import string
-import subprocess
-import time
+import sys
 from concurrent.futures import ThreadPoolExecutor
 
-PORT = int(os.environ["PORT"])
-ACCOUNTS = ["acme", *(f"shape{i}" for i in range(27))]
-MAX_ROWS = 50_000
-MAX_BYTES = 16 << 20
+sys.dont_write_bytecode = True
+from harness import MAX_BYTES, MAX_ROWS, compact, counts, row, run, seconds_for
+
 MAX_RULE_BYTES = 1 << 20
 LONG_NAME = "w" * 64
 
@@ -33,67 +25,10 @@ TABLES = [
 ]
 
 
-def token(account):
-    return f"{account}-0123456789abcdef"
-
-
-def start_server():
-    server = subprocess.Popen(
-        [os.environ["PROGRAM"], "--listen", f"127.0.0.1:{PORT}"],
-        env={**os.environ, "TOKENS": ",".join(f"{it}:{token(it)}" for it in ACCOUNTS)},
-        stdout=subprocess.PIPE,
-    )
-    assert server.stdout.readline().startswith(b"listening")
-    return server
-
-
-class Client:
-    def __init__(self, account="acme"):
-        self.stream = socket.create_connection(("127.0.0.1", PORT), timeout=120).makefile("rwb")
-        self.ask(f"AUTH {token(account)}")
-
-    def reply_to(self, request):
-        self.stream.write(request.encode() + b"\n")
-        self.stream.flush()
-        return self.stream.readline().decode().strip()
-
-    def ask(self, request):
-        reply = self.reply_to(request)
-        assert reply.startswith("OK"), (request[:40], reply)
-        return json.loads(reply[3:] or "null")
-
-    def stage(self, batch, lines):
-        self.ask(f"OPEN {batch}")
-        self.ask("\n".join([f"SEND {batch} 1 {len(lines)}", *lines]))
-
-    def clean(self, batch, table, column, rule):
-        self.ask(f"CLEAN {batch} {table} {column} {compact(rule)}")
-
-    def listing(self, request):
-        header = self.ask(request)
-        return [json.loads(self.stream.readline()) for _ in range(header["count"])], header["more"]
-
-    def all_pages(self, request, cursor):
-        items = []
-        while True:
-            after = json.dumps(items[-1][cursor]) if items else ""
-            page, has_more = self.listing(f"{request} 1000 {after}")
-            items += page
-            if not has_more:
-                return items
-
-
-def compact(value):
-    return json.dumps(value, separators=(",", ":"))
-
-
-def row(table, **cells):
-    return table + " " + compact(cells)
-
-
-def counts(**given):
-    zeros = {"inserted": 0, "updated": 0, "unchanged": 0, "rejected": 0}
-    return {"sent": sum(given.values()), **zeros, **given}
+def with_tables(server):
+    client = server.connect()
+    client.define(TABLES)
+    return client
 
 
 def shuffled_chain():
@@ -103,8 +38,8 @@ def shuffled_chain():
     return [row("people", id=0), *below]
 
 
-def one_fault_holds_a_full_batch():
-    client = Client()
+def one_fault_holds_a_full_batch_until_it_is_repaired(server):
+    client = with_tables(server)
     top, *below = shuffled_chain()
     client.stage("chain", [row("people", id=0, born="never"), *below])
     assert client.ask("STATUS chain") == counts(rejected=MAX_ROWS)
@@ -117,22 +52,22 @@ def one_fault_holds_a_full_batch():
     assert client.ask("COMMIT chain") == counts(inserted=MAX_ROWS)
 
 
-def stage_the_longest_row():
+def the_longest_row_holds_a_full_batch_after_a_kill(server):
     """Its key comes last, and the rest of the batch's rows and bytes depend on it."""
     below = [row("people", id=-3 - i, boss=-2) for i in range(MAX_ROWS - 1)]
     room = MAX_BYTES - sum(map(len, below)) - len(row("people", note="", id=-2))
-    Client().stage("long", [*below, row("people", note="y" * room, id=-2)])
+    with_tables(server).stage("long", [*below, row("people", note="y" * room, id=-2)])
+    server.kill()
+    server.start()
 
-
-def the_longest_row_holds_a_full_batch():
-    client = Client()
+    client = server.connect()
     [cause] = client.all_pages("CAUSES long", "row")
     assert (cause["row"], cause["holds"], cause["line"]) == (MAX_ROWS, MAX_ROWS - 1, None)
     assert client.ask(f"COMMIT long {MAX_ROWS}") == counts(rejected=MAX_ROWS)
 
 
-def a_line_far_over_the_limit_is_refused():
-    client = Client()
+def a_line_far_over_the_limit_is_refused(server):
+    client = with_tables(server)
     client.ask("OPEN endless")
     client.stream.write(b"SEND endless 1 2\n")
     for _ in range(32):
@@ -141,8 +76,14 @@ def a_line_far_over_the_limit_is_refused():
     assert client.ask("STATUS endless") == counts()
 
 
-def a_second_load_changes_nothing():
-    client = Client()
+def a_second_load_after_a_kill_changes_nothing(server):
+    client = with_tables(server)
+    client.stage("chain", shuffled_chain())
+    assert client.ask("COMMIT chain") == counts(inserted=MAX_ROWS)
+    server.kill()
+    server.start()
+
+    client = server.connect()
     client.ask("DISCARD chain")
     client.stage("chain", shuffled_chain()[::-1])
     assert client.ask("COMMIT chain") == counts(unchanged=MAX_ROWS)
@@ -150,26 +91,29 @@ def a_second_load_changes_nothing():
     assert sorted(it["key"] for it in records) == list(range(MAX_ROWS))
 
 
-def every_row_disputes_one_record():
-    client = Client()
+def every_row_disputes_one_record(server):
+    client = with_tables(server)
     client.stage("dispute", [row("people", id=-1, boss=-1, note=i) for i in range(MAX_ROWS)])
     assert client.ask(f"COMMIT dispute {MAX_ROWS}") == counts(rejected=MAX_ROWS)
 
 
-def a_batch_of_nothing_but_references():
+def a_batch_of_nothing_but_references(server):
     """These rows grow the most when they're parsed and stored."""
-    client = Client()
+    client = with_tables(server)
     references = dict.fromkeys(string.ascii_letters, 0)
     size = MAX_BYTES // len(row(LONG_NAME, id=MAX_ROWS, **references))
     client.stage("wide", [row(LONG_NAME, id=i, **references) for i in range(size)])
     assert client.ask("COMMIT wide") == counts(inserted=size)
 
 
-def many_clients_load_the_same_rows():
+def many_clients_load_the_same_rows(server):
+    owner = with_tables(server)
+    owner.stage("bosses", shuffled_chain())
+    assert owner.ask("COMMIT bosses") == counts(inserted=MAX_ROWS)
     lines = [row("people", id=MAX_ROWS + i, boss=i) for i in range(5_000)]
 
     def load(number):
-        client = Client()
+        client = server.connect()
         client.stage(f"race-{number}", lines)
         client.ask(f"STATUS race-{number}")
         return client.ask(f"COMMIT race-{number}")
@@ -179,8 +123,8 @@ def many_clients_load_the_same_rows():
     assert results == [counts(inserted=5_000)] + [counts(unchanged=5_000)] * 11
 
 
-def rules_cure_a_full_batch():
-    client = Client()
+def rules_cure_a_full_batch(server):
+    client = with_tables(server)
     ids = [f"#{10**6 + i:,}" for i in range(MAX_ROWS)]
     born = ["12/31/1999", *["N/A"] * (MAX_ROWS - 1)]
     lines = [
@@ -198,8 +142,8 @@ def rules_cure_a_full_batch():
     assert client.ask("GET people 1000000")["values"]["born"] == "1999-12-31"
 
 
-def defaults_fill_a_full_batch_and_a_second_load_keeps_them():
-    client = Client()
+def defaults_fill_a_full_batch_and_a_second_load_keeps_them(server):
+    client = with_tables(server)
     lines = [row("people", id=2 * 10**6 + i, born=" ", note="x" * 290) for i in range(MAX_ROWS)]
     for expected in [counts(inserted=MAX_ROWS), counts(unchanged=MAX_ROWS)]:
         client.stage("gaps", lines)
@@ -211,26 +155,26 @@ def defaults_fill_a_full_batch_and_a_second_load_keeps_them():
     assert (values["born"], values["boss"]) == ("1999-12-31", 2 * 10**6)
 
 
-def every_row_has_a_cause_of_its_own():
-    client = Client()
+def every_row_has_a_cause_of_its_own(server):
+    client = with_tables(server)
     client.stage("odd", [row("people", id=i, **{f"{i:0300}": 0}) for i in range(MAX_ROWS)])
     groups, has_more = client.listing("SUMMARY odd 1000")
     assert has_more and [it["first"] for it in groups] == list(range(1, 1001))
 
 
-def every_column_has_a_rule():
-    client = Client("shape24")
+def every_column_has_a_rule(server):
+    client = server.connect()
     names = [f"{i:02}" for i in range(100)]
     tables = [{"name": it, "key": names, "columns": dict.fromkeys(names, "int")} for it in names]
     for table in tables:
-        client.ask("DEFINE " + compact([table]))
+        client.define([table])
     client.ask("OPEN b")
 
     rule = {"replace": {"x": "1" * 84}}
     rules = [{"table": table, "column": it, "rule": rule} for table in names for it in names]
     assert 0.99 < len(rules) * len(compact(rule)) / MAX_RULE_BYTES <= 1
     with ThreadPoolExecutor(8) as pool:
-        shares = [(Client("shape24"), rules[i::8]) for i in range(8)]
+        shares = [(server.connect(), rules[i::8]) for i in range(8)]
         list(pool.map(lambda share: [share[0].clean("b", **it) for it in share[1]], shares))
     assert client.listing("RULES b") == (rules, False)
 
@@ -251,20 +195,19 @@ def nested_tables(widths):
     return tables, row("top", id=0, **dict.fromkeys(string.ascii_letters, key))
 
 
-def review_time(account, tables, line, rules=()):
+def review_time(server, tables, line, rules=()):
     """The best of three times for reviewing a MiB of this line."""
-    client = Client(account)
-    client.ask("DEFINE " + json.dumps(tables))
+    client = server.connect_to_new_account()
+    client.define(tables)
     size = (1 << 20) // len(line)
     client.stage("b", [line] * size)
     for rule in rules:
         client.clean("b", *rule)
-    times = []
-    for _ in range(3):
-        started = time.monotonic()
+
+    def review():
         assert client.ask("STATUS b") == counts(rejected=size)
-        times.append(time.monotonic() - started)
-    return min(times)
+
+    return min(seconds_for(review) for _ in range(3))
 
 
 def costly_shapes():
@@ -288,60 +231,38 @@ def costly_shapes():
         yield tables, tables[0]["name"] + " {" + member * 90_000
 
 
-def no_shape_costs_much_more_for_its_size():
+def no_shape_costs_much_more_for_its_size(server):
     """Other accounts' writes wait while a commit reads its rows."""
-    plain = review_time("shape0", *nested_tables([1]))
+    plain = review_time(server, *nested_tables([1]))
     for i, shape in enumerate(costly_shapes(), 1):
-        ratio = review_time(f"shape{i}", *shape) / plain
+        ratio = review_time(server, *shape) / plain
         assert ratio < 8, (i, ratio)
 
 
-def a_chain_of_rules_does_not_cost_much_more():
+def a_chain_of_rules_does_not_cost_much_more(server):
     """Each of 98 tables in a chain replaces every part of a wide key, and many other names too."""
-    plain = review_time("shape25", *nested_tables([1]))
+    plain = review_time(server, *nested_tables([1]))
     tables, line = nested_tables([1] * 98 + [100])
     rules = [
         (table["name"], "k0", {"replace": {"0": "0", **{f"{i}x{j}": "" for j in range(800)}}})
         for i, table in enumerate(tables[:98])
     ]
-    ratio = review_time("shape26", tables, line, rules) / plain
+    ratio = review_time(server, tables, line, rules) / plain
     assert ratio < 8, ratio
 
 
-def run(check):
-    started = time.monotonic()
-    check()
-    print(f"{check.__name__}: {time.monotonic() - started:.1f} s", flush=True)
-
-
-def main():
-    server = start_server()
-    try:
-        Client().ask("DEFINE " + json.dumps(TABLES))
-        run(one_fault_holds_a_full_batch)
-        run(stage_the_longest_row)
-
-        server.kill()
-        server.wait()
-        server = start_server()
-        run(the_longest_row_holds_a_full_batch)
-        run(a_line_far_over_the_limit_is_refused)
-        run(a_second_load_changes_nothing)
-        run(every_row_disputes_one_record)
-        run(many_clients_load_the_same_rows)
-        run(no_shape_costs_much_more_for_its_size)
-        run(a_chain_of_rules_does_not_cost_much_more)
-        run(rules_cure_a_full_batch)
-        run(defaults_fill_a_full_batch_and_a_second_load_keeps_them)
-        run(every_row_has_a_cause_of_its_own)
-        run(every_column_has_a_rule)
-        run(a_batch_of_nothing_but_references)
-
-        server.terminate()
-        assert server.wait(60) == 0
-    finally:
-        server.kill()
-
-
-if __name__ == "__main__":
-    main()
+run(
+    one_fault_holds_a_full_batch_until_it_is_repaired,
+    the_longest_row_holds_a_full_batch_after_a_kill,
+    a_line_far_over_the_limit_is_refused,
+    a_second_load_after_a_kill_changes_nothing,
+    every_row_disputes_one_record,
+    a_batch_of_nothing_but_references,
+    many_clients_load_the_same_rows,
+    rules_cure_a_full_batch,
+    defaults_fill_a_full_batch_and_a_second_load_keeps_them,
+    every_row_has_a_cause_of_its_own,
+    every_column_has_a_rule,
+    no_shape_costs_much_more_for_its_size,
+    a_chain_of_rules_does_not_cost_much_more,
+)

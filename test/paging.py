@@ -1,14 +1,11 @@
 #!/usr/bin/env python3
-"""Pages through full batches on the built server.
-
-Like largest.py, it needs PROGRAM, PORT and an empty folder to run in.
-"""
+"""Pages through full batches on the built server."""
 import itertools
 import sys
 import time
 
 sys.dont_write_bytecode = True
-from largest import MAX_ROWS, Client, compact, row, run, start_server
+from harness import MAX_ROWS, row, run, seconds_for
 
 TABLES = [
     {
@@ -42,8 +39,9 @@ def held_orders():
     return customers(5_000) + orders
 
 
-def a_full_batch_is_listed_in_seconds_and_then_shows_a_new_rule():
-    client = Client()
+def a_full_batch_is_listed_in_seconds_and_then_shows_a_new_rule(server):
+    client = server.connect()
+    client.define(TABLES)
     client.stage("b", held_orders())
     started = time.monotonic()
     for after in range(0, MAX_ROWS, 100):
@@ -53,7 +51,7 @@ def a_full_batch_is_listed_in_seconds_and_then_shows_a_new_rule():
         assert time.monotonic() - started < 10, f"only {after + 100} rows were listed in 10 s"
 
     assert client.listing("REJECTIONS b 100")[1]
-    Client().clean("b", "customers", "since", {"order": "mdy"})
+    server.connect().clean("b", "customers", "since", {"order": "mdy"})
     assert client.reply_to("REJECTIONS b 100 100") == 'OK {"count":0,"more":false}'
 
 
@@ -63,15 +61,11 @@ def held_wide_orders():
     return customers(5_000) + orders
 
 
-def seconds_for(work):
-    started = time.monotonic()
-    work()
-    return time.monotonic() - started
-
-
-def no_listing_costs_a_review_for_each_page():
+def no_listing_costs_a_review_for_each_page(server):
     """Whatever comes between its 500 pages, if that can't change them."""
-    client, neighbor, numbers = Client(), Client("shape0"), itertools.count(1)
+    client, neighbor = server.connect(), server.connect_to_new_account()
+    numbers = itertools.count(1)
+    client.define([*TABLES, WIDE_ORDERS])
     client.stage("wide", held_wide_orders())
     client.stage("dates", customers(MAX_ROWS))
     client.stage("small", ["x"])
@@ -90,15 +84,12 @@ def no_listing_costs_a_review_for_each_page():
             for after in range(0, MAX_ROWS, 100):
                 between()
                 if after % 5_000 == 0:
-                    reader = Client()
+                    reader = server.connect()
                 spent += seconds_for(lambda: reader.listing(f"{request} 100 {after}"))
                 assert spent < 100 * review, f"{request} cost 100 reviews by row {after}: {name}"
 
 
-server = start_server()
-try:
-    Client().ask("DEFINE " + compact([*TABLES, WIDE_ORDERS]))
-    run(no_listing_costs_a_review_for_each_page)
-    run(a_full_batch_is_listed_in_seconds_and_then_shows_a_new_rule)
-finally:
-    server.kill()
+run(
+    a_full_batch_is_listed_in_seconds_and_then_shows_a_new_rule,
+    no_listing_costs_a_review_for_each_page,
+)
