@@ -98,8 +98,11 @@ pub spec fn fills(filled: Row, plain: Row) -> Bool {
     }
 }
 
-// A table's defaults, in its columns' order. One that can't be read as its column's type is none.
-type Defaults = Map<Text, Value?>
+// A default that its column can't have is the fault of each row that gets it.
+type Default = usable(Value) | unusable(Fault)
+
+// A table's defaults, in its columns' order.
+type Defaults = Map<Text, Default>
 
 const no_defaults: Defaults = Map()
 
@@ -119,7 +122,11 @@ pub fn Reader.new(schema: Schema, rules: Rules = no_rules) -> Reader {
       rule = rules.get(name, column)
       scalar = Scalar { text: rule.default else continue, is_quoted: true }
       value = reader.convert_scalar(column_type, scalar, rule)
-      reader.defaults.get_or_insert(name, Map()).put(column, value)
+      default = Default.usable(check_cell(table, column, column_type, value)) catch fault {
+        :unusable(fault)
+      }
+
+      reader.defaults.get_or_insert(name, Map()).put(column, default)
     }
   }
 
@@ -140,7 +147,11 @@ pub fn Reader.parse(self, line: Line) -> Reading {
   table = @schema.tables.get(table_name) else return unreadable(none, :unknown_table)
   id = @read_id(table, document.root()) catch fault { return unreadable(none, fault) }
   if id.key.size > max_key_size { return unreadable(id, :key_too_long) }
-  @read_row(id, table, document.root())
+  defaults = @defaults.get(table_name) else no_defaults
+  (plain, blanks) = @read_row(id, table, document.root(), defaults)
+  if defaults.is_empty() { return Reading { plain } }
+  filled = fill_gaps(plain, blanks, defaults)
+  Reading { plain, filled }
 }
 
 fn unreadable(take id: RecordId?, take fault: Fault) -> Reading {
@@ -168,44 +179,33 @@ fn Reader.salvage_id(self, bytes: [u8]) -> RecordId? {
   @read_id(table, document.root()) catch _ { return none }
 }
 
-fn Reader.read_row(self, take id: RecordId, table: Table, object: json.Node) -> Reading {
-  claim if result.filled is some(row) { fills(row, result.plain) }
+// A gap that a row spells out. `place` is how many of the row's members come before it.
+data Blank { column: Str, place: Size }
+
+// Returns a row with its gaps left out, and the blanks that came before any fault.
+fn Reader.read_row(
+  self,
+  take id: RecordId,
+  table: Table,
+  object: json.Node,
+  defaults: Defaults,
+) -> (Row, List<Blank>) {
+  from object
 
   members = object.as_object() else panic("it was parsed as an object")
-  defaults = @defaults.get(table.name) else no_defaults
-  var cells: Cells = Map()
-  var filled: Row? = if defaults.is_empty() { none } else { :valid(id, Map()) }
+  var cells: Cells = Map(), blanks = List<Blank>()
   for member in members {
-    if defaults.get(member.name) is some(default)
-        and is_blank(member.value, @rules.get(table.name, member.name)) {
-      fill_gap(edit filled, table, member.name, default)
+    if defaults.has(member.name) and is_blank(member.value, @rules.get(table.name, member.name)) {
+      blanks.push(Blank { column: member.name, place: cells.size + blanks.size })
       continue
     }
 
-    value = @read_cell(table, member.name, member.value) catch fault {
-      if filled is some(:valid(_, _)) { filled = :invalid(id, fault) }
-      return Reading { plain: :invalid(id, fault), filled }
+    cells[member.name] = @read_cell(table, member.name, member.value) catch fault {
+      return (:invalid(id, fault), blanks)
     }
-
-    if edit filled is some(:valid(_, filled_cells)) { filled_cells[member.name] = value }
-    cells[member.name] = value
   }
 
-  for column, default in defaults { fill_gap(edit filled, table, column, default) }
-
-  Reading { plain: :valid(id, cells), filled }
-}
-
-// Gives a column its default, unless the row has a value for it or has a fault already.
-fn fill_gap(edit row: Row?, table: Table, column: Str, default: Value?) {
-  some(:valid(id, cells)) = edit row else return
-  if cells.has(column) { return }
-  value = check_cell(table, column, _ => default) catch fault {
-    row = :invalid(copy id, fault)
-    return
-  }
-
-  cells[column] = value
+  (:valid(id, cells), blanks)
 }
 
 // Whether a value is blank or null, once its own column's `replace` has been applied.
@@ -216,20 +216,71 @@ fn is_blank(node: json.Node, rule: Rule) -> Bool {
 }
 
 fn Reader.read_cell(self, table: Table, column: Str, node: json.Node) -> Value {
-  check_cell(
-    table,
-    column,
-    column_type => @convert(column_type, node, @rules.get(table.name, column)),
-  )
+  column_type = table.columns.get(column) else fail Fault.unknown_column(column)
+  value = @convert(column_type, node, @rules.get(table.name, column))
+  check_cell(table, column, column_type, value)
 }
 
-// Returns what `read_as` gives for the column's type, or fails if the column can't have that.
-fn check_cell(table: Table, column: Str, read_as: fn(ColumnType) -> Value?) -> Value {
-  column_type = table.columns.get(column) else fail Fault.unknown_column(column)
-  value = read_as(column_type) else fail Fault.bad_value(column, column_type)
+// Fails if the column can't have what `convert` gave for it.
+fn check_cell(table: Table, column: Str, column_type: ColumnType, take converted: Value?) -> Value {
+  value = converted else fail Fault.bad_value(column, column_type)
   if value is :null and table.needs_value(column) { fail Fault.missing_value(column) }
   value
 }
+
+// ## Filling gaps
+//
+// A row's first fault is the one that's reported, so a default stands where its blank does. Those
+// for the columns that are left out come last.
+
+fn fill_gaps(plain: Row, blanks: [Blank], defaults: Defaults) -> Row {
+  claim fills(result, plain)
+
+  match plain {
+    :valid(id, own) => :valid(id, with_defaults(own, blanks, defaults)) catch fault {
+      :invalid(id, fault)
+    }
+    :invalid(id, own_fault) => {
+      for blank in blanks {
+        if defaults[blank.column] is :unusable(fault) { return :invalid(id, fault) }
+      }
+
+      :invalid(id, own_fault)
+    }
+  }
+}
+
+fn with_defaults(own: Cells, blanks: [Blank], defaults: Defaults) -> Cells {
+  claim if succeeds {
+    every column, value in own { result.get(column) == value }
+  }
+
+  var cells: Cells = Map(), later = blanks
+  cells.reserve(own.size + defaults.size)
+  for column, value in own {
+    while later is [blank, ..] and blank.place == cells.size {
+      fill_gap(edit cells, blank.column, defaults[blank.column])
+      later = later[1..]
+    }
+
+    cells[column] = value
+  }
+
+  for blank in later { fill_gap(edit cells, blank.column, defaults[blank.column]) }
+  for column, default in defaults { fill_gap(edit cells, column, default) }
+  cells
+}
+
+// Gives a column its default, unless it has a value already.
+fn fill_gap(edit cells: Cells, column: Str, default: Default) {
+  if cells.has(column) { return }
+  match default {
+    :usable(value) => cells[column] = value
+    :unusable(fault) => fail fault
+  }
+}
+
+// ## Converting values
 
 // Returns none if `node` can't be read as that type. A blank is null in every type.
 fn Reader.convert(self, column_type: ColumnType, node: json.Node, rule: Rule = no_rule) -> Value? {

@@ -348,3 +348,20 @@ test "a default is checked as a row's own value is, but after those that come be
     and found == column
   expect shop.row(line, rules) == shop.row(line.replace(`,"active":null`, ""))
 }
+
+// The order of a row's cells decides which missing reference is reported.
+test "a default stands where its blank does, and those for columns that are left out come last" {
+  rules: List<(Str, Str, Str)> = [
+    ("customers", "name", `{"default":"Ann"}`),
+    ("customers", "since", `{"default":"2020-01-01"}`),
+    ("customers", "active", `{"default":"y"}`),
+  ]
+  (members, expected) = each(
+    (`"email":"a"`, "email name since active"),
+    (`"active":"","since":"","email":"a"`, "active since email name"),
+    (`"email":"a","active":"","referrer":"b"`, "email active referrer name since"),
+    (`"since":"","email":"a","active":""`, "since email active name"),
+  )
+  expect shop.reading("customers \{{members}}", rules).filled is some(:valid(_, cells))
+    and cells.keys().join(" ") == expected
+}
