@@ -1,5 +1,6 @@
 // Decides which of a batch's rows get their columns' defaults, by what's stored.
-import ./load_rules { chosen, describes, is_disputed, is_given }
+import ./duplicates
+import ./load_rules { chosen, is_disputed, is_given }
 import ./records { Records }
 import ./rows { Reading, Row, fills }
 import ./values { Cells, RecordId }
@@ -35,20 +36,19 @@ pub spec fn are_chosen(batch: [Row], readings: Readings, records: Records, accou
   }
 }
 
-// Returns the rows to load.
+// Returns the rows to load. A new record's row gets all of its defaults. A stored one's gets none,
+// unless it needs them to agree with a duplicate.
 pub fn choose(take readings: Readings, records: Records, account: Str) -> List<Row> {
   claim are_chosen(result, old readings, records, account)
 
   var batch = take readings.plain, left = take readings.filled
   if left.is_empty() { return batch }
 
-  given = given_columns(batch)
+  disputes = find_disputes(batch)
+  spec plain_rows = batch
   for i in 0..batch.size {
     invariant every done in 0..i {
-      identical(
-        batch[done],
-        chosen((old readings).at(done), (old readings).plain, records, account),
-      )
+      identical(batch[done], chosen((old readings).at(done), plain_rows, records, account))
     }
 
     invariant every later in i..batch.size {
@@ -59,77 +59,65 @@ pub fn choose(take readings: Readings, records: Records, account: Str) -> List<R
     id = filled.id() else panic("a row's cells are only read after its key")
     if not records.has(account, id) {
       batch[i] = filled
-    } else if given.get(id) is some(columns)
-        and filled is :valid(_, cells)
-        and batch[i] is :valid(_, own) {
-      // A gap agreed with a duplicate that spells out its default while their record was new, so it
-      // has to once that's stored. Only values that the record has are filled in.
-      kept = cells.keys().filter(column => {
-        own.has(column)
-          or (columns.has(column)
-            and records.has_value(account, id, column, cells.get(column) else :null))
-      })
-
-      batch[i] = :valid(id, values.only(cells, kept))
+    } else if disputes.get(id) is some(given) {
+      batch[i] =
+        with_shared_defaults(batch[i], filled, given, records, account, proof_only(plain_rows))
     }
   }
 
   batch
 }
 
-// For each record whose rows aren't all the same, returns the columns that any of them gives.
-fn given_columns(batch: [Row]) -> Map<RecordId, Set<Text>> {
-  claim every id: RecordId {
-    result.has(id) == (is_disputed(id, batch) and any row in batch { describes(row, id) })
-  }
+// A gap agreed with a duplicate that spells out its default while their record was new, so it has
+// to once that's stored. It's only filled if the record has that value, so nothing more is changed.
+// `given` has the columns that any of the record's rows gives.
+fn with_shared_defaults(
+  plain: Row,
+  filled: Row,
+  given: Set<Text>,
+  records: Records,
+  account: Str,
+  plain_rows: ProofOnly<List<Row>>,
+) -> Row {
+  proved require filled.id() is some(id)
+    and records.stored(account, id) is not none
+    and is_disputed(id, plain_rows)
+    and every column: Text { given.has(column) == is_given(id, column, plain_rows) }
+  claim identical(result, chosen(Reading { plain, filled }, plain_rows, records, account))
 
-  claim every id: RecordId {
-    every column: Text {
-      (result.get(id) is some(columns) and columns.has(column))
-        == (is_disputed(id, batch) and is_given(id, column, batch))
-    }
-  }
+  :valid(id, cells) = filled else return plain
+  :valid(_, own) = plain else panic("filling a row's gaps cures no fault")
+  kept = cells.keys().filter(column => {
+    own.has(column) or (given.has(column) and records.has_value(account, id, column, cells[column]))
+  })
 
-  disputed = find_disputed(batch)
-  var given = Map<RecordId, Set<Text>>()
-  for i, row in batch {
-    invariant every id: RecordId {
-      given.has(id) == (disputed.has(id) and any done in batch[..i] { describes(done, id) })
-    }
-
-    invariant every id: RecordId {
-      every column: Text {
-        (given.get(id) is some(columns) and columns.has(column))
-          == (disputed.has(id) and is_given(id, column, batch[..i]))
-      }
-    }
-
-    if row is :valid(id, cells) and disputed.has(id) {
-      given.get_or_insert(id, Set()).extend(cells.keys())
-    }
-  }
-
-  given
+  :valid(id, values.keep_columns(cells, kept))
 }
 
-// Returns the records whose rows aren't all the same.
-fn find_disputed(batch: [Row]) -> Set<RecordId> {
+// For each record whose rows conflict, returns the columns that any of them gives.
+fn find_disputes(batch: [Row]) -> Map<RecordId, Set<Text>> {
   claim every id: RecordId { result.has(id) == is_disputed(id, batch) }
-
-  var firsts = Map<RecordId, Size>(), disputed = Set<RecordId>()
-  for i, row in batch {
-    invariant every id, first in firsts { first < i and batch[first].id() == id }
-    invariant every id in disputed { is_disputed(id, batch) }
-    invariant every done in 0..i {
-      if batch[done].id() is some(id) {
-        firsts.get(id) is some(first) and (batch[first] == batch[done] or disputed.has(id))
-      }
-    }
-
-    id = row.id() else continue
-    first = firsts.get_or_insert(id, i)
-    if batch[first] != row { disputed.add(id) }
+  claim every id, given in result {
+    every column: Text { given.has(column) == is_given(id, column, batch) }
   }
 
-  disputed
+  groups = duplicates.group_by_id(batch)
+  var disputes = Map<RecordId, Set<Text>>()
+  for id, group in groups {
+    if group.dissenter is not none { disputes[id] = Set() }
+  }
+
+  prove every id: RecordId { disputes.has(id) == (groups.get(id)?.dissenter is not none) }
+  for i, row in batch {
+    invariant every id: RecordId { disputes.has(id) == is_disputed(id, batch) }
+    invariant every id, given in disputes {
+      every column: Text { given.has(column) == is_given(id, column, batch[..i]) }
+    }
+
+    if row is :valid(id, cells) and edit disputes.get(id) is some(given) {
+      given.extend(cells.keys())
+    }
+  }
+
+  disputes
 }

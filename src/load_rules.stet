@@ -25,9 +25,10 @@ pub spec fn is_whole_record(row: Row, records: Records, account: Str) -> Bool {
   }
 }
 
+// Two readable rows describe this record differently.
 pub spec fn is_disputed(id: RecordId, batch: [Row]) -> Bool {
   any row in batch {
-    any other in batch { row.id() == id and other.id() == id and row != other }
+    any other in batch { describes(row, id) and conflicts(row, other) }
   }
 }
 
@@ -38,6 +39,35 @@ pub spec fn is_given(id: RecordId, column: Text, batch: [Row]) -> Bool {
   }
 }
 
+// The column is a gap whose default is stored, and a duplicate has a value for it.
+pub spec fn is_shared(
+  reading: Reading,
+  column: Text,
+  plain_rows: [Row],
+  records: Records,
+  account: Str,
+) -> Bool {
+  reading.plain is :valid(_, own)
+    and reading.filled is some(:valid(id, filled))
+    and not own.has(column)
+    and is_given(id, column, plain_rows)
+    and filled.get(column) == records.value(account, id, column)
+}
+
+// A stored record's row keeps its own columns, and those that are shared.
+spec fn kept_columns(
+  reading: Reading,
+  plain_rows: [Row],
+  records: Records,
+  account: Str,
+) -> [Text] {
+  :valid(_, own) = reading.plain else return []
+  some(:valid(_, filled)) = reading.filled else return []
+  filled.keys().filter(column => {
+    own.has(column) or is_shared(reading, column, plain_rows, records, account)
+  })
+}
+
 // The row that's loaded for a line. `plain_rows` is its whole batch, with the gaps left out.
 pub spec fn chosen(reading: Reading, plain_rows: [Row], records: Records, account: Str) -> Row {
   filled = reading.filled else return reading.plain
@@ -45,24 +75,7 @@ pub spec fn chosen(reading: Reading, plain_rows: [Row], records: Records, accoun
   if records.stored(account, id) is none { return filled }
   if not is_disputed(id, plain_rows) { return reading.plain }
   :valid(_, cells) = filled else return reading.plain
-  :valid(_, own) = reading.plain else return reading.plain
-  :valid(id, values.only(cells, kept_columns(id, own, cells, plain_rows, records, account)))
-}
-
-// A row's own columns, and the gaps whose default is stored and that a duplicate has a value for.
-spec fn kept_columns(
-  id: RecordId,
-  own: Cells,
-  filled: Cells,
-  plain_rows: [Row],
-  records: Records,
-  account: Str,
-) -> [Text] {
-  filled.keys().filter(column => {
-    own.has(column)
-      or (is_given(id, column, plain_rows)
-        and filled.get(column) == records.value(account, id, column))
-  })
+  :valid(id, values.keep_columns(cells, kept_columns(reading, plain_rows, records, account)))
 }
 
 // Neither the order of a batch nor any other record decides which row is loaded.
@@ -83,8 +96,7 @@ pub proof fn is_chosen_alike(
     )
   }
 
-  if reading.filled is some(:valid(id, cells))
-      and reading.plain is :valid(_, own)
+  if reading.filled is some(:valid(id, _))
       and identical(records.stored(account, id), other.stored(account, id)) {
     prove is_disputed(id, plain_rows) == is_disputed(id, other_rows)
     prove every column: Text {
@@ -92,8 +104,8 @@ pub proof fn is_chosen_alike(
     }
 
     prove identical(
-      kept_columns(id, own, cells, plain_rows, records, account),
-      kept_columns(id, own, cells, other_rows, other, account),
+      kept_columns(reading, plain_rows, records, account),
+      kept_columns(reading, other_rows, other, account),
     )
   }
 }
@@ -125,8 +137,8 @@ pub proof fn stored_row_is_chosen(
     describes(chosen(reading, plain_rows, records, account), id)
   }
 
-  if reading.filled is some(:valid(_, filled)) and reading.plain is :valid(_, own) {
-    spec kept = kept_columns(id, own, filled, plain_rows, records, account)
+  if reading.filled is some(:valid(_, _)) and reading.plain is :valid(_, own) {
+    spec kept = kept_columns(reading, plain_rows, records, account)
     prove every column: Text {
       kept.has(column)
         == (own.has(column) or is_shared(reading, column, plain_rows, records, account))
@@ -136,21 +148,6 @@ pub proof fn stored_row_is_chosen(
       if is_shared(reading, column, plain_rows, records, account) { is_disputed(id, plain_rows) }
     }
   }
-}
-
-// The column is a gap whose default is stored, and a duplicate has a value for it.
-pub spec fn is_shared(
-  reading: Reading,
-  column: Text,
-  plain_rows: [Row],
-  records: Records,
-  account: Str,
-) -> Bool {
-  reading.plain is :valid(id, own)
-    and reading.filled is some(:valid(_, filled))
-    and not own.has(column)
-    and is_given(id, column, plain_rows)
-    and filled.get(column) == records.value(account, id, column)
 }
 
 // ## Faults

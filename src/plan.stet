@@ -2,6 +2,7 @@
 part plan_privacy
 
 import json { Json }
+import ./duplicates { Groups, are_groups_of, group_by_id }
 import ./holds { Node, Trace }
 import ./load_rules {
   conflicts, dangles, depends_on, describes, effect_of, has_fault, is_first, is_loaded, is_merged,
@@ -180,59 +181,6 @@ pub spec fn is_writable(outcomes: [Outcome], batch: [Row], records: Records, acc
         }
     }
   }
-}
-
-// The rows that describe one record: the first valid one, and the first that disagrees with that.
-data Group { first: Size? = none, dissenter: Size? = none }
-
-type Groups = Map<RecordId, Group>
-
-// `groups` has a Group for each record that the first `count` rows describe, and for no other.
-spec fn are_groups_of(groups: Groups, batch: [Row], count: Int) -> Bool {
-  require 0 <= count <= batch.size
-
-  (every i in 0..count {
-    if batch[i].id() is some(id) { groups.has(id) }
-  })
-    and every id, group in groups {
-      (any i in 0..count { batch[i].id() == id }) and is_group_of(group, id, batch, count)
-    }
-}
-
-spec fn is_group_of(group: Group, id: RecordId, batch: [Row], count: Int) -> Bool {
-  require 0 <= count <= batch.size
-
-  first = group.first
-    else return group.dissenter is none and every i in 0..count { not describes(batch[i], id) }
-
-  first < count
-    and describes(batch[first], id)
-    and (every i in 0..first { not describes(batch[i], id) })
-    and match group.dissenter {
-      some(other) => other < count and conflicts(batch[first], batch[other])
-      none => every i in 0..count { not conflicts(batch[first], batch[i]) }
-    }
-}
-
-fn group_by_id(batch: [Row]) -> Groups {
-  claim are_groups_of(result, batch, batch.size)
-  claim every id, _ in result {
-    any i in 0..batch.size { batch[i].id() == id }
-  }
-
-  var groups: Groups = Map()
-  for i, row in batch {
-    invariant are_groups_of(groups, batch, i)
-
-    edit group = groups.get_or_insert(row.id() else continue, Group {})
-    if row is :invalid(_, _) { continue }
-    match group.first {
-      none => group.first = i
-      some(first) => if group.dissenter is none and batch[first] != row { group.dissenter = i }
-    }
-  }
-
-  groups
 }
 
 fn find_fault(

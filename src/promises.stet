@@ -6,8 +6,8 @@ import ./cleaning { SentRule }
 import ./commands
 import ./defaults { Readings, are_chosen }
 import ./load_rules {
-  chosen, conflicts, dangles, depends_on, describes, has_fault, is_disputed, is_first, is_given,
-  is_loaded, is_merged, is_plan, is_stored, is_whole_record, is_written, lacks, leads_to, refers_to,
+  chosen, conflicts, dangles, depends_on, describes, has_fault, is_first, is_given, is_loaded,
+  is_merged, is_plan, is_stored, is_whole_record, is_written, lacks, leads_to, refers_to,
 }
 import ./plan { Outcome }
 import ./names { Name }

@@ -28,7 +28,7 @@ pub type Value =
 pub type Cells = Map<Text, Value>
 
 // Returns the cells that are in these columns.
-pub fn only(take cells: Cells, columns: [Text]) -> Cells {
+pub fn keep_columns(take cells: Cells, columns: [Text]) -> Cells {
   claim never panics
   claim terminates
   claim every column: Text {
