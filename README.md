@@ -208,14 +208,13 @@ For any batch:
 For every command:
 
 - **Accounts are private.** A command runs as the account that signed in. Its reply doesn't depend on
-  another account's tables, batches or records, and it never changes them. For a page of rows, that's
-  proved of one that's worked out afresh.
+  another account's tables, batches or records, and it never changes them.
 - **A command changes only what it names.** The account's other batches stay as they were, only `SEND`,
   `REPAIR` and `DISCARD` change a batch's lines, only `CLEAN` and `DISCARD` change its rules, and a table
   never changes once it's defined.
 - **A change that could alter a batch's outcomes gives it a new revision,** and no revision comes back
-  while the server runs. If its revision is the same, so are its outcomes. That a page uses a kept review
-  only for the same account, batch and revision is only tested.
+  while the server runs. If its revision is the same, so are its outcomes.
+- **A kept review is used only for its own account, batch and revision,** and so it changes no reply.
 - **A rule stays in its place.** A new batch has none. `CLEAN` changes no other column's rule and no other
   batch's outcomes, and changes nothing if it's refused. Giving a rule to a column that had none, and then
   removing it, leaves every query's reply as it was. That `{}` means removal is only tested.
@@ -232,6 +231,7 @@ that compare two runs.
   reply as JSON. Nor do they say that a row which "can't be read" deserved its fault.
 - A rejected row holds others back by the key that was read from it, and finding that key is only tested.
   If none is found, a row that meant to refer to it may be committed, and use the stored record.
+- They suppose that each kept review came from an earlier state of the same store.
 - A refusal may come after some writes, as the quota's does. The store then discards the whole change.
 - Accounts share a machine. So `ERR busy`, `ERR failed`, `ERR unsure` and how long a reply takes can
   depend on what others are doing.
@@ -273,6 +273,6 @@ Every change to the store is refused if it removes a record, or leaves a referen
 A line goes through `rows` (with `values`, `cleaning`, `keys`, `schema` and `salvage`), then `defaults`
 and `plan` (with `holds`), and into `records`. `batches` is the staging area, and `state` ties those
 together in a commit. `talk` handles a connection, using `protocol`, `commands`, `summary`, `replies` and
-`turns`. `outcome_cache` keeps a review between pages, and `revisions` tells when it's out of date.
+`turns`. `reviews` keeps a review between pages, and `revisions` tells when it's out of date.
 `load_rules`, `promises`, `default_promises`, `privacy` and `plan_privacy` are only for proofs,
 and never run.

@@ -385,6 +385,10 @@ pub fn Batches.discard(edit self, account: Str, name: Str) {
   @reports.remove((account, name))
   _ = @lines.remove_range(:under((account, name)))
   _ = @rules.remove_range(:under((account, name)))
+
+  // The batch's own count of changes has to go too, or one would be left for every name that was
+  // ever used. Advancing the account's clears it, and a new batch of this name then can't repeat a
+  // revision of this one, and be shown its review.
   @revisions.advance_account(account)
 }
 

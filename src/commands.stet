@@ -11,6 +11,7 @@ import ./protocol { PageSize, Paging, Query, RowFilter, Write }
 import ./records { RecordKey, Records }
 import ./refusal { Refusal }
 import ./replies { Page }
+import ./reviews { Review, Reviews }
 import ./rows
 import ./schema { Schema, Table }
 import ./state { State }
@@ -69,32 +70,38 @@ fn clean(edit state: State, account: Str, batch: Str, table: Str, column: Str, r
   state.staging.set_rule(account, batch, table, column, sent)
 }
 
-pub fn answer(state: State, account: Str, query: Query) -> Text {
-  match query {
+// `new_review` is one that had to be worked out for a page, and is worth keeping for the next.
+pub data Answer { reply: Text, new_review: Review? = none }
+
+pub fn answer(state: State, kept: Reviews, account: Str, query: Query) -> Answer {
+  reply = match query {
     :tables => replies.tables(state.schema(account))
     :batches => replies.batch_list(state.staging.list(account))
     :status(batch) => replies.counts(plan.count(state.outcomes(account, batch)))
-    :rows(batch, filter, paging) =>
-      list_rows(state, account, batch, state.outcomes(account, batch), filter, paging)
+    :rows(batch, filter, paging) => return list_rows(state, kept, account, batch, filter, paging)
     :summary(batch, limit) => summarize(state, account, batch, limit)
     :rules(batch) => replies.rule_list(state.staging.list_rules(account, batch))
     :get(table, key) => get_record(state, account, table, key)
     :records(table, limit, after_key) => list_records(state, account, table, limit, after_key)
   }
+
+  Answer { reply }
 }
 
-// `outcomes` are the batch's in this state.
-pub fn list_rows(
+fn list_rows(
   state: State,
+  kept: Reviews,
   account: Str,
   batch: Str,
-  outcomes: [Outcome],
   filter: RowFilter,
   paging: Paging,
-) -> Text {
+) -> Answer {
+  current = kept.current(state, account, batch)
+  review = current else Review.of(state, account, batch)
+  outcomes = review.outcomes.value
   held_rows = count_held_rows(outcomes)
   (page, has_more) = row_page(state.staging, account, batch, outcomes, held_rows, filter, paging)
-  page.finish(has_more)
+  Answer { reply: page.finish(has_more), new_review: if current is none { review } else { none } }
 }
 
 // Returns how many rows are traced to each one.

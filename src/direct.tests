@@ -1,6 +1,7 @@
 // Runs requests directly on a State, with no server, for the other tests.
 import ./commands
 import ./protocol
+import ./reviews { no_reviews }
 import ./rows { Line }
 import ./state { State }
 
@@ -9,7 +10,7 @@ import ./state { State }
 pub fn ask(edit state: State, request: Str) -> Text {
   lines = request.lines()
   write = match protocol.parse(lines[0]) {
-    :query(query) => return commands.answer(state, "acme", query)
+    :query(query) => return commands.answer(state, no_reviews, "acme", query).reply
     :write(command) => command
     :send(batch, first, _) => :append(batch, first, lines[1..].map(line => Line.of(line)))
   }

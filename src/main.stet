@@ -8,8 +8,8 @@ import tasks
 import server/config
 import server/listener
 import server/saved_state
-import ./outcome_cache { Cache, Kept }
 import ./promises
+import ./reviews { Cache, Kept }
 import ./state { database }
 import ./talk
 

@@ -51,10 +51,36 @@ pub fn write_ignores_others(
   }
 }
 
+// A query's reply is the same whichever reviews are kept, of any accounts and batches. So the
+// proof above, which has none, holds with them too.
+//
+// `earlier` is where the review of the batch that's listed came from, if there is one.
+pub fn query_ignores_kept_reviews(
+  state: State,
+  kept: Reviews,
+  earlier: State,
+  account: Str,
+  query: Query,
+) -> Bool fails nothing {
+  proved require state.staging.is_valid(), earlier.staging.is_valid(), state.follows(earlier)
+  proved require if query is :rows(name, _, _) and kept.stored(account, name) is some(review) {
+    identical(review.source, earlier)
+  }
+
+  claim result
+
+  if query is :rows(name, _, _) and kept.current(state, account, name) is not none {
+    _ = decide_both(state, earlier, account, name)
+  }
+
+  ask(state, account, query, kept) == ask(state, account, query)
+}
+
 type Reply = answered(Text) | refused(Refusal)
 
-fn ask(state: State, account: Str, query: Query) -> Reply {
-  :answered(answer(state, account, query) catch refusal { return :refused(refusal) })
+fn ask(state: State, account: Str, query: Query, kept: Reviews = reviews.no_reviews) -> Reply {
+  answered = answer(state, kept, account, query) catch refusal { return :refused(refusal) }
+  :answered(answered.reply)
 }
 
 fn tell(edit state: State, account: Str, command: Write) -> Reply {
@@ -89,7 +115,7 @@ fn status_agrees(state: State, other: State, account: Str, name: Name) -> Bool {
   proved require look_alike(state, other, account)
   claim result
 
-  _ = review_both(state, other, account, name)
+  _ = decide_both(state, other, account, name)
   ask(state, account, :status(name)) == ask(other, account, :status(name))
 }
 
@@ -104,7 +130,7 @@ fn rows_agree(
   proved require look_alike(state, other, account)
   claim result
 
-  if review_both(state, other, account, name).0 is :decided(outcomes) {
+  if decide_both(state, other, account, name).0 is :decided(outcomes) {
     held_rows = count_held_rows(outcomes)
     _ = row_page_both(
       state.staging, other.staging, account, name, outcomes, held_rows, filter, paging,
@@ -121,7 +147,7 @@ fn summaries_agree(state: State, other: State, account: Str, name: Name, limit: 
   proved require look_alike(state, other, account)
   claim result
 
-  if review_both(state, other, account, name).0 is :decided(outcomes) {
+  if decide_both(state, other, account, name).0 is :decided(outcomes) {
     _ = root_causes_both(state.staging, other.staging, account, name, outcomes) catch _ {
       return false
     }
@@ -319,32 +345,32 @@ fn read_both(
   (state.read_batch(account, name, tables), other.read_batch(account, name, tables))
 }
 
-pub type Review = decided(List<Outcome>) | refused(Refusal)
+pub type Decision = decided(List<Outcome>) | refused(Refusal)
 
-pub fn review(state: State, account: Str, name: Str) -> Review {
+pub fn decision(state: State, account: Str, name: Str) -> Decision {
   :decided(state.outcomes(account, name) catch refusal { return :refused(refusal) })
 }
 
 // A batch's outcomes don't depend on the account's other batches either.
-pub fn review_both(state: State, other: State, account: Str, name: Str) -> (Review, Review) {
+pub fn decide_both(state: State, other: State, account: Str, name: Str) -> (Decision, Decision) {
   proved require state.staging.is_valid(),
     other.staging.is_valid(),
     identical(state.schema(account), other.schema(account)),
     state.staging.has_same_batch(other.staging, account, name),
     state.records.has_same_account(other.records, account)
-  claim identical(result.0, review(state, account, name))
-  claim identical(result.1, review(other, account, name))
+  claim identical(result.0, decision(state, account, name))
+  claim identical(result.1, decision(other, account, name))
   claim identical(result.0, result.1)
 
   prove identical(
     state.staging.stored_report(account, name),
     other.staging.stored_report(account, name),
   )
-  reviews = (review(state, account, name), review(other, account, name))
+  decisions = (decision(state, account, name), decision(other, account, name))
   tables = state.schema(account)
-  (batch, _) = read_both(state, other, account, name, tables) catch _ { return reviews }
+  (batch, _) = read_both(state, other, account, name, tables) catch _ { return decisions }
   _ = plan.decide_ignores_others(batch, tables, state.records, other.records, account)
-  reviews
+  decisions
 }
 
 fn row_page_both(

@@ -14,6 +14,7 @@ import ./names { Name }
 import ./protocol { Query, Write }
 import ./records { Records }
 import ./replies
+import ./reviews { no_reviews }
 import ./rows { Reading, Row }
 import ./schema { Schema }
 import ./state { State }
@@ -34,8 +35,11 @@ pub fn replies_count_every_row(
   spec is_missing = state.staging.stored(account, name) is none
   counts = plan.count(state.outcomes(account, name) catch _ { return proof_only(is_missing) })
   expected = replies.counts(counts)
-  status = commands.answer(state, account, :status(name)) catch _ { return proof_only(false) }
-  spec is_status_right = status == expected
+  status = commands.answer(state, no_reviews, account, :status(name)) catch _ {
+    return proof_only(false)
+  }
+
+  spec is_status_right = status.reply == expected
     and counts.sent == sent
     and counts.inserted + counts.updated + counts.unchanged + counts.rejected == sent
 
@@ -44,8 +48,11 @@ pub fn replies_count_every_row(
     return proof_only(is_status_right)
   }
 
-  later = commands.answer(state, account, :status(name)) catch _ { return proof_only(false) }
-  proof_only(is_status_right and committed == expected and later == expected)
+  later = commands.answer(state, no_reviews, account, :status(name)) catch _ {
+    return proof_only(false)
+  }
+
+  proof_only(is_status_right and committed == expected and later.reply == expected)
 }
 
 // Within its own account, a command leaves alone whatever it wasn't asked to change.
@@ -127,8 +134,8 @@ pub fn a_rule_affects_no_other_batch(
     return proof_only(identical(state, before))
   }
 
-  (review, later_review) = commands.review_both(before, state, account, other_name)
-  proof_only(identical(review, later_review))
+  (decision, later) = commands.decide_both(before, state, account, other_name)
+  proof_only(identical(decision, later))
 }
 
 // State's rules prove that each change `follows` the state before it, so any series of them does.
@@ -150,8 +157,8 @@ pub fn kept_outcomes_are_current(
     == earlier.staging.revisions.of(account, name)
   claim result
 
-  (review, kept) = commands.review_both(state, earlier, account, name)
-  proof_only(identical(review, kept))
+  (decision, kept) = commands.decide_both(state, earlier, account, name)
+  proof_only(identical(decision, kept))
 }
 
 // A second load rejects the same rows, finds all the others unchanged, and writes nothing.

@@ -7,10 +7,10 @@ import server/listener { Connection }
 import server/rules
 import server/store
 import ./batches
-import ./commands
-import ./outcome_cache { Kept }
+import ./commands { Answer }
 import ./protocol { Command, Query, Write }
 import ./refusal { Refusal }
+import ./reviews { Kept }
 import ./rows { Line }
 import ./turns
 import ./state { database }
@@ -28,9 +28,7 @@ pub const options: listener.Options = listener.Options {
 
 pub fn handle_connection(edit connection: Connection, tokens: config.Tokens) {
   // Every command runs as the account that this connection signed in to.
-  claim before commands.answer(_, owner, _) { sign_in returned owner }
-  claim before outcome_cache.outcomes(_, owner, _) { sign_in returned owner }
-  claim before commands.list_rows(_, owner, _, _, _, _) { sign_in returned owner }
+  claim before commands.answer(_, _, owner, _) { sign_in returned owner }
   claim before commands.write(_, owner, _) { sign_in returned owner }
 
   account = sign_in(edit connection, tokens) catch Refusal(refusal) {
@@ -103,14 +101,13 @@ fn run(edit connection: Connection, account: Str, command: Command) -> Text {
 }
 
 fn look_up(account: Str, query: Query) -> Text {
-  now = database.state()
-  :rows(batch, filter, paging) =
-    query else return store.read_state(now, state => commands.answer(state, account, query))
-  outcomes = outcome_cache.outcomes(now, account, batch)
-  store.read_state(
-    now,
-    state => commands.list_rows(state, account, batch, outcomes, filter, paging),
-  )
+  Answer { reply, new_review } = {
+    kept = Kept.all()
+    store.read_state(database.state(), state => commands.answer(state, kept, account, query))
+  }
+
+  if new_review is some(review) and config.has_memory_for_growth() { Kept.keep(review) }
+  reply
 }
 
 fn save(account: Str, write: Write) -> Text {
@@ -119,7 +116,8 @@ fn save(account: Str, write: Write) -> Text {
     commands.write(edit state, account, write)
   })
 
-  // This only frees memory. Outcomes that are out of date are never used.
+  // These put all of the account's reviews out of date. Such a review is never used, but dropping
+  // them frees their memory, and stops those of discarded batches from piling up.
   if write is :commit(_, _) | :discard(_) { Kept.forget(account) }
   reply
 }
