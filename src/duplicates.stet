@@ -37,9 +37,6 @@ spec fn is_group_of(group: Group, id: RecordId, batch: [Row], count: Int) -> Boo
 
 pub fn group_by_id(batch: [Row]) -> Groups {
   claim are_groups_of(result, batch, batch.size)
-  claim every id, _ in result {
-    any i in 0..batch.size { batch[i].id() == id }
-  }
 
   var groups: Groups = Map()
   for i, row in batch {

@@ -1,4 +1,5 @@
 // The rules for loading a batch, written slowly and plainly for claims to use. None of this runs.
+import ./duplicates { Groups }
 import ./plan { Outcome }
 import ./records { Records }
 import ./rows { Fault, Reading, Row }
@@ -207,6 +208,49 @@ pub spec fn has_fault(
     or (any other in batch { conflicts(row, other) })
     or (any column: Text { lacks(row, column, schema, records, account) })
     or any column: Text { dangles(row, column, batch, records, account) }
+}
+
+// The fault that's reported, of those that a row has.
+pub spec fn first_fault(
+  row: Row,
+  batch: [Row],
+  groups: Groups,
+  schema: Schema,
+  records: Records,
+  account: Str,
+) -> Fault? {
+  match row {
+    :invalid(_, fault) => fault
+    :valid(id, cells) => {
+      group = try groups.get(id)
+      first = try group.first
+      if batch.get(first) != row { return :conflict(first) }
+      if group.dissenter is some(dissenter) { return :conflict(dissenter) }
+
+      table = try schema.tables.get(id.table)
+      if table.required.first_where(name => not cells.has(name)) is some(column)
+          and records.stored(account, id) is none {
+        return :missing_value(column)
+      }
+
+      first_missing_reference(cells, groups, records, account)
+    }
+  }
+}
+
+pub spec fn first_missing_reference(
+  cells: Cells,
+  groups: Groups,
+  records: Records,
+  account: Str,
+) -> Fault? {
+  missing = try cells.entry_list().first_where(cell => {
+    cell.value is :ref(target)
+      and not groups.has(target)
+      and records.stored(account, target) is none
+  })
+
+  :missing_reference(missing.key)
 }
 
 // ## What an accepted row does

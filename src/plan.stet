@@ -5,8 +5,9 @@ import json { Json }
 import ./duplicates { Groups, are_groups_of, group_by_id }
 import ./holds { Node, Trace }
 import ./load_rules {
-  conflicts, dangles, depends_on, describes, effect_of, has_fault, is_first, is_loaded, is_merged,
-  is_plan, is_real, is_written, lacks, leads_to, refers_to,
+  conflicts, dangles, depends_on, describes, effect_of, first_fault, first_missing_reference,
+  has_fault, is_first, is_loaded, is_merged, is_plan, is_real, is_written, lacks, leads_to,
+  refers_to,
 }
 import ./records { Records }
 import ./rows { Fault, Row }
@@ -52,34 +53,10 @@ pub fn count(outcomes: [Outcome]) -> Counts {
 
 // Returns each row's outcome, given the account's records.
 pub fn decide(batch: [Row], schema: Schema, records: Records, account: Str) -> List<Outcome> {
-  claim result.size == batch.size
-
-  // A row that couldn't be read is never accepted.
-  claim every i in 0..batch.size {
-    if batch[i] is :invalid(_, fault) { result[i] == :faulty(fault) }
-  }
-
-  // Every fault is found and is real, a held row leads to its root, and any other row is inserted,
-  // updated or unchanged according to what's stored.
+  // Every fault is found and is real, and a held row leads to its root. Any other row depends on no
+  // rejected one, and is inserted, updated or unchanged according to what's stored.
   claim is_plan(result, batch, schema, records, account)
   claim is_writable(result, batch, records, account)
-
-  // No accepted row depends on a rejected one.
-  claim every i in 0..batch.size {
-    every j in 0..batch.size {
-      if depends_on(batch[i], batch[j]) and result[j].is_rejected() { result[i].is_rejected() }
-    }
-  }
-
-  // No accepted row points at nothing.
-  claim every i in 0..batch.size {
-    every target: RecordId {
-      if not result[i].is_rejected() and refers_to(batch[i], target) {
-        records.has(account, target)
-          or any j in 0..batch.size { batch[j].id() == target and not result[j].is_rejected() }
-      }
-    }
-  }
 
   // A held row names a faulty root, and a row that it depends on, on the way there.
   claim every i in 0..batch.size {
@@ -195,12 +172,6 @@ fn find_fault(
   claim if result is some(fault) { is_real(fault, row, batch, schema, records, account) }
   claim (result is not none) == has_fault(row, batch, schema, records, account)
   claim identical(result, first_fault(row, batch, groups, schema, records, account))
-  claim if row is :invalid(_, fault) { result == fault }
-  claim every target: RecordId {
-    if result is none and refers_to(row, target) {
-      groups.has(target) or records.has(account, target)
-    }
-  }
 
   match row {
     :invalid(_, fault) => fault
@@ -223,19 +194,6 @@ fn find_fault(
 }
 
 fn find_missing_reference(cells: Cells, groups: Groups, records: Records, account: Str) -> Fault? {
-  claim if result is some(fault) {
-    fault is :missing_reference(column)
-      and cells.get(column) is some(:ref(target))
-      and not groups.has(target)
-      and records.stored(account, target) is none
-  }
-
-  claim every _, value in cells {
-    if result is none and value is :ref(target) {
-      groups.has(target) or records.stored(account, target) is not none
-    }
-  }
-
   claim identical(result, first_missing_reference(cells, groups, records, account))
 
   for column, value in cells {

@@ -1,49 +1,6 @@
 // The steps of privacy.stet's proof that look inside `decide` and `apply`. None of this runs.
 part of plan
 
-// The fault that's reported, of those that a row has.
-spec fn first_fault(
-  row: Row,
-  batch: [Row],
-  groups: Groups,
-  schema: Schema,
-  records: Records,
-  account: Str,
-) -> Fault? {
-  match row {
-    :invalid(_, fault) => fault
-    :valid(id, cells) => {
-      group = try groups.get(id)
-      first = try group.first
-      if batch.get(first) != row { return :conflict(first) }
-      if group.dissenter is some(dissenter) { return :conflict(dissenter) }
-
-      table = try schema.tables.get(id.table)
-      if table.required.first_where(name => not cells.has(name)) is some(column)
-          and records.stored(account, id) is none {
-        return :missing_value(column)
-      }
-
-      first_missing_reference(cells, groups, records, account)
-    }
-  }
-}
-
-spec fn first_missing_reference(
-  cells: Cells,
-  groups: Groups,
-  records: Records,
-  account: Str,
-) -> Fault? {
-  missing = try cells.entry_list().first_where(cell => {
-    cell.value is :ref(target)
-      and not groups.has(target)
-      and records.stored(account, target) is none
-  })
-
-  :missing_reference(missing.key)
-}
-
 // Every outcome, with its cause, depends on this account's records alone.
 pub fn decide_ignores_others(
   batch: [Row],
