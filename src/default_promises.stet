@@ -32,7 +32,8 @@ pub fn defaults_reach_only_new_records(
   claim result
 
   batch = defaults.choose(copy readings, records, account)
-  (outcomes, loaded) = load(batch, schema, copy records, account)
+  outcomes = plan.decide(batch, schema, records, account)
+  loaded = plan.applied(batch, outcomes, records, account)
   prove every i in 0..batch.size {
     is_loaded_rightly(readings.at(i), outcomes[i], records, loaded, account)
   } by {
@@ -46,8 +47,9 @@ pub fn defaults_reach_only_new_records(
   )
 }
 
-// `second_load_changes_nothing` holds even though the records that were new are now stored.
-pub fn second_load_keeps_defaults(
+// A second load rejects the same rows, finds all the others unchanged, and writes nothing, even
+// though the records that were new are now stored.
+pub fn second_load_changes_nothing(
   readings: Readings,
   schema: Schema,
   records: Records,
@@ -56,7 +58,8 @@ pub fn second_load_keeps_defaults(
   claim result
 
   batch = defaults.choose(copy readings, records, account)
-  (first, between) = load(batch, schema, copy records, account)
+  first = plan.decide(batch, schema, records, account)
+  between = plan.applied(batch, first, records, account)
   again = defaults.choose(copy readings, between, account)
   second = plan.decide(again, schema, between, account)
   after = plan.applied(again, second, between, account)

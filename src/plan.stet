@@ -144,6 +144,15 @@ pub fn apply(batch: [Row], outcomes: [Outcome], edit records: Records, account: 
   }
 }
 
+// The records that `apply` would leave, for the proofs that compare two loads.
+pub fn applied(batch: [Row], outcomes: [Outcome], records: Records, account: Str) -> Records {
+  proved require is_writable(outcomes, batch, records, account)
+
+  var loaded = copy records
+  apply(batch, outcomes, edit loaded, account)
+  loaded
+}
+
 // The part of a plan that `apply` relies on.
 pub spec fn is_writable(outcomes: [Outcome], batch: [Row], records: Records, account: Str) -> Bool {
   outcomes.size == batch.size and every i in 0..batch.size {

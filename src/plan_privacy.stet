@@ -31,15 +31,6 @@ pub fn decide_ignores_others(
   (decide(batch, schema, records, account), decide(batch, schema, other, account))
 }
 
-// The records that `apply` would leave.
-pub fn applied(batch: [Row], outcomes: [Outcome], records: Records, account: Str) -> Records {
-  proved require is_writable(outcomes, batch, records, account)
-
-  var loaded = copy records
-  apply(batch, outcomes, edit loaded, account)
-  loaded
-}
-
 // What a commit writes, and so its size, depends on this account's records alone.
 pub fn apply_ignores_others(
   batch: [Row],

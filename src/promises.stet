@@ -161,45 +161,6 @@ pub fn kept_outcomes_are_current(
   proof_only(identical(decision, kept))
 }
 
-// A second load rejects the same rows, finds all the others unchanged, and writes nothing.
-pub fn second_load_changes_nothing(
-  batch: [Row],
-  schema: Schema,
-  edit records: Records,
-  account: Str,
-) -> ProofOnly<Bool> fails nothing {
-  claim result
-
-  spec before = records
-  first = plan.decide(batch, schema, records, account)
-  plan.apply(batch, first, edit records, account)
-
-  spec between = records
-  second = plan.decide(batch, schema, records, account)
-  plan.apply(batch, second, edit records, account)
-
-  prove every row in batch {
-    has_fault(row, batch, schema, between, account)
-      == has_fault(row, batch, schema, before, account)
-  } by {
-    loading_keeps_faults(row, first, batch, schema, before, between, account)
-  }
-
-  proof rejections_carry_over(first, batch, before, second, batch, between, schema, account)
-  proof rejections_carry_over(second, batch, between, first, batch, before, schema, account)
-
-  // So the same rows are accepted again, and the first load has already stored each of them.
-  prove every i in 0..batch.size {
-    first[i].is_rejected() or is_stored(batch[i], between, account)
-  }
-
-  proof_only(
-    identical(records, between) and every i in 0..batch.size {
-      if first[i].is_rejected() { second[i].is_rejected() } else { second[i] is :unchanged }
-    }
-  )
-}
-
 // The same rows in any other order get the same verdicts and counts, and leave the same records.
 // Order only decides which of a record's duplicates counts as writing it. This doesn't compare the
 // causes that are reported.
@@ -213,8 +174,10 @@ pub fn order_does_not_matter(
   proved require is_permutation(batch, shuffled)
   claim result
 
-  (outcomes, loaded) = load(batch, schema, copy records, account)
-  (other_outcomes, other_loaded) = load(shuffled, schema, copy records, account)
+  outcomes = plan.decide(batch, schema, records, account)
+  loaded = plan.applied(batch, outcomes, records, account)
+  other_outcomes = plan.decide(shuffled, schema, records, account)
+  other_loaded = plan.applied(shuffled, other_outcomes, records, account)
 
   prove has_rows_of(shuffled, batch) and has_rows_of(batch, shuffled)
   prove every row in batch {
@@ -233,10 +196,7 @@ pub fn order_does_not_matter(
   proof writes_carry_over(outcomes, batch, other_outcomes, shuffled, records, account)
   proof writes_carry_over(other_outcomes, shuffled, outcomes, batch, records, account)
   proof as_many_rejected(outcomes, batch, other_outcomes, shuffled)
-  proof at_most_as_many(:inserted, outcomes, batch, other_outcomes, shuffled, records, account)
-  proof at_most_as_many(:inserted, other_outcomes, shuffled, outcomes, batch, records, account)
-  proof at_most_as_many(:updated, outcomes, batch, other_outcomes, shuffled, records, account)
-  proof at_most_as_many(:updated, other_outcomes, shuffled, outcomes, batch, records, account)
+  proof as_many_written(outcomes, batch, other_outcomes, shuffled, records, account)
 
   counts = plan.count(outcomes)
   other_counts = plan.count(other_outcomes)
@@ -249,21 +209,6 @@ pub fn order_does_not_matter(
       and counts == other_counts
       and have_same_values(loaded, other_loaded)
   )
-}
-
-fn load(
-  batch: [Row],
-  schema: Schema,
-  take records: Records,
-  account: Str,
-) -> (List<Outcome>, Records) {
-  claim is_plan(result.0, batch, schema, old records, account)
-  claim plan.is_writable(result.0, batch, old records, account)
-  claim is_loaded(result.0, batch, old records, result.1, account)
-
-  outcomes = plan.decide(batch, schema, records, account)
-  plan.apply(batch, outcomes, edit records, account)
-  (outcomes, records)
 }
 
 // A row is rejected in both or in neither. If it's accepted, and is its record's first row in both,
@@ -300,31 +245,6 @@ spec fn have_same_values(records: Records, other: Records) -> Bool {
 }
 
 // ## Lemmas
-
-// A load neither cures a row's fault nor gives it one.
-proof fn loading_keeps_faults(
-  row: Row,
-  outcomes: [Outcome],
-  batch: [Row],
-  schema: Schema,
-  before: Records,
-  after: Records,
-  account: Str,
-) {
-  require is_plan(outcomes, batch, schema, before, account)
-  require is_loaded(outcomes, batch, before, after, account)
-  require any staged in batch { identical(staged, row) }
-  claim has_fault(row, batch, schema, after, account)
-    == has_fault(row, batch, schema, before, account)
-
-  prove every column: Text {
-    dangles(row, column, batch, after, account) == dangles(row, column, batch, before, account)
-  }
-
-  prove every column: Text {
-    lacks(row, column, schema, after, account) == lacks(row, column, schema, before, account)
-  }
-}
 
 spec fn has_rows_of(other: [Row], batch: [Row]) -> Bool {
   every row in batch {
@@ -473,6 +393,29 @@ proof fn same_writes_leave_same_values(
   prove every i in 0..batch.size {
     if outcomes[i] is :inserted | :updated { is_merged(batch[i], records, other_loaded, account) }
   }
+}
+
+proof fn as_many_written(
+  outcomes: [Outcome],
+  batch: [Row],
+  other_outcomes: [Outcome],
+  other: [Row],
+  records: Records,
+  account: Str,
+) {
+  require plan.is_writable(outcomes, batch, records, account)
+  require plan.is_writable(other_outcomes, other, records, account)
+  require has_writes_of(other_outcomes, other, outcomes, batch)
+  require has_writes_of(outcomes, batch, other_outcomes, other)
+  claim outcomes.count(outcome => outcome == :inserted)
+    == other_outcomes.count(outcome => outcome == :inserted)
+  claim outcomes.count(outcome => outcome == :updated)
+    == other_outcomes.count(outcome => outcome == :updated)
+
+  at_most_as_many(:inserted, outcomes, batch, other_outcomes, other, records, account)
+  at_most_as_many(:inserted, other_outcomes, other, outcomes, batch, records, account)
+  at_most_as_many(:updated, outcomes, batch, other_outcomes, other, records, account)
+  at_most_as_many(:updated, other_outcomes, other, outcomes, batch, records, account)
 }
 
 // No record is written twice, so the writes of a kind can be matched up by their records.
