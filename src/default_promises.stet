@@ -126,7 +126,7 @@ proof fn duplicates_are_written(
   account: Str,
 ) {
   require 0 <= i < batch.size, plan.is_writable(outcomes, batch, records, account)
-  require holds_dependents(outcomes, batch)
+  require rejections_spread(outcomes, batch)
   claim if batch[i].id() is some(id) and is_written(id, outcomes, batch) {
     not outcomes[i].is_rejected() and not is_stored(batch[i], records, account)
   }
@@ -142,7 +142,7 @@ proof fn row_is_loaded_rightly(
   account: Str,
 ) {
   require 0 <= i < batch.size, are_chosen(batch, readings, before, account)
-  require plan.is_writable(outcomes, batch, before, account), holds_dependents(outcomes, batch)
+  require plan.is_writable(outcomes, batch, before, account), rejections_spread(outcomes, batch)
   require is_loaded(outcomes, batch, before, after, account)
   claim is_loaded_rightly(readings.at(i), outcomes[i], before, after, account)
 
@@ -186,7 +186,7 @@ proof fn rows_are_reread(
 ) {
   require are_chosen(batch, readings, before, account),
     are_chosen(again, readings, between, account)
-  require plan.is_writable(first, batch, before, account), holds_dependents(first, batch)
+  require plan.is_writable(first, batch, before, account), rejections_spread(first, batch)
   require is_loaded(first, batch, before, between, account)
   claim is_reread(batch, first, again, between, account)
 
@@ -274,7 +274,7 @@ proof fn written_row_is_reread(
   require 0 <= i < batch.size
   require are_chosen(batch, readings, before, account),
     are_chosen(again, readings, between, account)
-  require plan.is_writable(first, batch, before, account), holds_dependents(first, batch)
+  require plan.is_writable(first, batch, before, account), rejections_spread(first, batch)
   require is_loaded(first, batch, before, between, account)
   require batch[i].id() is some(id) and is_written(id, first, batch)
   claim has_given_cells(again[i], batch[i], readings.plain)
@@ -357,62 +357,6 @@ proof fn reread_rows_keep_verdicts(
   require every i in 0..batch.size { (second[i] is :faulty(_)) == (first[i] is :faulty(_)) }
   claim every i in 0..batch.size { second[i].is_rejected() == first[i].is_rejected() }
 
-  plan_rejects_fewest(second, first, again, schema, between, account)
-  plan_rejects_fewest(first, second, batch, schema, before, account)
-}
-
-// Every row that depends on a rejected one is rejected.
-spec fn holds_dependents(outcomes: [Outcome], batch: [Row]) -> Bool {
-  outcomes.size == batch.size and every i in 0..batch.size {
-    every j in 0..batch.size {
-      if depends_on(batch[i], batch[j]) and outcomes[j].is_rejected() { outcomes[i].is_rejected() }
-    }
-  }
-}
-
-// Any outcomes that reject a plan's faulty rows, and their dependents, reject all that it does.
-proof fn plan_rejects_fewest(
-  outcomes: [Outcome],
-  other: [Outcome],
-  batch: [Row],
-  schema: Schema,
-  records: Records,
-  account: Str,
-) {
-  require is_plan(outcomes, batch, schema, records, account), holds_dependents(other, batch)
-  require every i in 0..batch.size {
-    if outcomes[i] is :faulty(_) { other[i].is_rejected() }
-  }
-
-  claim every i in 0..batch.size {
-    if outcomes[i].is_rejected() { other[i].is_rejected() }
-  }
-
-  prove every i in 0..batch.size {
-    every steps: Int {
-      if outcomes[i] is :held(_, root) and leads_to(batch[i], batch[root], batch, steps) {
-        other[i].is_rejected()
-      }
-    }
-  } by {
-    if outcomes[i] is :held(_, root) { chain_is_held(i, batch[root], steps, other, batch) }
-  }
-}
-
-proof fn chain_is_held(i: Int, root: Row, steps: Int, outcomes: [Outcome], batch: [Row]) {
-  require holds_dependents(outcomes, batch),
-    0 <= i < batch.size,
-    leads_to(batch[i], root, batch, steps)
-  require every j in 0..batch.size {
-    if identical(batch[j], root) { outcomes[j].is_rejected() }
-  }
-
-  claim outcomes[i].is_rejected()
-  decreases steps
-
-  prove every next in 0..batch.size {
-    if steps > 0 and leads_to(batch[next], root, batch, steps - 1) { outcomes[next].is_rejected() }
-  } by {
-    chain_is_held(next, root, steps - 1, outcomes, batch)
-  }
+  rejections_carry_over(second, again, first, again, schema, between, account)
+  rejections_carry_over(first, batch, second, batch, schema, before, account)
 }

@@ -185,12 +185,8 @@ pub fn order_does_not_matter(
       == has_fault(row, shuffled, schema, records, account)
   }
 
-  proof rejections_carry_over(
-    outcomes, batch, records, other_outcomes, shuffled, records, schema, account,
-  )
-  proof rejections_carry_over(
-    other_outcomes, shuffled, records, outcomes, batch, records, schema, account,
-  )
+  proof rejections_carry_over(outcomes, batch, other_outcomes, shuffled, schema, records, account)
+  proof rejections_carry_over(other_outcomes, shuffled, outcomes, batch, schema, records, account)
   prove have_same_verdicts(outcomes, batch, other_outcomes, shuffled)
   prove have_same_verdicts(other_outcomes, shuffled, outcomes, batch)
   proof writes_carry_over(outcomes, batch, other_outcomes, shuffled, records, account)
@@ -252,24 +248,30 @@ spec fn has_rows_of(other: [Row], batch: [Row]) -> Bool {
   }
 }
 
-// If another batch has all these rows, and at least their faults, it rejects what this one does.
+// Every row that depends on a rejected one is rejected.
+spec fn rejections_spread(outcomes: [Outcome], batch: [Row]) -> Bool {
+  outcomes.size == batch.size and every i in 0..batch.size {
+    every j in 0..batch.size {
+      if depends_on(batch[i], batch[j]) and outcomes[j].is_rejected() { outcomes[i].is_rejected() }
+    }
+  }
+}
+
+// A plan rejects as few rows as it can. Any other outcomes for its rows, in any order, that reject
+// the faulty ones and their dependents reject all that it does.
 proof fn rejections_carry_over(
   outcomes: [Outcome],
   batch: [Row],
-  records: Records,
   other_outcomes: [Outcome],
   other: [Row],
-  other_records: Records,
   schema: Schema,
+  records: Records,
   account: Str,
 ) {
   require is_plan(outcomes, batch, schema, records, account)
-  require is_plan(other_outcomes, other, schema, other_records, account)
-  require has_rows_of(other, batch)
-  require every row in batch {
-    if has_fault(row, batch, schema, records, account) {
-      has_fault(row, other, schema, other_records, account)
-    }
+  require has_rows_of(other, batch), rejections_spread(other_outcomes, other)
+  require every j in 0..other.size {
+    if has_fault(other[j], batch, schema, records, account) { other_outcomes[j].is_rejected() }
   }
 
   claim every i in 0..batch.size {
@@ -283,31 +285,19 @@ proof fn rejections_carry_over(
   prove every i in 0..batch.size {
     every j in 0..other.size {
       every steps: Int {
-        if identical(batch[i], other[j])
-            and outcomes[i] is :held(_, root)
-            and leads_to(other[j], batch[root], batch, steps) {
+        if outcomes[i] is :held(_, root) and leads_to(other[j], batch[root], batch, steps) {
           other_outcomes[j].is_rejected()
         }
       }
     }
   } by {
     if outcomes[i] is :held(_, root) {
-      chain_is_rejected(
-        j,
-        batch[root],
-        batch,
-        steps,
-        other_outcomes,
-        other,
-        schema,
-        other_records,
-        account,
-      )
+      chain_is_rejected(j, batch[root], batch, steps, other_outcomes, other)
     }
   }
 }
 
-// A row that leads to a faulty one, through any of its batch's rows, is rejected.
+// A row that leads to a rejected one, through any of its batch's rows, is rejected.
 proof fn chain_is_rejected(
   i: Int,
   root: Row,
@@ -315,20 +305,20 @@ proof fn chain_is_rejected(
   steps: Int,
   outcomes: [Outcome],
   batch: [Row],
-  schema: Schema,
-  records: Records,
-  account: Str,
 ) {
-  require is_plan(outcomes, batch, schema, records, account)
-  require 0 <= i < batch.size, has_rows_of(batch, links)
-  require has_fault(root, batch, schema, records, account), leads_to(batch[i], root, links, steps)
+  require rejections_spread(outcomes, batch), has_rows_of(batch, links)
+  require 0 <= i < batch.size, leads_to(batch[i], root, links, steps)
+  require every j in 0..batch.size {
+    if identical(batch[j], root) { outcomes[j].is_rejected() }
+  }
+
   claim outcomes[i].is_rejected()
   decreases steps
 
   prove every next in 0..batch.size {
     if steps > 0 and leads_to(batch[next], root, links, steps - 1) { outcomes[next].is_rejected() }
   } by {
-    chain_is_rejected(next, root, links, steps - 1, outcomes, batch, schema, records, account)
+    chain_is_rejected(next, root, links, steps - 1, outcomes, batch)
   }
 }
 
