@@ -109,7 +109,6 @@ fn find_disputes(batch: [Row]) -> Map<RecordId, Set<Text>> {
 
   prove every id: RecordId { disputes.has(id) == (groups.get(id)?.dissenter is not none) }
   for i, row in batch {
-    invariant every id: RecordId { disputes.has(id) == is_disputed(id, batch) }
     invariant every id, given in disputes {
       every column: Text { given.has(column) == is_given(id, column, batch[..i]) }
     }

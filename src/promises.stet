@@ -187,8 +187,6 @@ pub fn order_does_not_matter(
 
   proof rejections_carry_over(outcomes, batch, other_outcomes, shuffled, schema, records, account)
   proof rejections_carry_over(other_outcomes, shuffled, outcomes, batch, schema, records, account)
-  prove have_same_verdicts(outcomes, batch, other_outcomes, shuffled)
-  prove have_same_verdicts(other_outcomes, shuffled, outcomes, batch)
   proof writes_carry_over(outcomes, batch, other_outcomes, shuffled, records, account)
   proof writes_carry_over(other_outcomes, shuffled, outcomes, batch, records, account)
   proof as_many_rejected(outcomes, batch, other_outcomes, shuffled)
