@@ -66,9 +66,9 @@
   reference to a key of several columns.
 
 ### Connections
-- A command that isn't UTF-8, is over 128 KiB, lacks an argument or has an impossible name gets
-  `ERR syntax` before anything else is checked. That includes the row of a `REPAIR`, though `SEND` would
-  stage the same row, and the rule of a `CLEAN`.
+- A command gets `ERR syntax`, before anything else is checked, if it isn't UTF-8, is over 128 KiB, lacks
+  an argument or has an impossible name for one. A `CLEAN`'s rule and a `REPAIR`'s row are part of their
+  commands, so `REPAIR` refuses some rows that `SEND` would stage.
 - The connection closes after a failed `AUTH`, `ERR syntax` or `ERR busy`, after ten idle minutes,
   and if a command with its rows stalls for 30 seconds or takes two minutes to arrive.
 - There's no rate limit, since it would slow a large import. Four accounts that stall their uploads can
